@@ -1,0 +1,5 @@
+// Why a supervisor's request was rejected. The reply is "ERR" and the case's name.
+pub type Rejection =
+  | unknown  // There's no such command.
+  | args     // It has the wrong number of arguments.
+  | bad      // An argument is malformed or out of range.

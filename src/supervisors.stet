@@ -1,0 +1,94 @@
+// Handles one supervisor's connection. A write gets its reply only once it's on disk.
+import error
+import net
+import server/auth_throttle
+import server/config
+import server/listener
+import server/rules
+import ./names { Supervisor }
+import ./rejection { Rejection }
+import ./requests { Command, Query }
+import ./state { database }
+
+const max_line_size = 2_048
+
+pub const options: listener.Options = listener.Options {
+  request_read_timeout: 30s,
+  shutdown_timeout: 4s,
+}
+
+pub fn handle_connection(edit connection: listener.Connection, tokens: config.Tokens) {
+  supervisor = authenticate(edit connection, tokens) else return
+  connection.idle_timeout = 1h
+  loop {
+    connection.mark_idle()
+    line = connection.read_line(max_line_size)
+    reply = respond(supervisor, line) catch e {
+      match e {
+        // The client may be speaking another protocol, so its later lines mustn't run as commands.
+        Rejection(:unknown) => return connection.send("ERR unknown\n")
+        Rejection(reason) => "ERR {reason.name}"
+        error.Error(failure) => {
+          Log.line("can't carry out a request: {failure}")
+          return connection.send("ERR down\n")
+        }
+      }
+    }
+
+    connection.send("{reply}\n")
+  }
+}
+
+pub fn send_goodbye(socket: net.Conn, reason: listener.EndReason) {
+  match reason {
+    :full => _ = Net.write(socket, "ERR busy\n")
+    :too_long => _ = Net.write(socket, "ERR long\n")
+    :draining | :idle | :stopped(_) | :closed | :aborted => {}
+  }
+}
+
+// Reads and answers the first line, which has to be "AUTH token".
+fn authenticate(edit connection: listener.Connection, tokens: config.Tokens) -> Supervisor? {
+  connection.mark_idle()
+  line = connection.read_line(max_line_size).utf8_lossy()
+  token = line.strip_prefix("AUTH ") else {
+    connection.send("ERR denied\n")
+    return none
+  }
+
+  match auth_throttle.verify_token_text(connection.socket, token, tokens) {
+    :valid(owner) => {
+      connection.send("OK {owner}\n")
+      return Supervisor.parse(owner) else panic("main checked the name of each token's owner")
+    }
+    :invalid => connection.send("ERR denied\n")
+    :try_later => connection.send("ERR busy\n")
+  }
+
+  none
+}
+
+fn respond(supervisor: Supervisor, line: [u8]) -> Text {
+  match requests.parse(line) {
+    :query(query) => answer(supervisor, query)
+    :command(command) => carry_out(supervisor, command)
+  }
+}
+
+fn answer(supervisor: Supervisor, query: Query) -> Text {
+  match query {
+    :policy => {
+      policy = database.state().policy_of(supervisor)
+      "OK {policy.threshold} {policy.step} {policy.cap}"
+    }
+  }
+}
+
+fn carry_out(supervisor: Supervisor, command: Command) -> Text {
+  match command {
+    :set_policy(policy) => {
+      database.change(rules.no_caller(), (state, _) => state.set_policy(supervisor, policy))
+      "OK"
+    }
+  }
+}

@@ -1,0 +1,62 @@
+import server/scenarios { checkpoint, power_loss, send_sigterm, set_disk_fault, start, write_bytes }
+import ./scenes { ask, sign_in, sign_in_again, with_server }
+
+with scenarios
+
+test "nothing is run for a client that hasn't signed in" {
+  with_server(() => {
+    reply = write_bytes("stranger", "{each("AUTH wrong", "AUTH ", "POLICY")}\nPOLICY\n", 1s)
+    expect reply.bytes() == "ERR denied\n"
+    expect reply.is_closed()
+  })
+}
+
+test "a line that isn't a command closes the connection" {
+  with_server(() => {
+    sign_in("ann")
+    reply = write_bytes("ann", "HELLO\nPOLICY\n", 1s)
+    expect reply.bytes() == "ERR unknown\n"
+    expect reply.is_closed()
+
+    sign_in_again("ann")
+    expect ask("ann", "x".repeat(max_line_size + 1)) == "ERR long"
+  })
+}
+
+test "each supervisor has a policy of their own, which outlasts a power failure" {
+  with_server(() => {
+    sign_in("ann")
+    expect ask("ann", "POLICY 60 5 30") == "OK"
+    expect ask("ann", "POLICY 60 5") == "ERR args"
+    for numbers in ["-1 5 30", "86401 5 30", "60 0 30", "60 5 0", "60 5 1441", "60 5 x"] {
+      expect ask("ann", "POLICY {numbers}") == "ERR bad"
+    }
+
+    power_loss()
+    start([])
+    sign_in_again("ann")
+    sign_in("bo")
+    expect ask("ann", "POLICY") == "OK 60 5 30"
+    expect ask("bo", "POLICY") == "OK 0 1 1440"
+  })
+}
+
+test "a write that can't be saved isn't confirmed" {
+  with_server(() => {
+    sign_in("ann")
+    set_disk_fault(:full)
+    expect ask("ann", "POLICY 60 5 30") == "ERR down"
+    sign_in_again("ann")
+    expect ask("ann", "POLICY") == "OK 0 1 1440"
+  })
+}
+
+test "a shutdown doesn't wait for an idle supervisor" {
+  with_server(() => {
+    sign_in("ann")
+    since = checkpoint()
+    send_sigterm()
+    expect since.exit_codes() == [0]
+    expect checkpoint().at - since.at < 1_000
+  })
+}
