@@ -17,3 +17,10 @@ pub fn Supervisor.parse(text: Str) -> Supervisor? {
 
 expect Supervisor.parse("ann@ryde") == Supervisor { person: "ann", school: "ryde" }
 expect Supervisor.parse(each("ann", "ann@", "@ryde", "ann@ryde@x", "Ann@ryde")) is none
+
+// ## Places
+
+// One school's part in one exam.
+pub data Venue { school: Name, exam: Name }
+
+pub fn Supervisor.venue(self, exam: Name) -> Venue { Venue { school: @school, exam } }

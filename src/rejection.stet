@@ -3,3 +3,5 @@ pub type Rejection =
   | unknown  // There's no such command.
   | args     // It has the wrong number of arguments.
   | bad      // An argument is malformed or out of range.
+  | missing  // The school has no such exam, room or seat.
+  | full     // The school has used up a quota.

@@ -1,19 +1,27 @@
 // Parses a supervisor's line into a request. README.md lists them.
+import time
+import ./names { Name }
 import ./policy { Minutes, Policy, Seconds }
 import ./rejection { Rejection }
+import ./schedule { Schedule }
+import ./spans { Span }
 
 pub type Request = query(Query) | command(Command)
 
-pub type Query = policy
+pub type Query = policy | rooms(exam: Name)
 
-pub type Command = set_policy(Policy)
+pub type Command = set_policy(Policy) | set_room(exam: Name, room: Name, schedule: Schedule)
 
 pub fn parse(line: [u8]) -> Request {
   text = line.utf8() else fail Rejection.unknown
-  match text.words().list()[..] {
+  words = text.words().list()
+  match words[..] {
     ["POLICY"] => :query(:policy)
     ["POLICY", threshold, step, cap] => :command(:set_policy(parse_policy(threshold, step, cap)))
-    ["POLICY", ..] => fail Rejection.args
+    ["ROOM", exam, room, sitting, ..] =>
+      :command(:set_room(parse_name(exam), parse_name(room), parse_schedule(sitting, words[4..])))
+    ["ROOMS", exam] => :query(:rooms(parse_name(exam)))
+    ["POLICY" | "ROOM" | "ROOMS", ..] => fail Rejection.args
     else => fail Rejection.unknown
   }
 }
@@ -25,5 +33,23 @@ fn parse_policy(threshold: Str, step: Str, cap: Str) -> Policy {
     cap: Minutes.of(parse_number(cap)) else fail Rejection.bad,
   }
 }
+
+fn parse_schedule(sitting: Str, breaks: [Str]) -> Schedule {
+  Schedule.of(parse_span(sitting), breaks.map(word => parse_span(word))) else fail Rejection.bad
+}
+
+// Reads two times with a slash between them.
+fn parse_span(word: Str) -> Span {
+  (start, some(end)) = word.cut('/') else fail Rejection.bad
+  Span.between(parse_second(start), parse_second(end)) else fail Rejection.bad
+}
+
+fn parse_second(word: Str) -> Int {
+  moment = time.parse(word) else fail Rejection.bad
+  if moment.micros() % 1_000_000 != 0 { fail Rejection.bad }
+  moment.seconds()
+}
+
+fn parse_name(word: Str) -> Name { Name.of(word) else fail Rejection.bad }
 
 fn parse_number(word: Str) -> Int { word.parse_digits(10) else fail Rejection.bad }

@@ -1,5 +1,6 @@
 // Sets of seconds. A second is either in a set or not, so nothing that's worked out with these can
 // count one twice.
+import bytes { Bytes }
 
 pub const end_of_time = 253_402_300_799  // This is the last second of the year 9999.
 
@@ -21,9 +22,12 @@ pub spec fn Span.has(self, second: Int) -> Bool { @start <= second < @end }
 
 pub type Spans { pub readonly list: List<Span> = [] }
   // The spans are in order, with a gap between each two.
+  // allow(slow-guard): only the store reads a set, and what's saved there has a quota.
   claim every i in 0..@list.size {
     every j in i + 1..@list.size { @list[i].end < @list[j].start }
   }
+
+pub Spans is Bytes
 
 pub fn Spans.new() -> Spans {
   claim result.list.is_empty()

@@ -1,11 +1,19 @@
 // The stored data, and the rules that every change to it has to follow.
 import server/saved_state
 import server/store
-import ./names { Name, Supervisor }
+import ./names { Name, Supervisor, Venue }
 import ./policy { Policy }
+import ./rejection { Rejection }
+import ./schedule { Schedule }
 
+const max_rooms_per_school = 2_000  // This covers all of its exams.
+
+data Room { schedule: Schedule }
+
+// Every key begins with the school.
 pub type State {
-  policies: store.Table<(Name, Name), Policy> = store.Table(),  // By school, and then person.
+  policies: store.Table<(Name, Name), Policy> = store.Table(),   // Then the person.
+  rooms: store.Table<(Name, Name, Name), Room> = store.Table(),  // Then the exam and the room.
 }
 
 pub State is store.Tables
@@ -24,4 +32,23 @@ pub fn State.policy_of(self, supervisor: Supervisor) -> Policy {
 
 pub fn State.set_policy(edit self, supervisor: Supervisor, policy: Policy) {
   @policies.put((supervisor.school, supervisor.person), policy)
+}
+
+// ## Rooms
+
+// Adds a room, or gives it a new schedule.
+pub fn State.set_room(edit self, venue: Venue, room: Name, schedule: Schedule) {
+  key = (venue.school, venue.exam, room)
+  if not @rooms.has(key) and @rooms.count_under(venue.school) >= max_rooms_per_school {
+    fail Rejection.full
+  }
+
+  @rooms.put(key, Room { schedule })
+}
+
+// Returns each room's name and schedule, in the order of their names.
+pub fn State.schedules(self, venue: Venue) -> List<(Name, Schedule)> {
+  rooms = @rooms.all().under((venue.school, venue.exam)).to_list()
+  if rooms.is_empty() { fail Rejection.missing }
+  rooms.map(((key, room)) => (key.2, room.schedule))
 }

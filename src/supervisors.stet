@@ -6,8 +6,9 @@ import server/config
 import server/listener
 import server/rules
 import ./names { Supervisor }
+import ./queries
 import ./rejection { Rejection }
-import ./requests { Command, Query }
+import ./requests { Command }
 import ./state { database }
 
 const max_line_size = 2_048
@@ -70,17 +71,8 @@ fn authenticate(edit connection: listener.Connection, tokens: config.Tokens) -> 
 
 fn respond(supervisor: Supervisor, line: [u8]) -> Text {
   match requests.parse(line) {
-    :query(query) => answer(supervisor, query)
+    :query(query) => queries.answer(database.state(), supervisor, query)
     :command(command) => carry_out(supervisor, command)
-  }
-}
-
-fn answer(supervisor: Supervisor, query: Query) -> Text {
-  match query {
-    :policy => {
-      policy = database.state().policy_of(supervisor)
-      "OK {policy.threshold} {policy.step} {policy.cap}"
-    }
   }
 }
 
@@ -88,6 +80,11 @@ fn carry_out(supervisor: Supervisor, command: Command) -> Text {
   match command {
     :set_policy(policy) => {
       database.change(rules.no_caller(), (state, _) => state.set_policy(supervisor, policy))
+      "OK"
+    }
+    :set_room(exam, room, schedule) => {
+      venue = supervisor.venue(exam)
+      database.change(rules.no_caller(), (state, _) => state.set_room(venue, room, schedule))
       "OK"
     }
   }

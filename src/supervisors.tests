@@ -60,3 +60,17 @@ test "a shutdown doesn't wait for an idle supervisor" {
     expect checkpoint().at - since.at < 1_000
   })
 }
+
+test "a room's schedule can be replaced, and only its own school sees it" {
+  with_server(() => {
+    for person in ["ann", "bo", "cy"] { sign_in(person) }
+    expect ask("ann", "ROOM maths hall 2027-03-01T09:00:00+11:00/2027-03-01T11:00:00+11:00") == "OK"
+    expect ask("bo", "ROOMS maths") == "OK 1\nhall 2027-02-28T22:00:00Z/2027-03-01T00:00:00Z"
+
+    times = "2027-03-01T09:00:00Z/2027-03-01T11:00:00Z 2027-03-01T10:00:00Z/2027-03-01T10:15:00Z"
+    expect ask("bo", "ROOM maths hall {times}") == "OK"
+    expect ask("ann", "ROOMS maths") == "OK 1\nhall {times}"
+    expect ask("ann", "ROOMS math") == "ERR missing"
+    expect ask("cy", "ROOMS maths") == "ERR missing"
+  })
+}

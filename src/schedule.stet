@@ -1,0 +1,47 @@
+// When the candidates in one room are meant to be working.
+import bytes { Bytes }
+import ./spans { Span, Spans }
+
+const max_sitting_seconds = 86_400
+
+pub type Schedule { pub readonly sitting: Span, pub readonly breaks: Spans }
+
+pub Schedule is Bytes
+
+// Breaks may overlap each other. One that's outside the sitting is refused, since it's likely to be
+// in the wrong time zone. So are breaks that leave no time to work.
+pub fn Schedule.of(sitting: Span, breaks: [Span]) -> Schedule? {
+  claim if result is some(schedule) {
+    schedule.sitting == sitting and every second: Int {
+      schedule.breaks.has(second) == any span in breaks { span.has(second) }
+    }
+  }
+
+  if sitting.seconds() > max_sitting_seconds { return none }
+  var paused = Spans()
+  for at, span in breaks {
+    invariant every second: Int {
+      paused.has(second) == any earlier in breaks[..at] { earlier.has(second) }
+    }
+
+    if span.start < sitting.start or span.end > sitting.end { return none }
+    paused = paused.union(Spans.of(span))
+  }
+
+  schedule = Schedule { sitting, breaks: paused }
+  if schedule.working_time().is_empty() { none } else { schedule }
+}
+
+pub fn Schedule.working_time(self) -> Spans {
+  claim every second: Int {
+    result.has(second) == (@sitting.has(second) and not @breaks.has(second))
+  }
+
+  Spans.of(@sitting).without(@breaks)
+}
+
+test "breaks that overlap are taken off once" {
+  breaks = [Span { start: 30, end: 50 }, Span { start: 20, end: 40 }]
+  schedule = Schedule.of(Span { start: 0, end: 100 }, breaks) else panic("it's valid")
+  expect schedule.working_time().seconds() == 70
+}
