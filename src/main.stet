@@ -9,6 +9,7 @@ import server/config
 import server/listener
 import server/saved_state
 import ./names { Supervisor }
+import ./signing { Secret }
 import ./state { database }
 import ./supervisors
 
@@ -28,13 +29,13 @@ fn read_tokens() -> config.Tokens {
   tokens
 }
 
-fn serve(address: net.Address, tokens: config.Tokens) {
+fn serve(address: net.Address, tokens: config.Tokens, secret: Secret) {
   has_listened = listener.serve(
     address.host,
     address.port,
     supervisors.options,
     port => Console.line("listening on {address.line_with_port(port)}"),
-    connection => supervisors.handle_connection(edit connection, tokens),
+    connection => supervisors.handle_connection(edit connection, tokens, secret),
     supervisors.send_goodbye,
   )
   if not has_listened { tasks.quit(1) }
@@ -46,8 +47,9 @@ fn main() {
   system.private_file_modes()
   options = cli.read<Options>("tally")
   tokens = read_tokens()
+  secret = signing.read_secret()
   data: Path = options.data?.path() else "data"
   with saved_state.Store = database.open_in(data, saved_state.Options {}) {
-    database.upkeep().run(() => serve(options.supervisors, tokens))
+    database.upkeep().run(() => serve(options.supervisors, tokens, secret))
   }
 }

@@ -24,3 +24,9 @@ expect Supervisor.parse(each("ann", "ann@", "@ryde", "ann@ryde@x", "Ann@ryde")) 
 pub data Venue { school: Name, exam: Name }
 
 pub fn Supervisor.venue(self, exam: Name) -> Venue { Venue { school: @school, exam } }
+
+pub data SeatCode { venue: Venue, room: Name, desk: Name }
+
+pub SeatCode is Shown {
+  fn text(self) -> Text { "{@venue.school}/{@venue.exam}/{@room}/{@desk}" }
+}

@@ -10,7 +10,10 @@ pub type Request = query(Query) | command(Command)
 
 pub type Query = policy | rooms(exam: Name)
 
-pub type Command = set_policy(Policy) | set_room(exam: Name, room: Name, schedule: Schedule)
+pub type Command =
+  | set_policy(Policy)
+  | set_room(exam: Name, room: Name, schedule: Schedule)
+  | add_seat(exam: Name, room: Name, desk: Name)
 
 pub fn parse(line: [u8]) -> Request {
   text = line.utf8() else fail Rejection.unknown
@@ -21,7 +24,9 @@ pub fn parse(line: [u8]) -> Request {
     ["ROOM", exam, room, sitting, ..] =>
       :command(:set_room(parse_name(exam), parse_name(room), parse_schedule(sitting, words[4..])))
     ["ROOMS", exam] => :query(:rooms(parse_name(exam)))
-    ["POLICY" | "ROOM" | "ROOMS", ..] => fail Rejection.args
+    ["SEAT", exam, room, desk] =>
+      :command(:add_seat(parse_name(exam), parse_name(room), parse_name(desk)))
+    ["POLICY" | "ROOM" | "ROOMS" | "SEAT", ..] => fail Rejection.args
     else => fail Rejection.unknown
   }
 }

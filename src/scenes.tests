@@ -2,12 +2,18 @@
 import server/scenarios { write_bytes }
 import ./main
 
+const secret = "the-secret-behind-every-key"
+
 fn token_of(person: Str) -> Text { "the-long-token-of-{person}" }
 
 // Ann and Bo supervise at Ryde, and Cy at Dubbo.
 pub fn with_server(scene: fn()) {
   tokens = "ann@ryde:{token_of("ann")},bo@ryde:{token_of("bo")},cy@dubbo:{token_of("cy")}"
-  scenarios.run(main.main, settings: ["--supervisors", "127.0.0.1:8090", "TOKENS={tokens}"], scene)
+  scenarios.run(
+    main.main,
+    settings: ["--supervisors", "127.0.0.1:8090", "TOKENS={tokens}", "SEAT_SECRET={secret}"],
+    scene,
+  )
 }
 
 // Sends a line on the named connection, which stays open. The reply is empty if there wasn't one.

@@ -1,19 +1,23 @@
 // The stored data, and the rules that every change to it has to follow.
 import server/saved_state
 import server/store
-import ./names { Name, Supervisor, Venue }
+import ./names { Name, SeatCode, Supervisor, Venue }
 import ./policy { Policy }
 import ./rejection { Rejection }
 import ./schedule { Schedule }
 
-const max_rooms_per_school = 2_000  // This covers all of its exams.
+const max_rooms_per_school = 2_000  // These two cover all of a school's exams.
+const max_seats_per_school = 50_000
+const max_seats_per_venue = 3_000
 
 data Room { schedule: Schedule }
+data Seat {}
 
 // Every key begins with the school.
 pub type State {
-  policies: store.Table<(Name, Name), Policy> = store.Table(),   // Then the person.
+  policies: store.Table<(Name, Name), Policy> = store.Table(),  // Then the person.
   rooms: store.Table<(Name, Name, Name), Room> = store.Table(),  // Then the exam and the room.
+  seats: store.Table<(Name, Name, Name, Name), Seat> = store.Table(),  // Those, and the desk.
 }
 
 pub State is store.Tables
@@ -51,4 +55,25 @@ pub fn State.schedules(self, venue: Venue) -> List<(Name, Schedule)> {
   rooms = @rooms.all().under((venue.school, venue.exam)).to_list()
   if rooms.is_empty() { fail Rejection.missing }
   rooms.map(((key, room)) => (key.2, room.schedule))
+}
+
+// ## Seats
+
+fn key_of(seat: SeatCode) -> (Name, Name, Name, Name) {
+  (seat.venue.school, seat.venue.exam, seat.room, seat.desk)
+}
+
+pub fn State.has_seat(self, seat: SeatCode) -> Bool { @seats.has(key_of(seat)) }
+
+// A seat that's already there stays as it is.
+pub fn State.add_seat(edit self, seat: SeatCode) {
+  Venue { school, exam } = seat.venue
+  if not @rooms.has((school, exam, seat.room)) { fail Rejection.missing }
+  if @has_seat(seat) { return }
+  if @seats.count_under(school) >= max_seats_per_school
+      or @seats.count_under((school, exam)) >= max_seats_per_venue {
+    fail Rejection.full
+  }
+
+  @seats.insert(key_of(seat), Seat {})
 }

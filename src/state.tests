@@ -14,3 +14,16 @@ test "a school that has used up its rooms can still reschedule, and doesn't hold
   state.set_room(ryde, "0", an_hour())
   state.set_room(Venue { ..ryde, school: "dubbo" }, "hall", an_hour())
 }
+
+test "an exam has a quota of seats at each school" {
+  var state = State {}
+  art = Venue { ..ryde, exam: "art" }
+  for venue in [ryde, art] { state.set_room(venue, "hall", an_hour()) }
+  for desk in 0..max_seats_per_venue {
+    state.add_seat(SeatCode { venue: ryde, room: "hall", desk: "{desk}" })
+  }
+
+  expect state.add_seat(SeatCode { venue: ryde, room: "hall", desk: "x" }) fails Rejection.full
+  state.add_seat(SeatCode { venue: ryde, room: "hall", desk: "0" })
+  state.add_seat(SeatCode { venue: art, room: "hall", desk: "x" })
+}

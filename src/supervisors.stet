@@ -5,10 +5,11 @@ import server/auth_throttle
 import server/config
 import server/listener
 import server/rules
-import ./names { Supervisor }
+import ./names { SeatCode, Supervisor }
 import ./queries
 import ./rejection { Rejection }
 import ./requests { Command }
+import ./signing { Secret }
 import ./state { database }
 
 const max_line_size = 2_048
@@ -18,13 +19,17 @@ pub const options: listener.Options = listener.Options {
   shutdown_timeout: 4s,
 }
 
-pub fn handle_connection(edit connection: listener.Connection, tokens: config.Tokens) {
+pub fn handle_connection(
+  edit connection: listener.Connection,
+  tokens: config.Tokens,
+  secret: Secret,
+) {
   supervisor = authenticate(edit connection, tokens) else return
   connection.idle_timeout = 1h
   loop {
     connection.mark_idle()
     line = connection.read_line(max_line_size)
-    reply = respond(supervisor, line) catch e {
+    reply = respond(supervisor, line, secret) catch e {
       match e {
         // The client may be speaking another protocol, so its later lines mustn't run as commands.
         Rejection(:unknown) => return connection.send("ERR unknown\n")
@@ -69,14 +74,14 @@ fn authenticate(edit connection: listener.Connection, tokens: config.Tokens) -> 
   none
 }
 
-fn respond(supervisor: Supervisor, line: [u8]) -> Text {
+fn respond(supervisor: Supervisor, line: [u8], secret: Secret) -> Text {
   match requests.parse(line) {
     :query(query) => queries.answer(database.state(), supervisor, query)
-    :command(command) => carry_out(supervisor, command)
+    :command(command) => carry_out(supervisor, command, secret)
   }
 }
 
-fn carry_out(supervisor: Supervisor, command: Command) -> Text {
+fn carry_out(supervisor: Supervisor, command: Command, secret: Secret) -> Text {
   match command {
     :set_policy(policy) => {
       database.change(rules.no_caller(), (state, _) => state.set_policy(supervisor, policy))
@@ -86,6 +91,11 @@ fn carry_out(supervisor: Supervisor, command: Command) -> Text {
       venue = supervisor.venue(exam)
       database.change(rules.no_caller(), (state, _) => state.set_room(venue, room, schedule))
       "OK"
+    }
+    :add_seat(exam, room, desk) => {
+      seat = SeatCode { venue: supervisor.venue(exam), room, desk }
+      database.change(rules.no_caller(), (state, _) => state.add_seat(seat))
+      "OK {seat} {secret.key_of(seat).digits}"
     }
   }
 }

@@ -74,3 +74,22 @@ test "a room's schedule can be replaced, and only its own school sees it" {
     expect ask("cy", "ROOMS maths") == "ERR missing"
   })
 }
+
+test "each seat has its own key, which stays the same" {
+  with_server(() => {
+    for person in ["ann", "cy"] { sign_in(person) }
+    expect ask("ann", "ROOM maths hall 2027-03-01T09:00:00Z/2027-03-01T11:00:00Z") == "OK"
+    first = ask("ann", "SEAT maths hall 1")
+    second = ask("ann", "SEAT maths hall 2")
+    expect first.starts_with("OK ryde/maths/hall/1 ")
+    expect first.last_bytes(64) != second.last_bytes(64)
+    expect ask("ann", "SEAT maths lab 1") == "ERR missing"
+    expect ask("cy", "SEAT maths hall 1") == "ERR missing"
+
+    power_loss()
+    start([])
+    sign_in_again("ann")
+    expect ask("ann", "SEAT maths hall 1") == first
+    expect scenarios.count_writes_containing(first.last_bytes(64)) == 0
+  })
+}

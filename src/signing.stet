@@ -1,0 +1,25 @@
+// Each seat has a key of its own, which is worked out from the server's secret and never stored.
+import codec
+import error
+import keys
+import server/config
+import ./names { SeatCode }
+
+pub type Secret { key: keys.Key }
+
+pub fn read_secret() -> Secret {
+  key = Keys.get_signing_key("SEAT_SECRET") else fail config.exit_error(2, "SEAT_SECRET isn't set")
+  if not keys.has_min_size(key, 16) {
+    fail config.exit_error(2, "SEAT_SECRET needs at least 16 bytes")
+  }
+
+  Secret { key }
+}
+
+// The key is the 64 hex digits themselves, so that a device needn't decode them.
+pub type SeatKey { pub readonly digits: Text } where digits.size >= 64
+
+pub fn Secret.key_of(self, seat: SeatCode) -> SeatKey {
+  :ok(bytes) = Keys.sign(@key, "seat {seat}") else fail error.new(503, "can't make a seat's key")
+  SeatKey { digits: codec.hex(bytes) }
+}
