@@ -30,3 +30,12 @@ pub data SeatCode { venue: Venue, room: Name, desk: Name }
 pub SeatCode is Shown {
   fn text(self) -> Text { "{@venue.school}/{@venue.exam}/{@room}/{@desk}" }
 }
+
+pub fn SeatCode.parse(text: Str) -> SeatCode? {
+  [school, exam, room, desk] = text.split('/').list()[..] else return none
+  SeatCode {
+    venue: Venue { school: try Name.of(school), exam: try Name.of(exam) },
+    room: try Name.of(room),
+    desk: try Name.of(desk),
+  }
+}
