@@ -1,0 +1,97 @@
+// All that a seat's devices have reported. It's kept by the clock and not by the schedule, so it
+// stays right when a supervisor moves a sitting or a break.
+import bytes { Bytes }
+import ./heartbeats { Batch }
+import ./names { Name }
+import ./spans { Second, Span, Spans }
+
+// A second's report is late once this many seconds have passed. A device's clock may also be ahead
+// by this much.
+pub const grace = 30
+
+// These bound a seat's row. One that's never interrupted has one device and three spans.
+const max_devices = 16
+const max_spans = 3_000
+
+pub type Evidence {
+  pub readonly usable: Spans = Spans(),
+  pub readonly frozen: Spans = Spans(),
+  pub readonly live: Spans = Spans(),  // The usable seconds whose reports weren't late.
+  pub readonly handed_in: Second? = none,
+  pub readonly last_early: Second? = none,    // When a heartbeat last arrived from the future.
+  pub readonly has_overflowed: Bool = false,  // A heartbeat was refused for lack of room.
+  numbers: Map<Name, Spans> = Map(),          // The heartbeats that have arrived from each device.
+}
+
+pub Evidence is Bytes
+
+pub fn Evidence.new() -> Evidence { Evidence {} }
+
+pub table Receipt | word: Str {
+  saved           | "ACK"
+  early           | "EARLY"
+  full            | "FULL"
+}
+
+pub fn Evidence.record(edit self, batch: Batch, now: Second) -> Receipt {
+  // What's saved is added to what was there, so neither order nor repeats can matter.
+  claim every second: Int {
+    @usable.has(second)
+      == ((old @usable).has(second) or (result is :saved and batch.usable.has(second)))
+  }
+
+  claim every second: Int {
+    @frozen.has(second)
+      == ((old @frozen).has(second) or (result is :saved and batch.frozen.has(second)))
+  }
+
+  // A refusal leaves a mark, which sends the seat to review.
+  claim (result is :early) == (batch.end > now + grace)
+  claim if result is :early { @last_early is some(second) and second >= now }
+  claim @has_overflowed == (old @has_overflowed or result is :full)
+
+  if batch.end > now + grace {
+    @last_early = max(@last_early else now, now)
+    return :early
+  }
+
+  merged = @merged_with(batch, now)
+  if not merged.fits() {
+    @has_overflowed = true
+    return :full
+  }
+
+  self = merged
+  :saved
+}
+
+fn Evidence.merged_with(self, batch: Batch, now: Second) -> Evidence {
+  var merged = copy self
+  merged.usable = @usable.union(batch.usable)
+  merged.frozen = @frozen.union(batch.frozen)
+  merged.live = @live.union(batch.usable.without(overdue_at(now)))
+  if batch.is_final { merged.handed_in = max(@handed_in else batch.end, batch.end) }
+  edit numbers = merged.numbers.get_or_insert(batch.device, Spans())
+  numbers = numbers.union(Spans.of(batch.numbers))
+  merged
+}
+
+fn Evidence.fits(self) -> Bool {
+  var span_count = @usable.list.size + @frozen.list.size + @live.list.size
+  for _, numbers in @numbers { span_count += numbers.list.size }
+  @numbers.size <= max_devices and span_count <= max_spans
+}
+
+// Returns the seconds that should have been reported by now.
+pub fn overdue_at(now: Second) -> Spans {
+  claim every second: Int { result.has(second) == (0 <= second < now - grace) }
+
+  if Span.between(0, now - grace) is some(span) { Spans.of(span) } else { Spans() }
+}
+
+// Counts the heartbeats that haven't arrived, though a later one from the same device has.
+pub fn Evidence.missing_reports(self) -> Int {
+  var missing = 0
+  for _, numbers in @numbers { missing += numbers.end() - 1 - numbers.seconds() }
+  missing
+}

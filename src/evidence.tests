@@ -1,0 +1,73 @@
+import ./spans { spans_of }
+
+// Takes a datagram from its device's name on, such as "a 1 100 u10".
+pub fn batch_of(text: Str) -> Batch {
+  heartbeats.parse("BEAT ryde/maths/hall/1 {text}") else panic("it's malformed")
+}
+
+test "a lost report isn't lost time, and can be filled in" {
+  var evidence = Evidence()
+  expect evidence.record(batch_of("a 1 100 u10"), now: 110) is :saved
+  expect evidence.record(batch_of("a 8 170 u10"), now: 180) is :saved
+  expect evidence.missing_reports() == 6 and evidence.frozen.is_empty()
+
+  expect evidence.record(batch_of("a 2 110 u10 u10 u10 u10 u10 u10"), now: 185) is :saved
+  expect evidence.missing_reports() == 0
+  expect evidence.usable == spans_of([(100, 180)])
+  expect evidence.live == spans_of([(100, 110), (155, 180)])
+}
+
+test "each device numbers its own heartbeats" {
+  var evidence = Evidence()
+  for text in ["a 1 100 u10 f10", "b 2 130 u10"] { _ = evidence.record(batch_of(text), now: 140) }
+  expect evidence.missing_reports() == 1
+  expect evidence.usable == spans_of([(100, 110), (130, 140)])
+}
+
+test "a device can't vouch for the future" {
+  var evidence = Evidence()
+  expect evidence.record(batch_of("a 1 100 u31"), now: 100) is :early
+  expect evidence == Evidence { last_early: 100 }
+  expect evidence.record(batch_of("a 1 100 u30"), now: 100) is :saved
+}
+
+test "a seat has room for only so many devices" {
+  var evidence = Evidence()
+  for device in 0..max_devices {
+    expect evidence.record(batch_of("{device} 1 100 u10"), now: 110) is :saved
+  }
+
+  expect evidence.record(batch_of("x 1 100 f10"), now: 110) is :full
+  expect evidence.has_overflowed and evidence.frozen.is_empty()
+  expect evidence.record(batch_of("0 2 110 u10"), now: 120) is :saved
+}
+
+test "a seat has room for only so many spans" {
+  var evidence = Evidence()
+  stutter = "u1f1".repeat(max_spans / 2 - 1)
+  expect evidence.record(batch_of("a 1 0 {stutter}u1"), now: 9_000) is :saved
+  expect evidence.record(batch_of("a 2 {max_spans - 1} f1"), now: 9_000) is :full
+}
+
+type Digit = Int where 1 <= it <= 9
+
+type Beat {
+  device: Bool,
+  number: Digit,
+  start: Digit,
+  usable: Digit,
+  frozen: Digit,
+  is_final: Bool,
+}
+
+test "neither order nor repeats change the evidence" (beats: [Beat]) {
+  batches = beats.map(beat => {
+    end = if beat.is_final { " END" } else { "" }
+    batch_of("{beat.device} {beat.number} {beat.start * 7} u{beat.usable}f{beat.frozen}{end}")
+  })
+
+  var forward = Evidence(), backward = Evidence()
+  for batch in batches { expect forward.record(batch, now: 70) is :saved }
+  for batch in batches.reversed() + batches { expect backward.record(batch, now: 70) is :saved }
+  expect forward == backward
+}
