@@ -82,6 +82,10 @@ fn Evidence.fits(self) -> Bool {
   @numbers.size <= max_devices and span_count <= max_spans
 }
 
+pub fn Evidence.includes(self, other: Evidence) -> Bool {
+  other.usable.without(@usable).is_empty() and other.frozen.without(@frozen).is_empty()
+}
+
 // Returns the seconds that should have been reported by now.
 pub fn overdue_at(now: Second) -> Spans {
   claim every second: Int { result.has(second) == (0 <= second < now - grace) }

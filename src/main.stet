@@ -1,4 +1,4 @@
-// tally --supervisors HOST:PORT [--data DIR]
+// tally --devices HOST:PORT --supervisors HOST:PORT [--data DIR]
 //
 // Measures the working time that each candidate lost in an online exam. README.md has the protocol.
 import cli
@@ -8,12 +8,14 @@ import tasks
 import server/config
 import server/listener
 import server/saved_state
+import ./devices
 import ./names { Supervisor }
 import ./signing { Secret }
 import ./state { database }
 import ./supervisors
 
 data Options is cli.Cli {
+  devices: net.Address,      // where devices send heartbeats, by UDP
   supervisors: net.Address,  // where supervisors connect, by TCP
   data: cli.File?,           // the folder that holds the tally (data by default)
 }
@@ -29,7 +31,17 @@ fn read_tokens() -> config.Tokens {
   tokens
 }
 
-fn serve(address: net.Address, tokens: config.Tokens, secret: Secret) {
+fn serve_devices(socket: net.Socket, secret: Secret) {
+  devices.serve(socket, secret)
+  if not tasks.is_canceled() {
+    Log.line("the devices' socket failed")
+    tasks.quit(1)
+  }
+}
+
+fn serve(options: Options, tokens: config.Tokens, secret: Secret) {
+  socket = net.listen_udp(options.devices.host, options.devices.port)
+  address = options.supervisors
   has_listened = listener.serve(
     address.host,
     address.port,
@@ -37,6 +49,7 @@ fn serve(address: net.Address, tokens: config.Tokens, secret: Secret) {
     port => Console.line("listening on {address.line_with_port(port)}"),
     connection => supervisors.handle_connection(edit connection, tokens, secret),
     supervisors.send_goodbye,
+    background: () => serve_devices(socket, secret),
   )
   if not has_listened { tasks.quit(1) }
 }
@@ -50,6 +63,6 @@ fn main() {
   secret = signing.read_secret()
   data: Path = options.data?.path() else "data"
   with saved_state.Store = database.open_in(data, saved_state.Options {}) {
-    database.upkeep().run(() => serve(options.supervisors, tokens, secret))
+    database.upkeep().run(() => serve(options, tokens, secret))
   }
 }

@@ -1,5 +1,8 @@
 // Helpers for the tests that run the real main on a simulated network, disk and clock.
-import server/scenarios { write_bytes }
+import codec
+import sha256
+import time
+import server/scenarios { checkpoint, udp_connect_to, write_bytes }
 import ./main
 
 const secret = "the-secret-behind-every-key"
@@ -11,7 +14,14 @@ pub fn with_server(scene: fn()) {
   tokens = "ann@ryde:{token_of("ann")},bo@ryde:{token_of("bo")},cy@dubbo:{token_of("cy")}"
   scenarios.run(
     main.main,
-    settings: ["--supervisors", "127.0.0.1:8090", "TOKENS={tokens}", "SEAT_SECRET={secret}"],
+    settings: [
+      "--devices",
+      "127.0.0.1:8091",
+      "--supervisors",
+      "127.0.0.1:8090",
+      "TOKENS={tokens}",
+      "SEAT_SECRET={secret}",
+    ],
     scene,
   )
 }
@@ -30,4 +40,47 @@ pub fn sign_in(person: Str) {
 pub fn sign_in_again(person: Str) {
   scenarios.close(person)
   sign_in(person)
+}
+
+// ## Exams
+
+pub const exam_start = 1_803_895_200  // 10:00 UTC on the day of a scene, which begins at 09:00.
+
+// Writes a span as supervisors do, from seconds since the exam's start.
+pub fn span(start: Int, end: Int) -> Text {
+  [start, end].map(at => "{time.Timestamp.of(Moment.from_seconds(exam_start + at))}").join("/")
+}
+
+// Sets the clock to that many seconds after the exam's start.
+pub fn set_clock(seconds: Int) {
+  scenarios.move_clock(Duration.from_ms((exam_start + seconds) * 1_000 - checkpoint().at))
+}
+
+pub data Device { seat: Text, key: Text, name: Text = "a" }
+
+// Has Ann add a seat in the maths exam.
+pub fn enroll(room: Str, desk: Str) -> Device {
+  ["OK", seat, key] =
+    ask("ann", "SEAT maths {room} {desk}").words().list()[..] else panic("the seat was refused")
+  udp_connect_to(seat, 8091)
+  Device { seat, key }
+}
+
+pub fn Device.sign(self, message: Str) -> Text {
+  "{message} {codec.hex(sha256.hmac_bytes(@key, message))}"
+}
+
+// The heartbeats begin `start` seconds into the exam.
+pub fn Device.datagram(self, number: Int, start: Int, beats: Str) -> Text {
+  @sign("BEAT {@seat} {@name} {number} {exam_start + start} {beats}")
+}
+
+// Returns the reply, which is empty if there wasn't one.
+pub fn Device.send(self, datagram: [u8]) -> Text {
+  write_bytes(@seat, datagram, 2s).bytes().utf8_lossy()
+}
+
+// Sends heartbeats, and expects them to be acknowledged.
+pub fn Device.report(self, number: Int, start: Int, beats: Str) {
+  expect @send(@datagram(number, start, beats)).starts_with("ACK {@name} {number} ")
 }

@@ -2,6 +2,7 @@
 import codec
 import error
 import keys
+import sha256
 import server/config
 import ./names { SeatCode }
 
@@ -22,4 +23,13 @@ pub type SeatKey { pub readonly digits: Text } where digits.size >= 64
 pub fn Secret.key_of(self, seat: SeatCode) -> SeatKey {
   :ok(bytes) = Keys.sign(@key, "seat {seat}") else fail error.new(503, "can't make a seat's key")
   SeatKey { digits: codec.hex(bytes) }
+}
+
+// Returns the message, a space, and its HMAC-SHA-256 in hex.
+pub fn SeatKey.signed(self, message: Str) -> Text {
+  "{message} {codec.hex(sha256.sign(@digits, message).to_send())}"
+}
+
+pub fn SeatKey.has_signed(self, message: Str, signature: Str) -> Bool {
+  codec.from_hex(signature) is some(tag) and sha256.verify(@digits, message, tag)
 }

@@ -1,17 +1,20 @@
 // The stored data, and the rules that every change to it has to follow.
 import server/saved_state
 import server/store
+import ./evidence { Evidence, Receipt }
+import ./heartbeats { Batch }
 import ./names { Name, SeatCode, Supervisor, Venue }
 import ./policy { Policy }
 import ./rejection { Rejection }
 import ./schedule { Schedule }
+import ./spans { Second }
 
 const max_rooms_per_school = 2_000  // These two cover all of a school's exams.
 const max_seats_per_school = 50_000
 const max_seats_per_venue = 3_000
 
 data Room { schedule: Schedule }
-data Seat {}
+data Seat { evidence: Evidence = Evidence() }
 
 // Every key begins with the school.
 pub type State {
@@ -25,7 +28,15 @@ pub State is store.Tables
 pub const database = saved_state.Database<State>.new()
 
 pub State is saved_state.Stored {
-  fn rules(_before: State, _after: State, edit _tx: saved_state.Tx) {}
+  // This runs after every change, and nothing is saved if a rule is broken.
+  fn rules(before: State, after: State, edit tx: saved_state.Tx) {
+    keeps_evidence = after.seats.all_changes(before.seats, (_, old_seat, new_seat) => {
+      earlier = old_seat else return true
+      (new_seat else Seat {}).evidence.includes(earlier.evidence)
+    })
+
+    tx.guard_rule("no second that was reported is ever forgotten", keeps_evidence)
+  }
 }
 
 // ## Policies
@@ -63,17 +74,26 @@ fn key_of(seat: SeatCode) -> (Name, Name, Name, Name) {
   (seat.venue.school, seat.venue.exam, seat.room, seat.desk)
 }
 
-pub fn State.has_seat(self, seat: SeatCode) -> Bool { @seats.has(key_of(seat)) }
-
 // A seat that's already there stays as it is.
 pub fn State.add_seat(edit self, seat: SeatCode) {
   Venue { school, exam } = seat.venue
   if not @rooms.has((school, exam, seat.room)) { fail Rejection.missing }
-  if @has_seat(seat) { return }
+  if @seats.has(key_of(seat)) { return }
   if @seats.count_under(school) >= max_seats_per_school
       or @seats.count_under((school, exam)) >= max_seats_per_venue {
     fail Rejection.full
   }
 
   @seats.insert(key_of(seat), Seat {})
+}
+
+// Returns none if there's no such seat.
+pub fn State.record(edit self, batch: Batch, now: Second) -> Receipt? {
+  seat = try @seats.get(key_of(batch.seat))
+  var evidence = copy seat.evidence
+  receipt = evidence.record(batch, now)
+
+  // Anyone can replay a datagram, so a repeat mustn't cost a write.
+  if evidence != seat.evidence { @seats.put(key_of(batch.seat), Seat { evidence }) }
+  receipt
 }

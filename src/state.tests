@@ -1,3 +1,4 @@
+import ./evidence { batch_of }
 import ./spans { Span }
 
 const ryde = Venue { school: "ryde", exam: "maths" }
@@ -26,4 +27,22 @@ test "an exam has a quota of seats at each school" {
   expect state.add_seat(SeatCode { venue: ryde, room: "hall", desk: "x" }) fails Rejection.full
   state.add_seat(SeatCode { venue: ryde, room: "hall", desk: "0" })
   state.add_seat(SeatCode { venue: art, room: "hall", desk: "x" })
+}
+
+test "the store refuses a change that forgets evidence" {
+  seat = SeatCode { venue: ryde, room: "hall", desk: "1" }
+  var before = State {}
+  before.set_room(ryde, "hall", an_hour())
+  before.add_seat(seat)
+  expect before.record(batch_of("a 1 100 {each("u10", "f10")}"), now: 110) == :saved
+
+  var after = copy before, tx = saved_state.fake_tx("", Moment.epoch())
+  if each(true, false) {
+    after.seats.remove(key_of(seat))
+  } else {
+    after.seats.put(key_of(seat), Seat {})
+  }
+
+  saved_state.run_rules(before, after, edit tx)
+  expect tx.broken_rule is not none
 }
