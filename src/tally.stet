@@ -1,0 +1,93 @@
+// Sorts each second of a seat's exam by what the evidence says about it.
+import ./evidence { Evidence, grace, overdue_at }
+import ./schedule { Schedule }
+import ./spans { end_of_time, Second, Span, Spans }
+
+pub type Tally {
+  pub readonly due: Spans,       // The seat's working time, as far as it should have been reported.
+  pub readonly usable: Spans,    // A device showed that it was usable.
+  pub readonly lost: Spans,      // A device showed that it was frozen, and none that it was usable.
+  pub readonly unknown: Spans,   // Nothing has been reported.
+  pub readonly offline: Spans,   // It was usable, but the report came late.
+  pub readonly disputed: Spans,  // It was usable, but was also reported as frozen.
+  pub readonly is_over: Bool,    // No more of the seat's working time is to come.
+}
+  // Each second that's due is exactly one of usable, lost and unknown.
+  claim every second: Int {
+    Int(@usable.has(second)) + Int(@lost.has(second)) + Int(@unknown.has(second))
+      == Int(@due.has(second))
+  }
+
+pub spec fn is_scheduled(schedule: Schedule, second: Int) -> Bool {
+  schedule.sitting.has(second) and not schedule.breaks.has(second)
+}
+
+spec fn is_reported(evidence: Evidence, second: Int) -> Bool {
+  evidence.usable.has(second) or evidence.frozen.has(second)
+}
+
+// Returns the scheduled time, up to when the candidate handed in. That's ignored if it was before
+// the exam, as in a practice run, or if a device went on to report more of the exam.
+fn working_time(schedule: Schedule, evidence: Evidence) -> Spans {
+  claim every second: Int {
+    if result.has(second) { is_scheduled(schedule, second) }
+  }
+
+  claim every second: Int {
+    if is_scheduled(schedule, second) and not result.has(second) {
+      not is_reported(evidence, second) and evidence.handed_in is some(end) and second >= end
+    }
+  }
+
+  scheduled = schedule.working_time()
+  handed_in = evidence.handed_in else return scheduled
+  afterward = Spans.of(Span.between(handed_in, end_of_time) else return scheduled)
+  reported = scheduled.intersection(evidence.usable.union(evidence.frozen))
+  stands = not reported.is_empty() and reported.end() <= handed_in
+  if stands { scheduled.without(afterward) } else { scheduled }
+}
+
+pub fn Tally.of(schedule: Schedule, evidence: Evidence, now: Second) -> Tally {
+  // A second is lost exactly when it was exam time, a device was frozen, and none was usable.
+  claim every second: Int {
+    result.lost.has(second)
+      == (is_scheduled(schedule, second)
+        and second < now - grace
+        and evidence.frozen.has(second)
+        and not evidence.usable.has(second))
+  }
+
+  // Only a device's report makes a second usable, and only a hand-in excuses the lack of one.
+  claim every second: Int {
+    result.usable.has(second) == (result.due.has(second) and evidence.usable.has(second))
+  }
+
+  claim every second: Int {
+    result.disputed.has(second) == (result.usable.has(second) and evidence.frozen.has(second))
+  }
+
+  claim every second: Int {
+    if result.due.has(second) { is_scheduled(schedule, second) }
+  }
+
+  claim every second: Int {
+    if is_scheduled(schedule, second) and (result.is_over or second < now - grace) {
+      result.due.has(second)
+        or (evidence.handed_in is some(end) and second >= end and not is_reported(evidence, second))
+    }
+  }
+
+  working = working_time(schedule, evidence)
+  due = working.intersection(overdue_at(now))
+  usable = due.intersection(evidence.usable)
+  not_usable = due.without(evidence.usable)
+  Tally {
+    due,
+    usable,
+    lost: not_usable.intersection(evidence.frozen),
+    unknown: not_usable.without(evidence.frozen),
+    offline: usable.without(evidence.live),
+    disputed: usable.intersection(evidence.frozen),
+    is_over: working.end() <= now - grace,
+  }
+}

@@ -1,0 +1,65 @@
+import ./evidence { batch_of }
+import ./spans { spans_of }
+
+// The sitting is from 100 to 200, with a break from 140 to 160.
+pub fn with_a_break() -> Schedule {
+  Schedule.of(Span { start: 100, end: 200 }, [Span { start: 140, end: 160 }])
+    else panic("it's valid")
+}
+
+// Each datagram arrives as soon as its last second is over.
+pub fn evidence_of(datagrams: [Str]) -> Evidence {
+  var evidence = Evidence()
+  for text in datagrams {
+    batch = batch_of(text)
+    expect evidence.record(batch, now: batch.end) is :saved
+  }
+
+  evidence
+}
+
+fn final_tally(datagrams: [Str]) -> Tally {
+  Tally.of(with_a_break(), evidence_of(datagrams), now: 1_000)
+}
+
+test "working offline loses nothing" {
+  tally = final_tally(["a 1 100 u100"])
+  expect tally.lost.is_empty() and tally.unknown.is_empty()
+  expect tally.offline == spans_of([(100, 140), (160, 170)])
+}
+
+test "freezes that overlap each other, a break or the exam's edges count once" {
+  tally = final_tally(["a 1 90 f20u20f35", "b 1 135 f35u25f20"])
+  expect tally.lost == spans_of([(100, 110), (130, 140), (160, 170), (195, 200)])
+}
+
+test "a second that was usable on any device isn't lost" {
+  tally = final_tally(["a 1 100 f100", "b 1 120 u80"])
+  expect tally.lost == spans_of([(100, 120)])
+  expect tally.disputed.seconds() == 60
+}
+
+test "silence is unknown, and not lost" {
+  tally = final_tally(["a 1 100 u10", "a 9 180 u10"])
+  expect tally.lost.is_empty()
+  expect tally.unknown == spans_of([(110, 140), (160, 180), (190, 200)])
+}
+
+test "a second isn't judged until its report is overdue" {
+  early = Tally.of(with_a_break(), Evidence(), now: 135)
+  expect early.unknown == spans_of([(100, 105)])
+  expect not Tally.of(with_a_break(), Evidence(), now: 229).is_over
+  expect Tally.of(with_a_break(), Evidence(), now: 230).is_over
+}
+
+test "handing in ends a seat's exam" {
+  tally = Tally.of(with_a_break(), evidence_of(["a 1 100 u20 END"]), now: 150)
+  expect tally.is_over and tally.due == spans_of([(100, 120)])
+  expect final_tally(["a 1 100 u20 END", "a 2 300 u10"]).unknown.is_empty()
+}
+
+test "a hand-in doesn't stand if it came before the exam, or the exam was reopened" {
+  expect final_tally(["a 1 {each(50, 90)} u10 END"]).unknown.seconds() == 80
+  expect final_tally(["a 1 100 u20 END", "b 1 130 f10"]).unknown
+    == spans_of([(120, 130), (160, 200)])
+}
