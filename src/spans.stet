@@ -153,6 +153,14 @@ pub spec fn count_before(end: Int, test: fn(Int) -> Bool) -> Int {
   if end <= 0 { 0 } else { count_before(end - 1, test) + Int(test(end - 1)) }
 }
 
+pub proof fn counts_agree(end: Int, first: fn(Int) -> Bool, other: fn(Int) -> Bool) {
+  require every second in 0..end { first(second) == other(second) }
+  decreases end
+  claim count_before(end, first) == count_before(end, other)
+
+  if end > 0 { counts_agree(end - 1, first, other) }
+}
+
 proof fn count_stretch(start: Int, end: Int, is_inside: Bool, test: fn(Int) -> Bool) {
   require 0 <= start <= end, every second in start..end { test(second) == is_inside }
   decreases end - start

@@ -1,0 +1,121 @@
+// Decides what to tell a supervisor about one seat.
+import ./evidence { Evidence, grace }
+import ./policy { Policy }
+import ./schedule { Schedule }
+import ./spans { count_before, end_of_time, Second }
+import ./tally { is_scheduled, Tally }
+
+pub type Verdict =
+  | review      // A person has to decide.
+  | extra       // It lost time, and the policy gives some back.
+  | minor       // It lost less than the policy's threshold.
+  | pending     // It has lost nothing so far, but its exam isn't over.
+  | unaffected  // Its exam is over, and it was shown to be usable throughout.
+
+// Why a seat needs review.
+pub type Concern =
+  | no_evidence  // Nothing was reported for any of its exam.
+  | gaps         // Nothing was reported for some of it.
+  | conflict     // A second was reported as both usable and frozen.
+  | clock        // A heartbeat came from the future, so its device's clock can't be trusted.
+  | overflow     // A heartbeat was refused for lack of room.
+  | over_cap     // It earned more than the policy's cap.
+
+pub type Assessment {
+  pub readonly tally: Tally,
+  pub readonly lost_seconds: Int,
+  pub readonly minutes: Int,  // In a review, this is for the loss that's been shown so far.
+  pub readonly concerns: List<Concern>,
+  pub readonly verdict: Verdict,
+}
+
+spec fn was_lost(schedule: Schedule, evidence: Evidence, now: Int, second: Int) -> Bool {
+  is_scheduled(schedule, second)
+    and second < now - grace
+    and evidence.frozen.has(second)
+    and not evidence.usable.has(second)
+}
+
+// Whether the second was exam time for this candidate, who hadn't yet handed in.
+spec fn was_at_work(schedule: Schedule, evidence: Evidence, second: Int) -> Bool {
+  is_scheduled(schedule, second) and not (evidence.handed_in is some(end) and second >= end)
+}
+
+pub fn assess(schedule: Schedule, evidence: Evidence, policy: Policy, now: Second) -> Assessment {
+  // **Counting.** The loss is what you'd get by looking at each second once.
+  claim result.lost_seconds
+    == count_before(end_of_time, second => was_lost(schedule, evidence, now, second))
+  claim result.minutes == min(policy.minutes_earned(result.lost_seconds), policy.cap)
+
+  // **Working offline.** A device that was usable throughout earns nothing.
+  claim if every second: Int {
+    if is_scheduled(schedule, second) { evidence.usable.has(second) }
+  } {
+    result.minutes == 0
+  }
+
+  // **Silence.** One overdue second with no evidence is enough for a review.
+  claim every second: Int {
+    if was_at_work(schedule, evidence, second) and second < now - grace {
+      evidence.usable.has(second) or evidence.frozen.has(second) or result.verdict is :review
+    }
+  }
+
+  // **Unaffected** takes evidence for every second, and none against.
+  claim if result.verdict is :unaffected {
+    every second: Int {
+      if was_at_work(schedule, evidence, second) { evidence.usable.has(second) }
+    }
+      and every second: Int {
+        not (is_scheduled(schedule, second) and evidence.frozen.has(second))
+      }
+      and any second: Int {
+        is_scheduled(schedule, second) and evidence.usable.has(second)
+      }
+  }
+
+  // **Shortchanging.** A loss that reaches the threshold is given back in full, or reviewed.
+  claim result.lost_seconds < policy.threshold
+    or result.minutes * 60 >= result.lost_seconds
+    or result.verdict is :review
+
+  tally = Tally.of(schedule, evidence, now)
+  lost_seconds = tally.lost.seconds()
+  proof spans.counts_agree(
+    end_of_time,
+    second => tally.lost.has(second),
+    second => was_lost(schedule, evidence, now, second),
+  )
+  earned = policy.minutes_earned(lost_seconds)
+
+  spec last_usable = tally.usable.end() - 1
+  prove if not tally.usable.is_empty() {
+    is_scheduled(schedule, last_usable) and evidence.usable.has(last_usable)
+  }
+
+  var concerns = List<Concern>()
+  has_begun = tally.is_over or not tally.due.is_empty()
+  if has_begun and tally.usable.is_empty() and tally.lost.is_empty() {
+    concerns.push(:no_evidence)
+  } else if not tally.unknown.is_empty() {
+    concerns.push(:gaps)
+  }
+
+  if not tally.disputed.is_empty() { concerns.push(:conflict) }
+
+  // A device that set its clock right before the exam has done no harm.
+  if evidence.last_early is some(at) and at >= schedule.sitting.start { concerns.push(:clock) }
+  if evidence.has_overflowed { concerns.push(:overflow) }
+  if earned > policy.cap { concerns.push(:over_cap) }
+
+  verdict = decide(not concerns.is_empty(), earned > 0, lost_seconds > 0, tally.is_over)
+  Assessment { tally, lost_seconds, minutes: min(earned, policy.cap), concerns, verdict }
+}
+
+table decide(has_concerns: Bool, has_earned: Bool, has_lost: Bool, is_over: Bool) -> Verdict {
+  true | _    | _    | _     => :review
+  _    | true | _    | _     => :extra
+  _    | _    | true | _     => :minor
+  _    | _    | _    | false => :pending
+  _    | _    | _    | true  => :unaffected
+}
