@@ -8,7 +8,12 @@ import ./spans { Span }
 
 pub type Request = query(Query) | command(Command)
 
-pub type Query = policy | rooms(exam: Name)
+pub type Query =
+  | policy
+  | rooms(exam: Name)
+  | report(exam: Name)
+  | review(exam: Name)
+  | timeline(exam: Name, room: Name, desk: Name)
 
 pub type Command =
   | set_policy(Policy)
@@ -26,9 +31,17 @@ pub fn parse(line: [u8]) -> Request {
     ["ROOMS", exam] => :query(:rooms(parse_name(exam)))
     ["SEAT", exam, room, desk] =>
       :command(:add_seat(parse_name(exam), parse_name(room), parse_name(desk)))
-    ["POLICY" | "ROOM" | "ROOMS" | "SEAT", ..] => fail Rejection.args
+    ["REPORT", exam] => :query(:report(parse_name(exam)))
+    ["REVIEW", exam] => :query(:review(parse_name(exam)))
+    ["TIMELINE", exam, room, desk] =>
+      :query(:timeline(parse_name(exam), parse_name(room), parse_name(desk)))
+    [word, ..] if is_command(word) => fail Rejection.args
     else => fail Rejection.unknown
   }
+}
+
+fn is_command(word: Str) -> Bool {
+  word is "POLICY" | "ROOM" | "ROOMS" | "SEAT" | "REPORT" | "REVIEW" | "TIMELINE"
 }
 
 fn parse_policy(threshold: Str, step: Str, cap: Str) -> Policy {

@@ -61,6 +61,10 @@ pub fn State.set_room(edit self, venue: Venue, room: Name, schedule: Schedule) {
   @rooms.put(key, Room { schedule })
 }
 
+pub fn State.schedule_of(self, venue: Venue, room: Name) -> Schedule {
+  @rooms.get((venue.school, venue.exam, room))?.schedule else fail Rejection.missing
+}
+
 // Returns each room's name and schedule, in the order of their names.
 pub fn State.schedules(self, venue: Venue) -> List<(Name, Schedule)> {
   rooms = @rooms.all().under((venue.school, venue.exam)).to_list()
@@ -72,6 +76,16 @@ pub fn State.schedules(self, venue: Venue) -> List<(Name, Schedule)> {
 
 fn key_of(seat: SeatCode) -> (Name, Name, Name, Name) {
   (seat.venue.school, seat.venue.exam, seat.room, seat.desk)
+}
+
+pub fn State.evidence_of(self, seat: SeatCode) -> Evidence {
+  @seats.get(key_of(seat))?.evidence else fail Rejection.missing
+}
+
+// Returns a room's seats, in the order of their desks' names.
+pub fn State.seats_in(self, venue: Venue, room: Name) -> List<SeatCode> {
+  keys = @seats.all().under((venue.school, venue.exam, room)).keys()
+  keys.map(key => SeatCode { venue, room, desk: key.3 })
 }
 
 // A seat that's already there stays as it is.

@@ -1,4 +1,5 @@
 // Handles one supervisor's connection. A write gets its reply only once it's on disk.
+import cores
 import error
 import net
 import server/auth_throttle
@@ -8,9 +9,10 @@ import server/rules
 import ./names { SeatCode, Supervisor }
 import ./queries
 import ./rejection { Rejection }
-import ./requests { Command }
+import ./requests { Command, Query }
 import ./signing { Secret }
 import ./state { database }
+import ./wall_clock
 
 const max_line_size = 2_048
 
@@ -76,9 +78,16 @@ fn authenticate(edit connection: listener.Connection, tokens: config.Tokens) -> 
 
 fn respond(supervisor: Supervisor, line: [u8], secret: Secret) -> Text {
   match requests.parse(line) {
-    :query(query) => queries.answer(database.state(), supervisor, query)
+    :query(query) => answer(supervisor, query)
     :command(command) => carry_out(supervisor, command, secret)
   }
+}
+
+// Works from a snapshot, and lets heartbeats in meanwhile.
+fn answer(supervisor: Supervisor, query: Query) -> Text {
+  (state, now) = (database.state(), wall_clock.now())
+  cores.compute(() => queries.answer(state, supervisor, query, now))
+    else fail error.new(503, "the request was canceled")
 }
 
 fn carry_out(supervisor: Supervisor, command: Command, secret: Secret) -> Text {

@@ -1,0 +1,105 @@
+// Whole exams, as devices and supervisors see them.
+import tasks
+import server/scenarios { power_loss, start }
+import ./scenes { Device, ask, enroll, set_clock, sign_in, sign_in_again, span, with_server }
+
+with scenarios
+
+// Ann's hall has a ten-minute exam, with a break for its sixth minute.
+fn with_hall(scene: fn()) {
+  with_server(() => {
+    sign_in("ann")
+    expect ask("ann", "ROOM maths hall {span(0, 600)} {span(300, 360)}") == "OK"
+    scene()
+  })
+}
+
+test "in one outage, a frozen seat earns time, an offline one doesn't, and a silent one is reviewed" {
+  with_hall(() => {
+    devices = ["1", "2", "3"].map(desk => enroll("hall", desk))
+    set_clock(20)
+    for device in devices { device.report(1, 0, "u10 u10") }
+
+    set_clock(500)
+    expect ask("ann", "REVIEW maths").starts_with("OK 3\n")
+
+    devices[0].report(3, 20, "f400 u80 END")
+    devices[1].report(3, 20, "u400 u80 END")
+    devices[2].report(5, 480, "u20 END")
+    set_clock(530)
+    silent = "hall 3 review minutes=0 lost=0 offline=0 unknown=400 missing_reports=2 why=gaps"
+    expect ask("ann", "REPORT maths") == """
+      OK 3
+      hall 1 extra minutes=6 lost=340 offline=50 unknown=0 missing_reports=0
+      hall 2 unaffected minutes=0 lost=0 offline=390 unknown=0 missing_reports=0
+      {silent}
+      """
+    expect ask("ann", "REVIEW maths") == "OK 1\n{silent}"
+    expect ask("ann", "TIMELINE maths hall 1") == """
+      OK 3
+      {span(20, 300)} lost seconds=280
+      {span(360, 420)} lost seconds=60
+      {span(420, 470)} offline seconds=50
+      """
+  })
+}
+
+test "two supervisors read the same loss under their own policies, and another school can't" {
+  with_hall(() => {
+    set_clock(700)
+    enroll("hall", "1").report(1, 0, "f70 u530")
+    for person in ["bo", "cy"] { sign_in(person) }
+    expect ask("bo", "POLICY 30 5 20") == "OK"
+    expect ask("ann", "REPORT maths").contains("hall 1 extra minutes=2 lost=70 ")
+    expect ask("bo", "REPORT maths").contains("hall 1 extra minutes=5 lost=70 ")
+    for request in ["REPORT maths", "REVIEW maths", "TIMELINE maths hall 1"] {
+      expect ask("cy", request) == "ERR missing"
+    }
+  })
+}
+
+test "a new schedule, or adding the seat again, keeps what was reported" {
+  with_hall(() => {
+    set_clock(800)
+    enroll("hall", "1").report(1, 0, "u290 f20 u290 f30 u70")
+    expect ask("ann", "REPORT maths").contains(" lost=10 ")
+
+    _ = enroll("hall", "1")
+    expect ask("ann", "ROOM maths hall {span(100, 700)}") == "OK"
+    expect ask("ann", "REPORT maths").contains(" lost=50 ")
+  })
+}
+
+test "heartbeats for one seat that arrive together all count, and each counts once" {
+  with_hall(() => {
+    device = enroll("hall", "1")
+    set_clock(700)
+    simulate(only: [], () => tasks.map_index(4, i => {
+      scenarios.udp_connect_to("path-{i}", 8091)
+      datagram = device.datagram(1 + i % 3, 10 * (i % 3), "f10")
+      expect scenarios.write_bytes("path-{i}", datagram, 2s).bytes().starts_with("ACK")
+    }))
+
+    expect ask("ann", "TIMELINE maths hall 1").contains("{span(0, 30)} lost")
+  })
+}
+
+// The copy changes nothing if it comes second, and still mustn't be acknowledged before the first
+// is on disk.
+test "whatever fails, a heartbeat is kept if it or its copy was acknowledged" {
+  with_hall(() => {
+    datagram = enroll("hall", "1").datagram(1, 0, "f60")
+    set_clock(700)
+    replies = simulate(() => tasks.map(["first", "copy"], path => {
+      scenarios.udp_connect_to(path, 8091)
+      scenarios.write_bytes(path, datagram, 2s).bytes()
+    }))
+
+    power_loss()
+    start([])
+    sign_in_again("ann")
+    report = ask("ann", "REPORT maths")
+    was_acknowledged = replies.any(reply => reply.starts_with("ACK"))
+    expect report.contains(" lost=60 ") or (report.contains("no_evidence") and not was_acknowledged)
+  })
+}
