@@ -44,6 +44,36 @@ test "in one outage, a frozen seat earns time, an offline one doesn't, and a sil
   })
 }
 
+test "a school's outage shows while it's silent, and stays once the devices have filled it in" {
+  with_hall(() => {
+    expect ask("ann", "ROOM maths lab {span(0, 600)}") == "OK"
+    devices = ["hall", "lab"].flat_map(room => ["1", "2"].map(desk => enroll(room, desk)))
+    set_clock(20)
+    for device in devices { device.report(1, 0, "u10 u10") }
+
+    set_clock(130)
+    expect ask("ann", "DISRUPTIONS maths") == """
+      OK 3
+      {span(20, 100)} school rooms=2 seats=4 frozen=0 silent=4 offline=0
+      {span(20, 100)} room hall seats=2 frozen=0 silent=2 offline=0
+      {span(20, 100)} room lab seats=2 frozen=0 silent=2 offline=0
+      """
+
+    set_clock(130)
+    for at, device in devices {
+      device.report(3, 20, if at == 0 { "f80 u30" } else { "u80 u30" })
+    }
+
+    set_clock(160)
+    expect ask("ann", "DISRUPTIONS maths") == """
+      OK 3
+      {span(20, 100)} school rooms=2 seats=4 frozen=1 silent=0 offline=3
+      {span(20, 100)} room hall seats=2 frozen=1 silent=0 offline=1
+      {span(20, 100)} room lab seats=2 frozen=0 silent=0 offline=2
+      """
+  })
+}
+
 test "two supervisors read the same loss under their own policies, and another school can't" {
   with_hall(() => {
     set_clock(700)
@@ -52,7 +82,7 @@ test "two supervisors read the same loss under their own policies, and another s
     expect ask("bo", "POLICY 30 5 20") == "OK"
     expect ask("ann", "REPORT maths").contains("hall 1 extra minutes=2 lost=70 ")
     expect ask("bo", "REPORT maths").contains("hall 1 extra minutes=5 lost=70 ")
-    for request in ["REPORT maths", "REVIEW maths", "TIMELINE maths hall 1"] {
+    for request in ["REPORT maths", "REVIEW maths", "DISRUPTIONS maths", "TIMELINE maths hall 1"] {
       expect ask("cy", request) == "ERR missing"
     }
   })

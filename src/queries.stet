@@ -1,8 +1,9 @@
 // The requests that only read.
 import time
 import ./assessment { assess, Assessment, Verdict }
+import ./disruptions { Disruption, Room }
 import ./evidence { Evidence }
-import ./names { Name, SeatCode, Supervisor }
+import ./names { Name, SeatCode, Supervisor, Venue }
 import ./requests { Query }
 import ./schedule { Schedule }
 import ./spans { Second, Span }
@@ -23,6 +24,10 @@ pub fn answer(state: State, supervisor: Supervisor, query: Query, now: Second) -
     :report(exam) => listing(seat_lines(state, supervisor, exam, now, _ => true))
     :review(exam) =>
       listing(seat_lines(state, supervisor, exam, now, verdict => verdict is :review))
+    :disruptions(exam) => {
+      found = disruptions.find(tally_rooms(state, supervisor.venue(exam), now))
+      listing(found.map(disruption => disruption_line(disruption)))
+    }
     :timeline(exam, room, desk) => {
       seat = SeatCode { venue: supervisor.venue(exam), room, desk }
       listing(timeline(Tally.of(state.schedule_of(seat.venue, room), state.evidence_of(seat), now)))
@@ -72,6 +77,25 @@ fn seat_line(seat: SeatCode, evidence: Evidence, assessment: Assessment) -> Text
   }
 
   line
+}
+
+fn tally_rooms(state: State, venue: Venue, now: Second) -> List<Room> {
+  state.schedules(venue).map(((name, schedule)) => Room {
+    name,
+    seats: state.seats_in(venue, name)
+      .map(seat => Tally.of(schedule, state.evidence_of(seat), now)),
+  })
+}
+
+fn disruption_line(disruption: Disruption) -> Text {
+  Disruption { scope, span, toll } = disruption
+  place: Text = match scope {
+    :school(rooms) => "school rooms={rooms}"
+    :room(name) => "room {name}"
+  }
+
+  counts = "seats={toll.seats} frozen={toll.frozen} silent={toll.silent} offline={toll.offline}"
+  "{span_text(span)} {place} {counts}"
 }
 
 // Lists the times that a reviewer would ask about, in order.

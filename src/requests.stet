@@ -13,6 +13,7 @@ pub type Query =
   | rooms(exam: Name)
   | report(exam: Name)
   | review(exam: Name)
+  | disruptions(exam: Name)
   | timeline(exam: Name, room: Name, desk: Name)
 
 pub type Command =
@@ -33,6 +34,7 @@ pub fn parse(line: [u8]) -> Request {
       :command(:add_seat(parse_name(exam), parse_name(room), parse_name(desk)))
     ["REPORT", exam] => :query(:report(parse_name(exam)))
     ["REVIEW", exam] => :query(:review(parse_name(exam)))
+    ["DISRUPTIONS", exam] => :query(:disruptions(parse_name(exam)))
     ["TIMELINE", exam, room, desk] =>
       :query(:timeline(parse_name(exam), parse_name(room), parse_name(desk)))
     [word, ..] if is_command(word) => fail Rejection.args
@@ -41,7 +43,7 @@ pub fn parse(line: [u8]) -> Request {
 }
 
 fn is_command(word: Str) -> Bool {
-  word is "POLICY" | "ROOM" | "ROOMS" | "SEAT" | "REPORT" | "REVIEW" | "TIMELINE"
+  word is "POLICY" | "ROOM" | "ROOMS" | "SEAT" | "REPORT" | "REVIEW" | "DISRUPTIONS" | "TIMELINE"
 }
 
 fn parse_policy(threshold: Str, step: Str, cap: Str) -> Policy {

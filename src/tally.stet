@@ -91,3 +91,6 @@ pub fn Tally.of(schedule: Schedule, evidence: Evidence, now: Second) -> Tally {
     is_over: working.end() <= now - grace,
   }
 }
+
+// Returns the seconds that weren't reported as usable in good time.
+pub fn Tally.interrupted(self) -> Spans { @lost.union(@unknown).union(@offline) }
