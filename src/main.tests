@@ -100,6 +100,38 @@ test "a new schedule, or adding the seat again, keeps what was reported" {
   })
 }
 
+test "a seat that was removed in error can be added again, and its device then fills it in" {
+  with_hall(() => {
+    device = enroll("hall", "1")
+    set_clock(700)
+    sign_in("cy")
+    expect ask("cy", "UNSEAT maths hall 1") == "ERR missing"
+    expect ask("ann", "UNSEAT maths hall 1") == "OK"
+    expect ask("ann", "REPORT maths") == "OK 0"
+    expect device.send(device.datagram(1, 0, "f600")) == ""
+
+    expect enroll("hall", "1") == device
+    device.report(1, 0, "f600")
+    expect ask("ann", "UNSEAT maths hall 1") == "ERR in_use"
+    expect ask("ann", "REPORT maths").contains(" lost=540 ")
+  })
+}
+
+test "if a seat is removed as its first heartbeat arrives, only one of them succeeds" {
+  with_hall(() => {
+    device = enroll("hall", "1")
+    set_clock(700)
+    (receipt, reply) = simulate(
+      only: [],
+      () => tasks.all(
+        () => device.send(device.datagram(1, 0, "f60")),
+        () => ask("ann", "UNSEAT maths hall 1"),
+      ),
+    )
+    expect reply == if receipt.starts_with("ACK") { "ERR in_use" } else { "OK" }
+  })
+}
+
 test "heartbeats for one seat that arrive together all count, and each counts once" {
   with_hall(() => {
     device = enroll("hall", "1")

@@ -5,3 +5,4 @@ pub type Rejection =
   | bad      // An argument is malformed or out of range.
   | missing  // The school has no such exam, room or seat.
   | full     // The school has used up a quota.
+  | in_use   // The seat can't be removed, because a device has reported for it.

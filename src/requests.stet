@@ -20,6 +20,7 @@ pub type Command =
   | set_policy(Policy)
   | set_room(exam: Name, room: Name, schedule: Schedule)
   | add_seat(exam: Name, room: Name, desk: Name)
+  | remove_seat(exam: Name, room: Name, desk: Name)
 
 pub fn parse(line: [u8]) -> Request {
   text = line.utf8() else fail Rejection.unknown
@@ -32,6 +33,8 @@ pub fn parse(line: [u8]) -> Request {
     ["ROOMS", exam] => :query(:rooms(parse_name(exam)))
     ["SEAT", exam, room, desk] =>
       :command(:add_seat(parse_name(exam), parse_name(room), parse_name(desk)))
+    ["UNSEAT", exam, room, desk] =>
+      :command(:remove_seat(parse_name(exam), parse_name(room), parse_name(desk)))
     ["REPORT", exam] => :query(:report(parse_name(exam)))
     ["REVIEW", exam] => :query(:review(parse_name(exam)))
     ["DISRUPTIONS", exam] => :query(:disruptions(parse_name(exam)))
@@ -43,7 +46,8 @@ pub fn parse(line: [u8]) -> Request {
 }
 
 fn is_command(word: Str) -> Bool {
-  word is "POLICY" | "ROOM" | "ROOMS" | "SEAT" | "REPORT" | "REVIEW" | "DISRUPTIONS" | "TIMELINE"
+  word is "POLICY" | "ROOM" | "ROOMS" | "SEAT" | "UNSEAT" | "REPORT" | "REVIEW" | "DISRUPTIONS"
+    | "TIMELINE"
 }
 
 fn parse_policy(threshold: Str, step: Str, cap: Str) -> Policy {

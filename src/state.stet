@@ -101,6 +101,12 @@ pub fn State.add_seat(edit self, seat: SeatCode) {
   @seats.insert(key_of(seat), Seat {})
 }
 
+// This is for an absent candidate, or a seat that was added by mistake.
+pub fn State.remove_seat(edit self, seat: SeatCode) {
+  if @evidence_of(seat) != Evidence() { fail Rejection.in_use }
+  @seats.remove(key_of(seat))
+}
+
 // Returns none if there's no such seat.
 pub fn State.record(edit self, batch: Batch, now: Second) -> Receipt? {
   seat = try @seats.get(key_of(batch.seat))

@@ -106,5 +106,10 @@ fn carry_out(supervisor: Supervisor, command: Command, secret: Secret) -> Text {
       database.change(rules.no_caller(), (state, _) => state.add_seat(seat))
       "OK {seat} {secret.key_of(seat).digits}"
     }
+    :remove_seat(exam, room, desk) => {
+      seat = SeatCode { venue: supervisor.venue(exam), room, desk }
+      database.change(rules.no_caller(), (state, _) => state.remove_seat(seat))
+      "OK"
+    }
   }
 }
