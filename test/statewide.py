@@ -1,0 +1,155 @@
+#!/usr/bin/env python3
+"""Runs the built server on real sockets, through an outage at many schools and at the quotas.
+
+SCHOOLS sets the size of the state, at 200 seats a school.
+"""
+import contextlib
+import hmac
+import os
+import socket
+import subprocess
+import time
+from concurrent.futures import ThreadPoolExecutor
+
+ADDRESS = ("127.0.0.1", int(os.environ["PORT"]))
+SCHOOLS = [f"school-{n}" for n in range(int(os.environ.get("SCHOOLS", 25)))]
+START = int(time.time()) - 4 * 3600  # The exams last three hours, and are over.
+LENGTH = 3 * 3600
+
+
+def token_of(school):
+    return f"a-long-token-for-{school}"
+
+
+def span(start, end):
+    return "/".join(time.strftime("%Y-%m-%dT%H:%M:%SZ", time.gmtime(START + at)) for at in (start, end))
+
+
+@contextlib.contextmanager
+def timed(what):
+    began = time.monotonic()
+    yield
+    print(f"{what}: {time.monotonic() - began:.2f} s", flush=True)
+
+
+@contextlib.contextmanager
+def running_server():
+    address = "%s:%d" % ADDRESS
+    tokens = ",".join(f"ann@{school}:{token_of(school)}" for school in SCHOOLS)
+    server = subprocess.Popen(
+        [os.environ["PROGRAM"], "--devices", address, "--supervisors", address],
+        env={**os.environ, "TOKENS": tokens, "SEAT_SECRET": "the-secret-behind-every-key"},
+        stdout=subprocess.PIPE,
+    )
+    try:
+        assert server.stdout.readline().startswith(b"listening")
+        yield server
+    finally:
+        server.kill()
+        server.wait()
+
+
+class Supervisor:
+    def __init__(self, school):
+        self.stream = socket.create_connection(ADDRESS, timeout=120).makefile("rw")
+        self.ask(f"AUTH {token_of(school)}")
+
+    def ask(self, line):
+        print(line, file=self.stream, flush=True)
+        status, *words = self.stream.readline().split()
+        assert status == "OK", (line, words)
+        return words
+
+    def listing(self, line):
+        return [self.stream.readline().strip() for _ in range(int(self.ask(line)[0]))]
+
+    def enroll(self, exam, rooms, desks):
+        """Returns each seat's code and key."""
+        seats = []
+        for room in range(rooms):
+            self.ask(f"ROOM {exam} {room} {span(0, LENGTH)} {span(3600, 4200)}")
+            seats += [self.ask(f"SEAT {exam} {room} {desk}") for desk in range(desks)]
+        return seats
+
+
+def signed(key, message):
+    return f"{message} {hmac.new(key.encode(), message.encode(), 'sha256').hexdigest()}".encode()
+
+
+def deliver(reports):
+    """Sends each (seat, number, start, beats) until it's acknowledged, 500 at a time."""
+    unsent = list(enumerate(reports))
+    waiting = {}
+    deadline = time.monotonic() + 240
+    with socket.socket(type=socket.SOCK_DGRAM) as link:
+        link.setsockopt(socket.SOL_SOCKET, socket.SO_RCVBUF, 1 << 20)
+        link.connect(ADDRESS)
+        link.settimeout(1)
+        while unsent or waiting:
+            assert time.monotonic() < deadline, "some heartbeats were never acknowledged"
+            while unsent and len(waiting) < 500:
+                # All the seats share this socket, so the device's name tells their receipts apart.
+                device, ((code, key), number, start, beats) = unsent.pop()
+                datagram = signed(key, f"BEAT {code} {device} {number} {START + start} {beats}")
+                waiting[device] = (key, datagram)
+                link.send(datagram)
+            try:
+                receipt = link.recv(200)
+            except TimeoutError:
+                for _, datagram in waiting.values():
+                    link.send(datagram)
+                continue
+            word, device, *_ = receipt.split()
+            assert word == b"ACK", receipt
+            if sent := waiting.pop(int(device), None):
+                assert receipt == signed(sent[0], receipt[:-65].decode())
+                assert len(receipt) <= len(sent[1])
+
+
+def sit_statewide_exam():
+    """For 15 minutes, of which 5 are in the break, a third of the seats freeze and a third are silent."""
+    with timed(f"adding {200 * len(SCHOOLS)} seats"), ThreadPoolExecutor(50) as pool:
+        schools = list(pool.map(lambda school: Supervisor(school).enroll("maths", 8, 25), SCHOOLS))
+    seats = [(desk % 3, seat) for school in schools for desk, seat in enumerate(school)]
+    with timed("a datagram from each"):
+        deliver((seat, 1, 0, "u3000") for _, seat in seats)
+    with timed("another from each"):
+        rest = [(2, 3000, "f900 u6900"), (2, 3000, "u900 u6900"), (3, 3900, "u6900")]
+        deliver((seat, *rest[kind]) for kind, seat in seats)
+
+
+def check_statewide_exam():
+    for school in SCHOOLS:
+        supervisor = Supervisor(school)
+        report = "\n".join(supervisor.listing("REPORT maths"))
+        assert report.count("extra minutes=10 lost=600 offline=9600 unknown=0 missing_reports=0") == 67
+        assert report.count("unaffected minutes=0 lost=0 offline=10200 unknown=0 missing_reports=0") == 67
+        assert report.count("review minutes=0 lost=0 offline=9600 unknown=600 missing_reports=1") == 66
+
+
+def sit_largest_exam(stuttering_seats):
+    """A school has all the seats that it may, and some have nearly all the spans that they may."""
+    supervisor = Supervisor(SCHOOLS[0])
+    seats = supervisor.enroll("largest", 100, 30)
+    with timed(f"filling {stuttering_seats} seats with spans"):
+        for part in range(6):
+            deliver((seat, 1 + part, 4200 + 996 * part, "u2f2" * 249) for seat in seats[:stuttering_seats])
+    with timed("the largest report"):
+        report = supervisor.listing("REPORT largest")
+    assert len(report) == 3000
+    assert sum(" lost=2988 " in line for line in report) == stuttering_seats
+    with timed("its disruptions"):
+        assert len(supervisor.listing("DISRUPTIONS largest")) == 2 * 101
+    assert len(supervisor.listing("REVIEW largest")) == 3000
+    assert len(supervisor.listing("TIMELINE largest 0 0")) == 2 * 6 * 249 + 2
+
+
+with running_server():
+    sit_statewide_exam()
+    sit_largest_exam(int(os.environ.get("STUTTERING", 100)))
+
+# The first server was killed, so this one has only what was on disk.
+with timed("restarting, and reading each school's report"), running_server() as server:
+    check_statewide_exam()
+    server.terminate()
+    assert server.wait(10) == 0
