@@ -15,6 +15,10 @@ const max_datagram_size = 1_200
 // More than this wait in the socket's buffer, or are dropped and sent again.
 const max_datagrams_at_once = 2_000
 
+// A device needs one datagram in ten seconds. This keeps a runaway one, or someone who replays it,
+// from holding up the store for every other seat.
+const seat_pace = rate.Rate { name: "seat_pace", n: 5, burst: 100, max_keys: 1_000_000 }
+
 // A full disk fails every heartbeat, and there may be thousands each second.
 const failure_logs = rate.Rate { name: "failure_logs", n: 1 }
 
@@ -54,6 +58,7 @@ fn handle_datagram(socket: net.Socket, datagram: Datagram, secret: Secret) {
   batch = heartbeats.parse(message) else return
   key = secret.key_of(batch.seat)
   if not key.has_signed(message, signature) { return }
+  if not rate.spend(seat_pace, "{batch.seat}", 1) { return }
 
   receipt = record(batch) else return
   numbers = batch.numbers

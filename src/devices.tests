@@ -67,3 +67,19 @@ test "a heartbeat that can't be saved isn't acknowledged" {
     device.report(1, 0, "u10")
   })
 }
+
+test "a device that floods the server is slowed, and its neighbor isn't" {
+  with_device(device => {
+    neighbor = enroll("hall", "2")
+    replies = tasks.map_index(110, i => {
+      scenarios.udp_connect_to("path-{i}", 8091)
+      scenarios.write_bytes("path-{i}", device.datagram(1, 0, "u10"), 100ms).bytes()
+    })
+
+    expect replies.count(reply => not reply.is_empty()) == 100
+    neighbor.report(1, 0, "u10")
+
+    scenarios.wait(1s)
+    device.report(2, 10, "u10")
+  })
+}
