@@ -79,6 +79,17 @@ pub fn assess(schedule: Schedule, evidence: Evidence, policy: Policy, now: Secon
     or result.minutes * 60 >= result.lost_seconds
     or result.verdict is :review
 
+  // **Needless review.** An exam that's fully and consistently reported has no gaps or conflicts.
+  spec is_accounted_for = every second: Int {
+    if is_scheduled(schedule, second) { evidence.usable.has(second) != evidence.frozen.has(second) }
+  }
+
+  claim if is_accounted_for {
+    not result.concerns.has(:gaps) and not result.concerns.has(:conflict)
+  }
+
+  claim (result.verdict is :review) == not result.concerns.is_empty()
+
   tally = Tally.of(schedule, evidence, now)
   lost_seconds = tally.lost.seconds()
   proof spans.counts_agree(
@@ -91,6 +102,20 @@ pub fn assess(schedule: Schedule, evidence: Evidence, policy: Policy, now: Secon
   spec last_usable = tally.usable.end() - 1
   prove if not tally.usable.is_empty() {
     is_scheduled(schedule, last_usable) and evidence.usable.has(last_usable)
+  }
+
+  spec last_unknown = tally.unknown.end() - 1
+  spec last_disputed = tally.disputed.end() - 1
+  prove if not tally.unknown.is_empty() {
+    is_scheduled(schedule, last_unknown)
+      and not evidence.usable.has(last_unknown)
+      and not evidence.frozen.has(last_unknown)
+  }
+
+  prove if not tally.disputed.is_empty() {
+    is_scheduled(schedule, last_disputed)
+      and evidence.usable.has(last_disputed)
+      and evidence.frozen.has(last_disputed)
   }
 
   var concerns = List<Concern>()

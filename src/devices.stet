@@ -4,6 +4,7 @@ import net
 import tasks
 import server/rate
 import server/rules
+import server/saved_state
 import ./evidence { Receipt }
 import ./heartbeats { Batch }
 import ./signing { Secret }
@@ -68,6 +69,8 @@ fn handle_datagram(socket: net.Socket, datagram: Datagram, secret: Secret) {
 
 // Returns none if there's no such seat.
 fn record(batch: Batch) -> Receipt? {
+  claim if succeeds { saved_state.Database.change returned _ }
+
   arrival = wall_clock.now()
   database.change(rules.no_caller(), (state, _) => state.record(batch, arrival))
 }

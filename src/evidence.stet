@@ -45,6 +45,10 @@ pub fn Evidence.record(edit self, batch: Batch, now: Second) -> Receipt {
       == ((old @frozen).has(second) or (result is :saved and batch.frozen.has(second)))
   }
 
+  // A hand-in excuses the silence after it, so it comes only from a device.
+  claim @handed_in == old @handed_in
+    or (result is :saved and batch.is_final and @handed_in == batch.end)
+
   // A refusal leaves a mark, which sends the seat to review.
   claim (result is :early) == (batch.end > now + grace)
   claim if result is :early { @last_early is some(second) and second >= now }
