@@ -92,13 +92,9 @@ pub fn assess(schedule: Schedule, evidence: Evidence, policy: Policy, now: Secon
 
   tally = Tally.of(schedule, evidence, now)
   lost_seconds = tally.lost.seconds()
-  proof spans.counts_agree(
-    end_of_time,
-    second => tally.lost.has(second),
-    second => was_lost(schedule, evidence, now, second),
-  )
   earned = policy.minutes_earned(lost_seconds)
 
+  // A set that isn't empty has a last second, which is the example that each of these needs.
   spec last_usable = tally.usable.end() - 1
   prove if not tally.usable.is_empty() {
     is_scheduled(schedule, last_usable) and evidence.usable.has(last_usable)

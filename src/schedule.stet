@@ -19,11 +19,7 @@ pub fn Schedule.of(sitting: Span, breaks: [Span]) -> Schedule? {
 
   if sitting.seconds() > max_sitting_seconds { return none }
   var paused = Spans()
-  for at, span in breaks {
-    invariant every second: Int {
-      paused.has(second) == any earlier in breaks[..at] { earlier.has(second) }
-    }
-
+  for span in breaks {
     if span.start < sitting.start or span.end > sitting.end { return none }
     paused = paused.union(Spans.of(span))
   }

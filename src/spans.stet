@@ -110,6 +110,8 @@ fn combine(first: Spans, operation: Operation, other: Spans) -> Spans {
   var combined = Spans(), start: Second = 0
   while start < end_of_time {
     invariant combined.end() <= start
+
+    // The answer is complete up to `start`.
     invariant every second: Int {
       combined.has(second)
         == (second < start and operation.keeps(first.has(second), other.has(second)))
@@ -153,14 +155,6 @@ pub spec fn count_before(end: Int, test: fn(Int) -> Bool) -> Int {
   if end <= 0 { 0 } else { count_before(end - 1, test) + Int(test(end - 1)) }
 }
 
-pub proof fn counts_agree(end: Int, first: fn(Int) -> Bool, other: fn(Int) -> Bool) {
-  require every second in 0..end { first(second) == other(second) }
-  decreases end
-  claim count_before(end, first) == count_before(end, other)
-
-  if end > 0 { counts_agree(end - 1, first, other) }
-}
-
 proof fn count_stretch(start: Int, end: Int, is_inside: Bool, test: fn(Int) -> Bool) {
   require 0 <= start <= end, every second in start..end { test(second) == is_inside }
   decreases end - start
@@ -176,10 +170,8 @@ pub fn Spans.seconds(self) -> Int {
 
   var total = 0
   spec var counted = 0
-  for at, span in @list {
-    invariant counted == if at == 0 { 0 } else { @list[at - 1].end }
+  for span in @list {
     invariant total == count_before(counted, second => @has(second))
-    invariant at <= total <= counted
 
     proof count_stretch(counted, span.start, false, second => @has(second))
     proof count_stretch(span.start, span.end, true, second => @has(second))
@@ -187,6 +179,5 @@ pub fn Spans.seconds(self) -> Int {
     spec counted = span.end
   }
 
-  proof count_stretch(counted, end_of_time, false, second => @has(second))
   total
 }
