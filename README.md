@@ -1,2 +1,93 @@
 # Exam Disruption Tally
-Collects heartbeats from online exam devices, and measures the working time that each candidate lost.
+Collects heartbeats from online exam devices, and measures the working time that each candidate lost. Devices report by UDP, and fill in what they buffered while offline. Supervisors connect by TCP, to read suggested extra minutes under their own policy, the seats that need review, and the disruptions that hit a whole room or school.
+
+## Running it
+    stet build
+    export TOKENS=ann@ryde:replace-with-a-random-token
+    export SEAT_SECRET=replace-with-a-random-secret
+    tmp/main --devices 127.0.0.1:7001 --supervisors 127.0.0.1:7002 --data data
+
+TOKENS is a comma-separated list of `person@school:token`. Each seat's key is worked out from SEAT_SECRET, so changing that changes every key. The supervisors' port has no encryption, and carries tokens and keys, so keep it local and put a TLS proxy or a tunnel in front.
+
+In another terminal, with bash, this plays a supervisor and two devices in a one-hour exam. The third seat never reports.
+
+```bash
+exec 3<>/dev/tcp/127.0.0.1/7002 4<>/dev/udp/127.0.0.1/7001
+ask() { echo "$*" >&3; read -r _ reply key <&3; }
+list() { ask "$@"; for _ in $(seq "$reply"); do read -r line <&3; echo "$line"; done; }
+beat() {
+  message="BEAT $reply laptop 1 1792015200 $*"
+  printf %s "$message $(printf %s "$message" | openssl dgst -sha256 -hmac "$key" -r | cut -c-64)" >&4
+  head -c 3 <&4; echo
+}
+ask AUTH replace-with-a-random-token
+ask ROOM maths hall 2026-10-15T09:00:00+11:00/2026-10-15T10:00:00+11:00
+ask SEAT maths hall 1; beat u600 f250 u2750
+ask SEAT maths hall 2; beat u3600
+ask SEAT maths hall 3
+list REPORT maths
+```
+```text
+ACK
+ACK
+hall 1 extra minutes=5 lost=250 offline=3350 unknown=0 missing_reports=0
+hall 2 unaffected minutes=0 lost=0 offline=3600 unknown=0 missing_reports=0
+hall 3 review minutes=0 lost=0 offline=0 unknown=3600 missing_reports=0 why=no_evidence
+```
+
+## Devices
+A device sends a heartbeat every ten seconds, in a datagram of at most 1,200 bytes:
+
+    BEAT seat-code device number start heartbeat... [END] signature
+    ACK device number count server-time signature
+
+- A heartbeat is runs of usable and frozen seconds, so `u4f6` is four usable and then six frozen. A device that was itself hung or off reports that time as frozen when it's back.
+- The first heartbeat has that `number`, and begins at `start`, in Unix seconds. Any others follow on from it, which is how a device fills in its buffer. `END` says that the candidate then handed in.
+- `device` is a name that it picks. It numbers its heartbeats from 1, and picks a new name if it has to start again.
+- `signature` is the HMAC-SHA-256, in hex, of all that's before the last space. Its key is the text that SEAT returned, and replies are signed in the same way.
+- A device keeps each heartbeat, and sends it again, until it gets `ACK`, which means that it's on disk. `EARLY` in place of `ACK` means that it ends over 30 seconds in the future, and `FULL` that the seat has no room for it. A malformed or wrongly signed datagram gets no reply.
+- A device should send a heartbeat before the exam, and set its clock by the reply.
+
+## Supervisors
+A request is one line. The reply is `OK …` or `ERR word`, and a listing is `OK n` followed by n lines. A name has 1 to 32 lower-case letters, digits and hyphens. A span is two RFC 3339 times in whole seconds, with a slash between them, and doesn't include its end.
+
+| Request | What it does |
+|-|-|
+| `AUTH token` | Has to come first. The other requests are about that supervisor's school. |
+| `ROOM exam room sitting [break…]` | Adds a room, or replaces its schedule. The sitting and the breaks are spans. |
+| `ROOMS exam` | Lists the schedules. |
+| `SEAT exam room desk` | Adds a seat if it's new, and returns its seat code and key. |
+| `UNSEAT exam room desk` | Removes a seat that no device has reported for, such as an absent candidate's. |
+| `POLICY [threshold step cap]` | Shows or sets your own policy, which starts as `0 1 1440`. A total loss of under `threshold` seconds earns nothing. Any other is rounded up to a multiple of `step` minutes, and limited to `cap` minutes. |
+| `REPORT exam` | Lists each seat, as above. |
+| `REVIEW exam` | Lists just the seats that need review. |
+| `TIMELINE exam room desk` | Lists when a seat was lost, unknown, offline or in conflict. |
+| `DISRUPTIONS exam` | Lists each disruption, as in `span room hall seats=30 frozen=9 silent=1 offline=20` or `span school rooms=4 seats=…`. |
+
+src/rejection.stet explains each `ERR` word but four, which close the connection, as `unknown` does. They're `denied`, `busy`, `long` (over 2,048 bytes) and `down`. After `down`, a write may or may not have happened, and is safe to repeat.
+
+In a report, `lost` is the seconds that a device showed to be frozen, and `unknown` those that nothing has reported. `offline` is the usable seconds whose reports were over 30 seconds late. `missing_reports` counts the holes in the heartbeats' numbers. Only `lost` earns minutes. A report leaves out the last 30 seconds, and changes as more heartbeats arrive.
+
+| Verdict | Meaning |
+|-|-|
+| `review` | A person has to decide, and `minutes` covers only the loss that's been shown. `why` lists any of `no_evidence`, `gaps`, `conflict` (both usable and frozen), `clock` (it got `EARLY`), `overflow` (it got `FULL`) and `over_cap`. |
+| `extra` | It lost time, and earns those minutes. |
+| `minor` | It lost less than the threshold. |
+| `pending` | It has lost nothing so far. |
+| `unaffected` | Its exam is over, and it was usable throughout. |
+
+A room is disrupted while at least half of its seats at work, and at least two, are frozen, silent or offline, for ten seconds or more. A school is disrupted while the same share of its rooms are.
+
+## What's proved
+These hold for any schedule, policy and evidence that a seat is assessed on:
+- Its loss is the number of seconds, over 30 seconds ago, that were in the sitting, outside every break, reported as frozen and never reported as usable. Each counts once. A seat that was usable throughout gets no minutes.
+- If even one second of exam time, over 30 seconds ago, has no evidence, and the candidate hadn't handed in, it goes to review. It's only called unaffected if every second of the exam, up to any hand-in, was shown to be usable, at least one was, and no second of the exam was reported as frozen.
+- Its minutes are what the policy gives. A loss that reaches the threshold is given back in full, or goes to review.
+
+Merging a datagram's heartbeats into the evidence adds exactly their usable and frozen seconds, so order and repeats can't change those. A heartbeat isn't recorded until the signature check has passed, and no receipt is sent until the store has confirmed the change, which trusts the store's library.
+
+One rule is checked on every change: no second that was saved is ever forgotten.
+
+The rest is only tested. That includes parsing, the signature check itself, looking up the right seat, schedule and policy, keeping schools apart, the text of replies, the other reasons for review, offline time, missing reports, disruptions, and surviving a crash or a power failure.
+
+test/statewide.py runs the built server. With SCHOOLS=500 it has 100,000 seats, which took about 30,000 datagrams a second and 70 MB on a machine with four cores. They need 10,000 a second.
