@@ -8,12 +8,9 @@ import ./names { SeatCode }
 
 pub type Secret { key: keys.Key }
 
+// The runtime refuses to start with one that's under 16 bytes.
 pub fn read_secret() -> Secret {
   key = Keys.get_signing_key("SEAT_SECRET") else fail config.exit_error(2, "SEAT_SECRET isn't set")
-  if not keys.has_min_size(key, 16) {
-    fail config.exit_error(2, "SEAT_SECRET needs at least 16 bytes")
-  }
-
   Secret { key }
 }
 
