@@ -3,7 +3,7 @@ import ./evidence { Evidence, grace }
 import ./policy { Policy }
 import ./schedule { Schedule }
 import ./spans { count_before, end_of_time, Second }
-import ./tally { is_scheduled, Tally }
+import ./tally { is_scheduled, Tally, was_at_work }
 
 pub type Verdict =
   | review      // A person has to decide.
@@ -36,11 +36,6 @@ spec fn was_lost(schedule: Schedule, evidence: Evidence, now: Int, second: Int) 
     and not evidence.usable.has(second)
 }
 
-// Whether the second was exam time for this candidate, who hadn't yet handed in.
-spec fn was_at_work(schedule: Schedule, evidence: Evidence, second: Int) -> Bool {
-  is_scheduled(schedule, second) and not (evidence.handed_in is some(end) and second >= end)
-}
-
 pub fn assess(schedule: Schedule, evidence: Evidence, policy: Policy, now: Second) -> Assessment {
   // **Counting.** The loss is what you'd get by looking at each second once.
   claim result.lost_seconds
@@ -61,6 +56,13 @@ pub fn assess(schedule: Schedule, evidence: Evidence, policy: Policy, now: Secon
     }
   }
 
+  // **Conflict.** So is one that was reported as both usable and frozen.
+  claim every second: Int {
+    if is_scheduled(schedule, second) and second < now - grace {
+      not (evidence.usable.has(second) and evidence.frozen.has(second)) or result.verdict is :review
+    }
+  }
+
   // **Unaffected** takes evidence for every second, and none against.
   claim if result.verdict is :unaffected {
     every second: Int {
@@ -74,6 +76,25 @@ pub fn assess(schedule: Schedule, evidence: Evidence, policy: Policy, now: Secon
       }
   }
 
+  // **Falling silent.** Whatever the rule on hand-ins says, an unaffected seat's silence comes
+  // after a hand-in during its exam, and it was never seen at work again.
+  claim every silent: Int {
+    if result.verdict is :unaffected
+        and is_scheduled(schedule, silent)
+        and not evidence.usable.has(silent) {
+      evidence.handed_in is some(end)
+        and schedule.sitting.start < end <= silent
+        and every later: Int {
+          if later >= end and is_scheduled(schedule, later) { not evidence.usable.has(later) }
+        }
+    }
+  }
+
+  // **Refusals.** A heartbeat that couldn't be kept may have shown a loss.
+  claim result.concerns.has(:overflow) == evidence.has_overflowed
+  claim result.concerns.has(:clock)
+    == (evidence.last_early is some(at) and at >= schedule.sitting.start)
+
   // **Shortchanging.** A loss that reaches the threshold is given back in full, or reviewed.
   claim result.lost_seconds < policy.threshold
     or result.minutes * 60 >= result.lost_seconds
@@ -81,7 +102,9 @@ pub fn assess(schedule: Schedule, evidence: Evidence, policy: Policy, now: Secon
 
   // **Needless review.** An exam that's fully and consistently reported has no gaps or conflicts.
   spec is_accounted_for = every second: Int {
-    if is_scheduled(schedule, second) { evidence.usable.has(second) != evidence.frozen.has(second) }
+    if was_at_work(schedule, evidence, second) {
+      evidence.usable.has(second) != evidence.frozen.has(second)
+    }
   }
 
   claim if is_accounted_for {
@@ -103,13 +126,13 @@ pub fn assess(schedule: Schedule, evidence: Evidence, policy: Policy, now: Secon
   spec last_unknown = tally.unknown.end() - 1
   spec last_disputed = tally.disputed.end() - 1
   prove if not tally.unknown.is_empty() {
-    is_scheduled(schedule, last_unknown)
+    was_at_work(schedule, evidence, last_unknown)
       and not evidence.usable.has(last_unknown)
       and not evidence.frozen.has(last_unknown)
   }
 
   prove if not tally.disputed.is_empty() {
-    is_scheduled(schedule, last_disputed)
+    was_at_work(schedule, evidence, last_disputed)
       and evidence.usable.has(last_disputed)
       and evidence.frozen.has(last_disputed)
   }

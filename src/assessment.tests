@@ -22,6 +22,12 @@ test "a seat with no evidence goes to review once its first report is overdue" {
   expect summary(evidence_of(["a 1 {each(0, 145, 200)} u10 END"])) == "review 0 no_evidence"
 }
 
+test "a hand-in that's ignored doesn't excuse the silence after it" {
+  expect summary(evidence_of(["a 1 {each(50, 90)} u10 END", "a 2 100 u10"])) == "review 0 gaps"
+  expect summary(evidence_of(["a 1 100 u10 END", "b 1 110 u1"])) == "review 0 gaps"
+  expect summary(evidence_of(["a 1 50 u10 END", "a 2 100 u10 END"])) == "unaffected 0"
+}
+
 test "the policy turns a loss into minutes" {
   evidence = evidence_of(["a 1 100 f81u19"])
   expect summary(evidence) == "extra 2"
@@ -50,19 +56,31 @@ test "a heartbeat that there was no room for isn't forgotten" {
 
 type Time = Int where 0 <= it <= 24
 type Length = Int where 1 <= it <= 24
-type Run { start: Time, seconds: Length, is_usable: Bool }
+type Run { start: Time, seconds: Length, is_usable: Bool, is_final: Bool }
+
+fn Run.covers(self, second: Int) -> Bool { @start <= second < @start + @seconds }
 
 // The sitting is from 4 to 20.
 test "the verdict agrees with a look at each second" (runs: [Run], pause: Time, threshold: Time) {
   breaks = if 4 <= pause <= 17 { [spans.Span { start: pause, end: pause + 3 }][..] } else { [] }
   schedule = Schedule.of(spans.Span { start: 4, end: 20 }, breaks) else panic("it's valid")
-  texts = runs.map(run => "a 1 {run.start} {if run.is_usable { "u" } else { "f" }}{run.seconds}")
+  texts = runs.map(run => {
+    (letter, end) = (if run.is_usable { "u" } else { "f" }, if run.is_final { " END" } else { "" })
+    "a 1 {run.start} {letter}{run.seconds}{end}"
+  })
+
   evidence = evidence_of(texts.map(text => text[..]))
 
+  exam = List
+    .filled_by(16, at => 4 + at)
+    .filter(second => not (4 <= pause <= 17 and pause <= second < pause + 3))
+  last_seen = exam.filter(second => runs.any(run => run.covers(second))).max()
+  handed_in = runs.filter(run => run.is_final).map(run => run.start + run.seconds).max()
+
   var lost = 0, is_in_doubt = false
-  for second in 4..20 {
-    if 4 <= pause <= 17 and pause <= second < pause + 3 { continue }
-    covering = runs.filter(run => run.start <= second < run.start + run.seconds)
+  for second in exam {
+    if last_seen is some(seen) and handed_in is some(end) and seen < end <= second { break }
+    covering = runs.filter(run => run.covers(second))
     (usable, frozen) = (covering.any(run => run.is_usable), covering.any(run => not run.is_usable))
     if usable == frozen { is_in_doubt = true } else if frozen { lost += 1 }
   }

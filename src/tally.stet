@@ -26,17 +26,29 @@ spec fn is_reported(evidence: Evidence, second: Int) -> Bool {
   evidence.usable.has(second) or evidence.frozen.has(second)
 }
 
-// Returns the scheduled time, up to when the candidate handed in. That's ignored if it was before
-// the exam, as in a practice run, or if a device went on to report more of the exam.
+// A hand-in at `end` is ignored if it was before the exam, as in a practice run, or if a device
+// went on to report more of the exam.
+spec fn hand_in_stands(schedule: Schedule, evidence: Evidence, end: Int) -> Bool {
+  any second: Int {
+    is_scheduled(schedule, second) and is_reported(evidence, second)
+  }
+    and every second: Int {
+      if is_scheduled(schedule, second) and is_reported(evidence, second) { second < end }
+    }
+}
+
+// Whether the second was exam time for this candidate, who hadn't yet handed in.
+pub spec fn was_at_work(schedule: Schedule, evidence: Evidence, second: Int) -> Bool {
+  is_scheduled(schedule, second)
+    and not (evidence.handed_in is some(end)
+      and second >= end
+      and hand_in_stands(schedule, evidence, end))
+}
+
+// Returns the scheduled time, up to a hand-in that stands.
 fn working_time(schedule: Schedule, evidence: Evidence) -> Spans {
   claim every second: Int {
-    if result.has(second) { is_scheduled(schedule, second) }
-  }
-
-  claim every second: Int {
-    if is_scheduled(schedule, second) and not result.has(second) {
-      not is_reported(evidence, second) and evidence.handed_in is some(end) and second >= end
-    }
+    result.has(second) == was_at_work(schedule, evidence, second)
   }
 
   scheduled = schedule.working_time()
@@ -44,6 +56,9 @@ fn working_time(schedule: Schedule, evidence: Evidence) -> Spans {
   afterward = Spans.of(Span.between(handed_in, end_of_time) else return scheduled)
   reported = scheduled.intersection(evidence.usable.union(evidence.frozen))
   stands = not reported.is_empty() and reported.end() <= handed_in
+  spec last = reported.end() - 1
+  prove if not reported.is_empty() { is_scheduled(schedule, last) and is_reported(evidence, last) }
+  prove stands == hand_in_stands(schedule, evidence, handed_in)
   if stands { scheduled.without(afterward) } else { scheduled }
 }
 
@@ -57,7 +72,7 @@ pub fn Tally.of(schedule: Schedule, evidence: Evidence, now: Second) -> Tally {
         and not evidence.usable.has(second))
   }
 
-  // Only a device's report makes a second usable, and only a hand-in excuses the lack of one.
+  // Only a device's report makes a second usable.
   claim every second: Int {
     result.usable.has(second) == (result.due.has(second) and evidence.usable.has(second))
   }
@@ -66,15 +81,13 @@ pub fn Tally.of(schedule: Schedule, evidence: Evidence, now: Second) -> Tally {
     result.disputed.has(second) == (result.usable.has(second) and evidence.frozen.has(second))
   }
 
+  // Only a hand-in that stands excuses the lack of a report.
   claim every second: Int {
-    if result.due.has(second) { is_scheduled(schedule, second) }
+    result.due.has(second) == (was_at_work(schedule, evidence, second) and second < now - grace)
   }
 
   claim every second: Int {
-    if is_scheduled(schedule, second) and (result.is_over or second < now - grace) {
-      result.due.has(second)
-        or (evidence.handed_in is some(end) and second >= end and not is_reported(evidence, second))
-    }
+    if result.is_over and was_at_work(schedule, evidence, second) { result.due.has(second) }
   }
 
   working = working_time(schedule, evidence)
