@@ -45,9 +45,13 @@ pub fn Evidence.record(edit self, batch: Batch, now: Second) -> Receipt {
       == ((old @frozen).has(second) or (result is :saved and batch.frozen.has(second)))
   }
 
-  // A hand-in excuses the silence after it, so it comes only from a device.
+  claim @includes(old self)
+  claim if result is :saved { @has_numbers(batch.device, Spans.of(batch.numbers)) }
+
+  // A hand-in excuses the silence after it, so it comes only from a device. The latest one counts.
   claim @handed_in == old @handed_in
     or (result is :saved and batch.is_final and @handed_in == batch.end)
+  claim if result is :saved and batch.is_final { @handed_in is some(end) and end >= batch.end }
 
   // A refusal leaves a mark, which sends the seat to review.
   claim (result is :early) == (batch.end > now + grace)
@@ -86,8 +90,23 @@ fn Evidence.fits(self) -> Bool {
   @numbers.size <= max_devices and span_count <= max_spans
 }
 
-pub fn Evidence.includes(self, other: Evidence) -> Bool {
-  other.usable.without(@usable).is_empty() and other.frozen.without(@frozen).is_empty()
+// Whether it still has all that `earlier` had. A time may have been replaced by a later one.
+pub fn Evidence.includes(self, earlier: Evidence) -> Bool {
+  // This names every field, so that a new one can't be left out.
+  Evidence { usable, frozen, live, handed_in, last_early, has_overflowed, numbers } = earlier
+  @usable.includes(usable)
+    and @frozen.includes(frozen)
+    and @live.includes(live)
+    and is_no_earlier(@handed_in, handed_in)
+    and is_no_earlier(@last_early, last_early)
+    and (@has_overflowed or not has_overflowed)
+    and numbers.all((device, arrived) => @has_numbers(device, arrived))
+}
+
+fn is_no_earlier(time: Second?, other: Second?) -> Bool { (time else -1) >= (other else -1) }
+
+fn Evidence.has_numbers(self, device: Name, numbers: Spans) -> Bool {
+  @numbers.get(device) is some(arrived) and arrived.includes(numbers)
 }
 
 // Returns the seconds that should have been reported by now.

@@ -5,6 +5,39 @@ pub fn batch_of(text: Str) -> Batch {
   heartbeats.parse("BEAT ryde/maths/hall/1 {text}") else panic("it's malformed")
 }
 
+// Has something in every field.
+pub fn full_evidence() -> Evidence {
+  Evidence {
+    usable: spans_of([(100, 120)]),
+    frozen: spans_of([(120, 130)]),
+    live: spans_of([(110, 120)]),
+    handed_in: 130,
+    last_early: 90,
+    has_overflowed: true,
+    numbers: Map.of_pairs([("a", spans_of([(1, 4)])), ("b", spans_of([(1, 2)]))]),
+  }
+}
+
+// Each of these lacks one thing that `full_evidence` has.
+pub fn each_lesser_evidence() -> List<Evidence> {
+  full = full_evidence()
+  var without_number = copy full, without_device = copy full
+  without_number.numbers["a"] = spans_of([(1, 2), (3, 4)])
+  without_device.numbers.swap_remove("b")
+  [
+    Evidence { ..full, usable: spans_of([(101, 120)]) },
+    Evidence { ..full, frozen: spans_of([(120, 129)]) },
+    Evidence { ..full, live: Spans() },
+    Evidence { ..full, handed_in: none },
+    Evidence { ..full, handed_in: 129 },
+    Evidence { ..full, last_early: none },
+    Evidence { ..full, last_early: 89 },
+    Evidence { ..full, has_overflowed: false },
+    without_number,
+    without_device,
+  ]
+}
+
 test "a lost report isn't lost time, and can be filled in" {
   var evidence = Evidence()
   expect evidence.record(batch_of("a 1 100 u10"), now: 110) is :saved

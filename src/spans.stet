@@ -78,6 +78,7 @@ fn Spans.stretch_from(self, start: Second) -> Stretch {
   require start < end_of_time
   claim start < result.end
   claim every second in start..result.end { @has(second) == result.is_inside }
+  claim if result.is_inside { not @has(result.end) }
 
   next = @list.get(@list.partition_point(span => span.end <= start))
     else return Stretch { is_inside: false, end: end_of_time }
@@ -88,6 +89,20 @@ fn Spans.stretch_from(self, start: Second) -> Stretch {
 pub fn Spans.overlaps(self, span: Span) -> Bool {
   stretch = @stretch_from(span.start)
   stretch.is_inside or stretch.end < span.end
+}
+
+pub fn Spans.includes(self, other: Spans) -> Bool {
+  claim result == every second: Int {
+    if other.has(second) { @has(second) }
+  }
+
+  for span in other.list {
+    stretch = @stretch_from(span.start)
+    prove other.has(span.start) and (stretch.end >= span.end or other.has(stretch.end))
+    if not stretch.is_inside or stretch.end < span.end { return false }
+  }
+
+  true
 }
 
 // ## Combining sets

@@ -38,6 +38,7 @@ test "sets agree with a look at each second" (xs: [(Small, Small)], ys: [(Small,
     expect a.without(b).overlaps(span) == (in_a and not in_b)
   }
 
+  expect a.includes(b) == b.without(a).is_empty()
   for span in b.list {
     expect a.overlaps(span) == not a.intersection(Spans.of(span)).is_empty()
   }

@@ -35,7 +35,8 @@ pub State is saved_state.Stored {
       (new_seat else Seat {}).evidence.includes(earlier.evidence)
     })
 
-    tx.guard_rule("no second that was reported is ever forgotten", keeps_evidence)
+    kept_evidence = tx.keeps_rule("nothing that a seat reported is ever forgotten", keeps_evidence)
+    proved require kept_evidence
   }
 }
 

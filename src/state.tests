@@ -1,4 +1,4 @@
-import ./evidence { batch_of }
+import ./evidence { batch_of, each_lesser_evidence, full_evidence }
 import ./spans { Span }
 
 const ryde = Venue { school: "ryde", exam: "maths" }
@@ -29,20 +29,42 @@ test "an exam has a quota of seats at each school" {
   state.add_seat(SeatCode { venue: art, room: "hall", desk: "x" })
 }
 
-test "the store refuses a change that forgets evidence" {
-  seat = SeatCode { venue: ryde, room: "hall", desk: "1" }
-  var before = State {}
-  before.set_room(ryde, "hall", an_hour())
-  before.add_seat(seat)
-  expect before.record(batch_of("a 1 100 {each("u10", "f10")}"), now: 110) == :saved
+fn with_seat(seat: SeatCode, evidence: Evidence) -> State {
+  var state = State {}
+  state.set_room(seat.venue, seat.room, an_hour())
+  state.seats.put(key_of(seat), Seat { evidence })
+  state
+}
 
-  var after = copy before, tx = saved_state.fake_tx("", Moment.epoch())
+fn is_allowed(before: State, after: State) -> Bool {
+  var tx = saved_state.fake_tx("", Moment.epoch())
+  saved_state.run_rules(before, after, edit tx)
+  tx.broken_rule is none
+}
+
+const first_seat = SeatCode { venue: ryde, room: "hall", desk: "1" }
+
+test "the store refuses to remove or clear a seat that has evidence" {
+  var before = with_seat(first_seat, Evidence())
+  expect before.record(batch_of("a 1 100 {each("u10", "f10", "u99")}"), now: 110) is not none
+
+  var after = copy before
   if each(true, false) {
-    after.seats.remove(key_of(seat))
+    after.seats.remove(key_of(first_seat))
   } else {
-    after.seats.put(key_of(seat), Seat {})
+    after.seats.put(key_of(first_seat), Seat {})
   }
 
-  saved_state.run_rules(before, after, edit tx)
-  expect tx.broken_rule is not none
+  expect not is_allowed(before, after)
+}
+
+test "the store refuses a change that forgets any one thing, and allows one that adds it" {
+  for lesser in each_lesser_evidence() {
+    for (earlier, later) in [(full_evidence(), lesser), (lesser, full_evidence())] {
+      before = with_seat(first_seat, earlier)
+      var after = copy before
+      after.seats.put(key_of(first_seat), Seat { evidence: later })
+      expect is_allowed(before, after) == (earlier == lesser)
+    }
+  }
 }
