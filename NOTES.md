@@ -28,5 +28,5 @@ SPEC.md is a brief, so these were decided here. The owner may want them otherwis
 - In a disruption's counts, each seat appears once, as frozen if it ever was, or else silent, or else offline.
 - Times in replies are in UTC. Rooms and desks are listed in the order of their names as text, so "10" comes before "2".
 - A school may have 2,000 rooms and 50,000 seats in all, and 3,000 seats in one exam. A seat may have 16 device names and 3,000 separate spans of evidence.
-- A seat may send 100 datagrams at once, and then 5 a second. More get no reply.
+- A seat may send 100 new datagrams at once, and then 5 a second. More get no reply. Early datagrams have a second allowance of that size, and copies of one that's being saved or got `FULL` have a third. A repeat of what's on disk is always acknowledged.
 - A supervisor's connection is closed after an hour of silence.

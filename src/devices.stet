@@ -5,9 +5,10 @@ import tasks
 import server/rate
 import server/rules
 import server/saved_state
-import ./evidence { Receipt }
+import ./evidence { is_early, Receipt }
 import ./heartbeats { Batch }
 import ./signing { Secret }
+import ./spans { Second }
 import ./state { database }
 import ./wall_clock
 
@@ -16,9 +17,16 @@ const max_datagram_size = 1_200
 // More than this wait in the socket's buffer, or are dropped and sent again.
 const max_datagrams_at_once = 2_000
 
-// A device needs one datagram in ten seconds. This keeps a runaway one, or someone who replays it,
-// from holding up the store for every other seat.
-const seat_pace = rate.Rate { name: "seat_pace", n: 5, burst: 100, max_keys: 1_000_000 }
+// A device needs one datagram in ten seconds. This keeps a runaway one from holding up the store
+// for every other seat.
+const burst = 100
+const seat_pace = rate.Rate { name: "seat_pace", n: 5, burst, max_keys: 1_000_000 }
+
+// Anyone can replay a datagram, so early ones and copies have paces of their own. A copy is one
+// that was let through in the last ten seconds.
+const early_pace = rate.Rate { ..seat_pace, name: "early_pace" }
+const copy_pace = rate.Rate { ..seat_pace, name: "copy_pace" }
+const sightings = rate.Rate { name: "sightings", n: 1, per: 10s, burst: 1 }
 
 // A full disk fails every heartbeat, and there may be thousands each second.
 const failure_logs = rate.Rate { name: "failure_logs", n: 1 }
@@ -51,26 +59,54 @@ fn next_datagram(socket: net.Socket) -> tasks.Next<Datagram> {
 
 fn handle_datagram(socket: net.Socket, datagram: Datagram, secret: Secret) {
   // Nothing is recorded without a good signature, and no receipt is sent until it's on disk.
-  claim before record(_) { signing.SeatKey.has_signed returned true }
-  claim before Udp.reply(_, _, _) { record returned some(_) }
+  claim before record(_, _) { signing.SeatKey.has_signed returned true }
+  claim before Udp.reply(_, _, _) { record returned some(_) or is_on_disk returned true }
+
+  // Neither a forgery nor a replay of what's on disk counts against a seat.
+  claim before spend_pace(_, _, _) {
+    signing.SeatKey.has_signed returned true and is_on_disk returned false
+  }
 
   text = datagram.bytes.utf8() else return
   (message, some(signature)) = text.cut_last(' ') else return
   batch = heartbeats.parse(message) else return
   key = secret.key_of(batch.seat)
   if not key.has_signed(message, signature) { return }
-  if not rate.spend(seat_pace, "{batch.seat}", 1) { return }
 
-  receipt = record(batch) else return
+  var receipt = Receipt.saved
+  if not is_on_disk(batch) {
+    arrival = wall_clock.now()
+    if not spend_pace(message, batch, arrival) { return }
+    receipt = record(batch, arrival) else return
+  }
+
   numbers = batch.numbers
   reply = "{receipt.word} {batch.device} {numbers.start} {numbers.seconds()} {wall_clock.now()}"
   _ = Udp.reply(socket, datagram.sender, key.signed(reply))
 }
 
+// A repeat has no limit, since a replay can't be told from a device that missed its receipt. It
+// doesn't wait for the store, and costs little more than a forgery does.
+fn is_on_disk(batch: Batch) -> Bool { database.state().has_saved(batch) }
+
+// Returns false if it's over a limit, and then nothing is spent.
+fn spend_pace(message: Str, batch: Batch, arrival: Second) -> Bool {
+  seat = "{batch.seat}"
+  if is_early(batch, arrival) { return rate.spend(early_pace, seat, 1) }
+
+  // Most seats are at rest and can spare one copy, so their datagrams needn't be remembered.
+  if rate.remaining(seat_pace, seat).n == burst { return rate.spend(seat_pace, seat, 1) }
+
+  // This leaves out the signature, since anyone can change the case of its letters.
+  sighting = rate.try_charge(sightings, message, 1) else return rate.spend(copy_pace, seat, 1)
+  is_allowed = rate.spend(seat_pace, seat, 1)
+  if is_allowed { rate.commit(take sighting) } else { rate.refund(sightings, take sighting) }
+  is_allowed
+}
+
 // Returns none if there's no such seat.
-fn record(batch: Batch) -> Receipt? {
+fn record(batch: Batch, arrival: Second) -> Receipt? {
   claim if succeeds { saved_state.Database.change returned _ }
 
-  arrival = wall_clock.now()
   database.change(rules.no_caller(), (state, _) => state.record(batch, arrival))
 }

@@ -73,13 +73,93 @@ test "a device that floods the server is slowed, and its neighbor isn't" {
     neighbor = enroll("hall", "2")
     replies = tasks.map_index(110, i => {
       scenarios.udp_connect_to("path-{i}", 8091)
-      scenarios.write_bytes("path-{i}", device.datagram(1, 0, "u10"), 100ms).bytes()
+      scenarios.write_bytes("path-{i}", device.datagram(1 + i, 0, "u10"), 100ms).bytes()
     })
 
     expect replies.count(reply => not reply.is_empty()) == 100
     neighbor.report(1, 0, "u10")
 
     scenarios.wait(1s)
-    device.report(2, 10, "u10")
+    device.report(111, 10, "u10")
+  })
+}
+
+// Sends each datagram at once, from an address of its own, and returns the replies.
+fn replay(datagrams: [Text]) -> List<Text> {
+  tasks.map_index(datagrams.size, i => {
+    scenarios.udp_connect_to("replayer-{i}", 8091)
+    scenarios.write_bytes("replayer-{i}", datagrams[i], 10ms).bytes().utf8_lossy()
+  })
+}
+
+test "someone who replays all that a device has sent can't hold up its next heartbeat, or a retry" {
+  with_device(device => {
+    captured = List.filled_by(60, i => device.datagram(1 + i, i, "f1"))
+    for datagram in captured { expect device.send(datagram).starts_with("ACK") }
+
+    (replies, _) = tasks.all(
+      () => replay(captured + captured + captured),
+      () => {
+        scenarios.wait(5ms)
+        device.report(61, 60, "f10")
+      },
+    )
+    expect replies.all(reply => reply.starts_with("ACK"))
+
+    _ = replay(captured + captured)
+    device.report(61, 60, "f10")
+    set_clock(200)
+    expect ask("ann", "REPORT maths").contains(" lost=70 offline=0 unknown=100 missing_reports=0 ")
+  })
+}
+
+// The bits of `choice` say which of the signature's letters to put in upper case.
+fn respelled(datagram: Str, choice: Int) -> Text {
+  var text: Text = datagram.first_bytes(datagram.size - 64), bits = choice
+  for byte in datagram.last_bytes(64).bytes {
+    text.push_char(Char(if bits % 2 == 1 { byte.upper_ascii() } else { byte }))
+    if byte.is_letter() { bits /= 2 }
+  }
+
+  text
+}
+
+test "nor can someone who replays a heartbeat while it's being saved, however it's spelled" {
+  with_device(device => {
+    // This leaves the seat just enough of its pace for two more.
+    _ = replay(List.filled_by(98, i => device.datagram(3 + i, 20, "u1")))
+    set_disk_fault(:slow(100ms))
+    _ = replay(List.filled_by(110, i => respelled(device.datagram(1, 0, "f10"), i)))
+    device.report(2, 10, "f10")
+    device.report(1, 0, "f10")
+  })
+}
+
+test "nor can someone who replays heartbeats that were early" {
+  with_device(device => {
+    replies = replay(List.filled_by(110, i => device.datagram(1 + i, 3_600 + 10 * i, "u10")))
+    expect replies.count(reply => reply.starts_with("EARLY")) == 100
+    device.report(1, 0, "f10")
+  })
+}
+
+test "nor can someone who replays one that there was no room for" {
+  with_device(device => {
+    for name in 0..16 { Device { ..device, name: "{name}" }.report(1, 0, "u10") }
+    refused = device.datagram(1, 0, "u10")
+    expect device.send(refused).starts_with("FULL")
+
+    expect replay(List.filled(110, refused)).count(reply => reply.starts_with("FULL")) == 100
+    Device { ..device, name: "0" }.report(2, 10, "f10")
+  })
+}
+
+test "a datagram that adds anything to what's on disk isn't taken for a repeat" {
+  with_device(device => {
+    device.report(1, 0, "u10 f10")
+    rows = scenarios.stored_rows("seats")
+    (number, beats) = each((1, "u11"), (1, "u9f1"), (1, "u10 f10 END"), (2, "u10 f10"))
+    device.report(number, 0, beats)
+    expect scenarios.stored_rows("seats") != rows
   })
 }

@@ -46,19 +46,18 @@ pub fn Evidence.record(edit self, batch: Batch, now: Second) -> Receipt {
   }
 
   claim @includes(old self)
-  claim if result is :saved { @has_numbers(batch.device, Spans.of(batch.numbers)) }
+  claim if result is :saved { @has_saved(batch) }
 
-  // A hand-in excuses the silence after it, so it comes only from a device. The latest one counts.
+  // A hand-in excuses the silence after it, so it comes only from a device.
   claim @handed_in == old @handed_in
     or (result is :saved and batch.is_final and @handed_in == batch.end)
-  claim if result is :saved and batch.is_final { @handed_in is some(end) and end >= batch.end }
 
   // A refusal leaves a mark, which sends the seat to review.
   claim (result is :early) == (batch.end > now + grace)
   claim if result is :early { @last_early is some(second) and second >= now }
   claim @has_overflowed == (old @has_overflowed or result is :full)
 
-  if batch.end > now + grace {
+  if is_early(batch, now) {
     @last_early = max(@last_early else now, now)
     return :early
   }
@@ -72,6 +71,8 @@ pub fn Evidence.record(edit self, batch: Batch, now: Second) -> Receipt {
   self = merged
   :saved
 }
+
+pub fn is_early(batch: Batch, now: Second) -> Bool { batch.end > now + grace }
 
 fn Evidence.merged_with(self, batch: Batch, now: Second) -> Evidence {
   var merged = copy self
@@ -88,6 +89,26 @@ fn Evidence.fits(self) -> Bool {
   var span_count = @usable.list.size + @frozen.list.size + @live.list.size
   for _, numbers in @numbers { span_count += numbers.list.size }
   @numbers.size <= max_devices and span_count <= max_spans
+}
+
+// Whether it has all that the batch says. Unlike a merge, this doesn't visit all of a seat's spans.
+pub fn Evidence.has_saved(self, batch: Batch) -> Bool {
+  @has_numbers(batch.device, Spans.of(batch.numbers))
+    and @usable.includes(batch.usable)
+    and @frozen.includes(batch.frozen)
+    and (not batch.is_final or is_no_earlier(@handed_in, batch.end))
+}
+
+// The store only allows changes that include the earlier evidence, so none can lose a heartbeat.
+pub proof fn saved_heartbeats_stay_saved(earlier: Evidence, later: Evidence, batch: Batch) {
+  require earlier.has_saved(batch), later.includes(earlier)
+  claim later.has_saved(batch)
+  claim every second: Int {
+    (later.usable.has(second) or not batch.usable.has(second))
+      and (later.frozen.has(second) or not batch.frozen.has(second))
+  }
+
+  claim if batch.is_final { later.handed_in is some(end) and end >= batch.end }
 }
 
 // Whether it still has all that `earlier` had. A time may have been replaced by a later one.

@@ -108,13 +108,22 @@ pub fn State.remove_seat(edit self, seat: SeatCode) {
   @seats.remove(key_of(seat))
 }
 
+pub fn State.has_saved(self, batch: Batch) -> Bool {
+  claim result == (@seats.row(key_of(batch.seat)) is some(seat) and seat.evidence.has_saved(batch))
+
+  @seats.read(key_of(batch.seat), seat => seat.evidence.has_saved(batch)) else false
+}
+
 // Returns none if there's no such seat.
 pub fn State.record(edit self, batch: Batch, now: Second) -> Receipt? {
+  claim (result is none) == ((old @seats).row(key_of(batch.seat)) is none)
+  claim if result is some(:saved) { @has_saved(batch) }
+
   seat = try @seats.get(key_of(batch.seat))
   var evidence = copy seat.evidence
   receipt = evidence.record(batch, now)
 
-  // Anyone can replay a datagram, so a repeat mustn't cost a write.
+  // Anyone can replay a datagram, so a copy mustn't cost a write.
   if evidence != seat.evidence { @seats.put(key_of(batch.seat), Seat { evidence }) }
   receipt
 }

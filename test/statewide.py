@@ -144,7 +144,24 @@ def sit_largest_exam(stuttering_seats):
     assert len(supervisor.listing("TIMELINE largest 0 0")) == 2 * 6 * 249 + 2
 
 
+def report_beside_a_replayer():
+    """Someone with no key replays a device's first datagram and its latest. The device sends each once."""
+    (code, key), = Supervisor(SCHOOLS[0]).enroll("replayed", 1, 1)
+    with socket.socket(type=socket.SOCK_DGRAM) as device, socket.socket(type=socket.SOCK_DGRAM) as replayer:
+        device.connect(ADDRESS)
+        device.settimeout(10)
+        datagrams = [signed(key, f"BEAT {code} a {1 + at} {START + 10 * at} u10") for at in range(40)]
+        for number, datagram in enumerate(datagrams, 1):
+            device.send(datagram)
+            for _ in range(25):
+                replayer.sendto(datagram, ADDRESS)
+                replayer.sendto(datagrams[0], ADDRESS)
+            assert device.recv(200).startswith(b"ACK a %d 1 " % number)
+
+
 with running_server():
+    with timed("40 heartbeats beside a replayer"):
+        report_beside_a_replayer()
     sit_statewide_exam()
     sit_largest_exam(int(os.environ.get("STUTTERING", 100)))
 
