@@ -58,8 +58,19 @@ fn next_datagram(socket: net.Socket) -> tasks.Next<Datagram> {
 }
 
 fn handle_datagram(socket: net.Socket, datagram: Datagram, secret: Secret) {
-  // Nothing is recorded without a good signature, and no receipt is sent until it's on disk.
-  claim before record(_, _) { signing.SeatKey.has_signed returned true }
+  // What's recorded is just what was signed, with the key of the seat that it's recorded for.
+  claim before record(recorded, _) {
+    any signing.SeatKey.has_signed(used_key, signed_text, _) returned true {
+      any heartbeats.parse(parsed_text) returned parsed {
+        parsed_text == signed_text and parsed == some(recorded)
+      }
+        and any Secret.key_of(_, seat) returned seat_key {
+          seat == recorded.seat and seat_key == used_key
+        }
+    }
+  }
+
+  // No receipt is sent until it's on disk.
   claim before Udp.reply(_, _, _) { record returned some(_) or is_on_disk returned true }
 
   // Neither a forgery nor a replay of what's on disk counts against a seat.
