@@ -14,6 +14,10 @@ import ./signing { Secret }
 import ./state { database }
 import ./supervisors
 
+// Every change is a supervisor's command or a seat's heartbeat, and those have claims about whose
+// data they may touch.
+claim never uses saved_state.Database.change except [supervisors.carry_out, devices.record]
+
 data Options is cli.Cli {
   devices: net.Address,      // where devices send heartbeats, by UDP
   supervisors: net.Address,  // where supervisors connect, by TCP

@@ -40,6 +40,21 @@ pub State is saved_state.Stored {
   }
 }
 
+// Whether the two states have the same rows for this school.
+pub spec fn State.agrees_at(self, other: State, school: Name) -> Bool {
+  // This names every table, so that a new one can't be left out.
+  State { policies, rooms, seats } = other
+  every key: (Name, Name) {
+    key.0 != school or identical(@policies.row(key), policies.row(key))
+  }
+    and every key: (Name, Name, Name) {
+      key.0 != school or identical(@rooms.row(key), rooms.row(key))
+    }
+    and every key: (Name, Name, Name, Name) {
+      key.0 != school or identical(@seats.row(key), seats.row(key))
+    }
+}
+
 // ## Policies
 
 pub fn State.policy_of(self, supervisor: Supervisor) -> Policy {
@@ -118,6 +133,13 @@ pub fn State.has_saved(self, batch: Batch) -> Bool {
 pub fn State.record(edit self, batch: Batch, now: Second) -> Receipt? {
   claim (result is none) == ((old @seats).row(key_of(batch.seat)) is none)
   claim if result is some(:saved) { @has_saved(batch) }
+
+  // Only that seat's row can change.
+  claim identical(self, State { ..old self, seats: @seats })
+  claim every key: (Name, Name, Name, Name) {
+    key == (batch.seat.venue.school, batch.seat.venue.exam, batch.seat.room, batch.seat.desk)
+      or identical(@seats.row(key), (old @seats).row(key))
+  }
 
   seat = try @seats.get(key_of(batch.seat))
   var evidence = copy seat.evidence

@@ -6,7 +6,8 @@ import server/auth_throttle
 import server/config
 import server/listener
 import server/rules
-import ./names { SeatCode, Supervisor }
+import ./commands
+import ./names { Supervisor }
 import ./queries
 import ./rejection { Rejection }
 import ./requests { Command, Query }
@@ -91,25 +92,9 @@ fn answer(supervisor: Supervisor, query: Query) -> Text {
 }
 
 fn carry_out(supervisor: Supervisor, command: Command, secret: Secret) -> Text {
-  match command {
-    :set_policy(policy) => {
-      database.change(rules.no_caller(), (state, _) => state.set_policy(supervisor, policy))
-      "OK"
-    }
-    :set_room(exam, room, schedule) => {
-      venue = supervisor.venue(exam)
-      database.change(rules.no_caller(), (state, _) => state.set_room(venue, room, schedule))
-      "OK"
-    }
-    :add_seat(exam, room, desk) => {
-      seat = SeatCode { venue: supervisor.venue(exam), room, desk }
-      database.change(rules.no_caller(), (state, _) => state.add_seat(seat))
-      "OK {seat} {secret.key_of(seat).digits}"
-    }
-    :remove_seat(exam, room, desk) => {
-      seat = SeatCode { venue: supervisor.venue(exam), room, desk }
-      database.change(rules.no_caller(), (state, _) => state.remove_seat(seat))
-      "OK"
-    }
-  }
+  added = database.change(
+    rules.no_caller(),
+    (state, _) => commands.apply(edit state, supervisor, command),
+  )
+  if added is some(seat) { "OK {seat} {secret.key_of(seat).digits}" } else { "OK" }
 }

@@ -1,0 +1,33 @@
+// The requests that write.
+import ./names { Name, SeatCode, Supervisor }
+import ./requests { Command }
+import ./state { State }
+
+// Returns the seat whose key the supervisor is to be given, if there is one.
+pub fn apply(edit state: State, supervisor: Supervisor, command: Command) -> SeatCode? {
+  // No other school's data changes, and nor does a colleague's policy.
+  claim every school: Name {
+    school == supervisor.school or state.agrees_at(old state, school)
+  }
+
+  claim every other: Supervisor {
+    other == supervisor or state.policy_of(other) == (old state).policy_of(other)
+  }
+
+  // A key is only given out for one of the school's own seats.
+  claim if succeeds and result is some(seat) { seat.venue.school == supervisor.school }
+
+  match command {
+    :set_policy(policy) => state.set_policy(supervisor, policy)
+    :set_room(exam, room, schedule) => state.set_room(supervisor.venue(exam), room, schedule)
+    :add_seat(exam, room, desk) => {
+      seat = SeatCode { venue: supervisor.venue(exam), room, desk }
+      state.add_seat(seat)
+      return seat
+    }
+    :remove_seat(exam, room, desk) =>
+      state.remove_seat(SeatCode { venue: supervisor.venue(exam), room, desk })
+  }
+
+  none
+}
