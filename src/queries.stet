@@ -1,9 +1,11 @@
-// The requests that only read.
+// The requests that only read. Rows are fetched in a list's `map` and never in a loop, since that's
+// what privacy.stet's proof can follow.
 import time
 import ./assessment { assess, Assessment, Verdict }
 import ./disruptions { Disruption, Room }
 import ./evidence { Evidence }
-import ./names { Name, SeatCode, Supervisor, Venue }
+import ./names { Name, SeatCode, Supervisor }
+import ./policy { Policy }
 import ./requests { Query }
 import ./schedule { Schedule }
 import ./spans { Second, Span }
@@ -18,15 +20,20 @@ pub fn answer(state: State, supervisor: Supervisor, query: Query, now: Second) -
       "OK {policy.threshold} {policy.step} {policy.cap}"
     }
     :rooms(exam) => {
-      schedules = state.schedules(supervisor.venue(exam))
-      listing(schedules.map(((room, schedule)) => room_line(room, schedule)))
+      venue = supervisor.venue(exam)
+      listing(state.rooms_at(venue).map(room => room_line(room, state.schedule_of(venue, room))))
     }
-    :report(exam) => listing(seat_lines(state, supervisor, exam, now, _ => true))
-    :review(exam) =>
-      listing(seat_lines(state, supervisor, exam, now, verdict => verdict is :review))
+    :report(exam) => listing(report(state, supervisor, exam, now).map(entry => entry.line))
+    :review(exam) => {
+      entries = report(state, supervisor, exam, now).filter(entry => entry.verdict is :review)
+      listing(entries.map(entry => entry.line))
+    }
     :disruptions(exam) => {
-      found = disruptions.find(tally_rooms(state, supervisor.venue(exam), now))
-      listing(found.map(disruption => disruption_line(disruption)))
+      seats = state.seats_at(supervisor.venue(exam))
+      tallies = seats.map(
+        seat => Tally.of(state.schedule_of(seat.venue, seat.room), state.evidence_of(seat), now)
+      )
+      listing(disruption_lines(seats, tallies))
     }
     :timeline(exam, room, desk) => {
       seat = SeatCode { venue: supervisor.venue(exam), room, desk }
@@ -47,24 +54,30 @@ fn room_line(room: Name, schedule: Schedule) -> Text {
   line
 }
 
-fn seat_lines(
-  state: State,
-  supervisor: Supervisor,
-  exam: Name,
-  now: Second,
-  is_wanted: fn(Verdict) -> Bool,
-) -> List<Text> {
-  (venue, policy) = (supervisor.venue(exam), state.policy_of(supervisor))
-  var lines = List<Text>()
-  for (room, schedule) in state.schedules(venue) {
-    for seat in state.seats_in(venue, room) {
-      evidence = state.evidence_of(seat)
-      assessment = assess(schedule, evidence, policy, now)
-      if is_wanted(assessment.verdict) { lines.push(seat_line(seat, evidence, assessment)) }
-    }
-  }
+data Entry { verdict: Verdict, line: Text }
 
-  lines
+fn report(state: State, supervisor: Supervisor, exam: Name, now: Second) -> List<Entry> {
+  policy = state.policy_of(supervisor)
+  state.seats_at(supervisor.venue(exam)).map(
+    seat => entry_of(
+      seat,
+      state.schedule_of(seat.venue, seat.room),
+      state.evidence_of(seat),
+      policy,
+      now,
+    )
+  )
+}
+
+fn entry_of(
+  seat: SeatCode,
+  schedule: Schedule,
+  evidence: Evidence,
+  policy: Policy,
+  now: Second,
+) -> Entry {
+  assessment = assess(schedule, evidence, policy, now)
+  Entry { verdict: assessment.verdict, line: seat_line(seat, evidence, assessment) }
 }
 
 fn seat_line(seat: SeatCode, evidence: Evidence, assessment: Assessment) -> Text {
@@ -79,12 +92,16 @@ fn seat_line(seat: SeatCode, evidence: Evidence, assessment: Assessment) -> Text
   line
 }
 
-fn tally_rooms(state: State, venue: Venue, now: Second) -> List<Room> {
-  state.schedules(venue).map(((name, schedule)) => Room {
-    name,
-    seats: state.seats_in(venue, name)
-      .map(seat => Tally.of(schedule, state.evidence_of(seat), now)),
-  })
+// Takes a tally for each seat. A room's seats have to be next to each other.
+fn disruption_lines(seats: [SeatCode], take tallies: List<Tally>) -> List<Text> {
+  var rooms = List<Room>()
+  for at, tally in take tallies {
+    name = seats[at].room
+    if rooms.last()?.name != name { rooms.push(Room { name, seats: [] }) }
+    rooms[rooms.size - 1].seats.push(tally)
+  }
+
+  disruptions.find(rooms).map(disruption => disruption_line(disruption))
 }
 
 fn disruption_line(disruption: Disruption) -> Text {

@@ -1,4 +1,6 @@
 // The stored data, and the rules that every change to it has to follow.
+part privacy
+
 import server/saved_state
 import server/store
 import ./evidence { Evidence, Receipt }
@@ -81,11 +83,11 @@ pub fn State.schedule_of(self, venue: Venue, room: Name) -> Schedule {
   @rooms.get((venue.school, venue.exam, room))?.schedule else fail Rejection.missing
 }
 
-// Returns each room's name and schedule, in the order of their names.
-pub fn State.schedules(self, venue: Venue) -> List<(Name, Schedule)> {
-  rooms = @rooms.all().under((venue.school, venue.exam)).to_list()
-  if rooms.is_empty() { fail Rejection.missing }
-  rooms.map(((key, room)) => (key.2, room.schedule))
+// Returns an exam's rooms, in the order of their names. An exam with none doesn't exist.
+pub fn State.rooms_at(self, venue: Venue) -> List<Name> {
+  keys = @rooms.keys_in(:under((venue.school, venue.exam)))
+  if keys.is_empty() { fail Rejection.missing }
+  keys.map(key => key.2)
 }
 
 // ## Seats
@@ -98,10 +100,11 @@ pub fn State.evidence_of(self, seat: SeatCode) -> Evidence {
   @seats.get(key_of(seat))?.evidence else fail Rejection.missing
 }
 
-// Returns a room's seats, in the order of their desks' names.
-pub fn State.seats_in(self, venue: Venue, room: Name) -> List<SeatCode> {
-  keys = @seats.all().under((venue.school, venue.exam, room)).keys()
-  keys.map(key => SeatCode { venue, room, desk: key.3 })
+// Returns an exam's seats, in the order of their rooms' names and then their desks'.
+pub fn State.seats_at(self, venue: Venue) -> List<SeatCode> {
+  if @rooms.count_under((venue.school, venue.exam)) == 0 { fail Rejection.missing }
+  keys = @seats.keys_in(:under((venue.school, venue.exam)))
+  keys.map(key => SeatCode { venue, room: key.2, desk: key.3 })
 }
 
 // A seat that's already there stays as it is.
