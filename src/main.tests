@@ -165,3 +165,83 @@ test "whatever fails, a heartbeat is kept if it or its copy was acknowledged" {
     expect report.contains(" lost=60 ") or (report.contains("no_evidence") and not was_acknowledged)
   })
 }
+
+// ## Two schools with the same names
+// privacy.stet proves this of the state. These also cover signing in, keys and paces.
+
+type Person = ann | cy
+type Desk = Int where 1 <= it <= 2
+type Length = Int where 1 <= it <= 600
+
+type Action =
+  | set_policy(Length)
+  | schedule(Length)
+  | seat(Desk)
+  | unseat(Desk)
+  | freeze(Desk, Length)
+  | run_ahead(Desk)
+
+type Actions = List<(Person, Action)> where it.size <= 8
+
+fn act(person: Str, action: Action) {
+  match action {
+    :set_policy(threshold) => expect ask(person, "POLICY {threshold} 2 6") == "OK"
+    :schedule(end) => expect ask(person, "ROOM maths hall {span(0, end)}") == "OK"
+    :seat(desk) => _ = enroll("hall", "{desk}", person)
+    :unseat(desk) => _ = ask(person, "UNSEAT maths hall {desk}")
+    :freeze(desk, seconds) => enroll("hall", "{desk}", person).report(1, 0, "f{seconds}")
+    :run_ahead(desk) => {
+      device = enroll("hall", "{desk}", person)
+      expect device.send(device.datagram(1, 9_000, "u10")).starts_with("EARLY")
+    }
+  }
+}
+
+fn all_replies_to(person: Str) -> List<Text> {
+  [
+    "POLICY",
+    "ROOMS maths",
+    "REPORT maths",
+    "REVIEW maths",
+    "DISRUPTIONS maths",
+    "TIMELINE maths hall 1",
+    "TIMELINE maths hall 2",
+  ].map(request => ask(person, request))
+}
+
+// The exam is over, so time alone changes no reply.
+fn with_two_halls(scene: fn()) {
+  with_hall(() => {
+    sign_in("cy")
+    expect ask("cy", "ROOM maths hall {span(0, 600)}") == "OK"
+    set_clock(700)
+    scene()
+  })
+}
+
+test "nothing that one school does changes a reply to the other" (actions: Actions) {
+  with_two_halls(() => {
+    for (person, action) in actions {
+      other = if person is :ann { "cy" } else { "ann" }
+      before = all_replies_to(other)
+      act(person.name, action)
+      expect all_replies_to(other) == before
+    }
+  })
+}
+
+test "a seat's key and pace aren't shared with its namesake at another school" {
+  with_two_halls(() => {
+    (at_ryde, at_dubbo) = (enroll("hall", "1", "ann"), enroll("hall", "1", "cy"))
+    expect at_dubbo.send(Device { ..at_dubbo, key: at_ryde.key }.datagram(1, 0, "f600")) == ""
+
+    tasks.map_index(110, i => {
+      scenarios.udp_connect_to("path-{i}", 8091)
+      _ = scenarios.write_bytes("path-{i}", at_ryde.datagram(1 + i, 0, "f600"), 10ms)
+    })
+
+    at_dubbo.report(1, 0, "u600")
+    expect ask("ann", "REPORT maths").contains("hall 1 extra minutes=9 ")
+    expect ask("cy", "REPORT maths").contains("hall 1 unaffected ")
+  })
+}

@@ -58,10 +58,10 @@ pub fn set_clock(seconds: Int) {
 
 pub data Device { seat: Text, key: Text, name: Text = "a" }
 
-// Has Ann add a seat in the maths exam.
-pub fn enroll(room: Str, desk: Str) -> Device {
+// Has a supervisor add a seat in the maths exam.
+pub fn enroll(room: Str, desk: Str, person: Str = "ann") -> Device {
   ["OK", seat, key] =
-    ask("ann", "SEAT maths {room} {desk}").words().list()[..] else panic("the seat was refused")
+    ask(person, "SEAT maths {room} {desk}").words().list()[..] else panic("the seat was refused")
   udp_connect_to(seat, 8091)
   Device { seat, key }
 }
