@@ -3,6 +3,8 @@ import ./spans { Span }
 
 const ryde = Venue { school: "ryde", exam: "maths" }
 
+pub fn empty_state() -> State { State {} }
+
 fn an_hour() -> Schedule {
   Schedule.of(Span { start: 0, end: 3_600 }, []) else panic("it's valid")
 }

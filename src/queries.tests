@@ -1,0 +1,190 @@
+// Compares DISRUPTIONS with a model that follows README.md and NOTES.md, five seconds at a time.
+import random
+import ./heartbeats
+import ./names { Venue }
+import ./state { empty_state }
+
+const slots = 8
+
+type Slot = Int where 0 <= it < slots
+type Mark = frozen | silent | offline | usable
+
+// A seat whose last slot is silent can't say that it handed in.
+type DrawnSeat { marks: [Mark; slots], last_slot: Slot? }
+type DrawnSeats = List<DrawnSeat> where it.size <= 5
+
+type DrawnRoom { starts_late: Bool, pause: Slot?, seats: DrawnSeats }
+type DrawnRooms = List<DrawnRoom> where 1 <= it.size <= 5
+
+fn span_of(first: Int, end: Int) -> Span { Span { start: 5 * first, end: 5 * end } }
+
+fn DrawnRoom.first_slot(self) -> Int {
+  if @starts_late { 2 } else { 0 }
+}
+
+fn DrawnRoom.is_exam(self, slot: Int) -> Bool { slot >= @first_slot() and @pause != slot }
+
+fn DrawnSeat.reports(self, slot: Int) -> Bool {
+  @marks[slot] is not :silent and slot <= (@last_slot else slots)
+}
+
+fn state_of(rooms: [DrawnRoom]) -> State {
+  var state = empty_state()
+  venue = Venue { school: "ryde", exam: "maths" }
+  for name, room in rooms {
+    breaks: List<Span> = if room.pause is some(slot) and slot >= room.first_slot() {
+      [span_of(slot, slot + 1)]
+    } else {
+      []
+    }
+
+    schedule = Schedule.of(span_of(room.first_slot(), slots), breaks) else panic("it's valid")
+    state.set_room(venue, "{name}", schedule)
+    for desk, seat in room.seats {
+      code = SeatCode { venue, room: "{name}", desk: "{desk}" }
+      state.add_seat(code)
+      for slot, mark in seat.marks {
+        if not seat.reports(slot) { continue }
+        run = if mark is :frozen { "f5" } else { "u5" }
+        end = if seat.last_slot == slot { " END" } else { "" }
+        batch = heartbeats.parse("BEAT {code} a {slot + 1} {5 * slot} {run}{end}")
+          else panic("it's valid")
+        expect state.record(batch, now: batch.end + if mark is :offline { 30 } else { 0 }) == :saved
+      }
+    }
+  }
+
+  state
+}
+
+// ## The model
+
+// A seat's mark in each slot, which is none if it wasn't at work.
+type Marks = List<Mark?>
+
+fn marks_at_work(room: DrawnRoom, seat: DrawnSeat, slots_due: Int) -> Marks {
+  was_seen = List.filled_by(slots, slot => room.is_exam(slot) and seat.reports(slot)).has(true)
+  List.filled_by(slots, slot => {
+    has_left = was_seen and seat.last_slot is some(last) and seat.reports(last) and slot > last
+    if has_left or slot >= slots_due or not room.is_exam(slot) { return none }
+    some(if seat.reports(slot) { seat.marks[slot] } else { Mark.silent })
+  })
+}
+
+// Takes whether each member that's at work in a slot is hit. Returns the first slot and the end of
+// each run of two or more in which at least half are, and at least two.
+fn outages(are_hit: fn(Int) -> List<Bool>) -> List<(Int, Int)> {
+  is_bad = List.filled_by(slots, slot => {
+    members = are_hit(slot)
+    hit = members.count(is_hit => is_hit)
+    hit >= 2 and hit >= members.size - hit
+  })
+
+  var found = List<(Int, Int)>()
+  for first in 0..slots {
+    for end in first + 2..=slots {
+      is_whole = is_bad.get(first - 1) != true and is_bad.get(end) != true
+      if is_whole and not is_bad[first..end].has(false) { found.push((first, end)) }
+    }
+  }
+
+  found
+}
+
+fn counts(seats: [Marks], first: Int, end: Int) -> Text {
+  worst =
+    seats.filter_map(marks => marks[first..end].filter_map(mark => mark).min_by(mark => Int(mark)))
+  var text = "seats={worst.size}"
+  for kind in [Mark.frozen, :silent, :offline] {
+    text.add(" {kind.name}={worst.count(mark => mark == kind)}")
+  }
+
+  text
+}
+
+data ModelRoom { seats: List<Marks>, outages: List<(Int, Int)> }
+
+fn ModelRoom.is_out_during(self, first: Int, end: Int) -> Bool {
+  @outages.any(((start, stop)) => start < end and first < stop)
+}
+
+fn times(first: Int, end: Int) -> Text {
+  [first, end].map(slot => "1970-01-01T00:00:{(5 * slot).zero_pad(2)}Z").join("/")
+}
+
+fn expected_lines(drawn: [DrawnRoom], slots_due: Int) -> List<Text> {
+  rooms = drawn.map(room => {
+    seats = room.seats.map(seat => marks_at_work(room, seat, slots_due))
+    found = outages(slot => seats.filter_map(marks => marks[slot]).map(mark => mark is not :usable))
+    ModelRoom { seats, outages: found }
+  })
+
+  in_school = outages(
+    slot => rooms
+      .filter(room => room.seats.size > 1 and room.seats.any(marks => marks[slot] is not none))
+      .map(room => room.is_out_during(slot, slot + 1))
+  )
+
+  var lines = List<Text>()
+  for slot in 0..slots {
+    for (first, end) in in_school.filter(outage => outage.0 == slot) {
+      disrupted = rooms.count(room => room.is_out_during(first, end))
+      seats = rooms.flat_map(room => room.seats)
+      lines.push("{times(first, end)} school rooms={disrupted} {counts(seats, first, end)}")
+    }
+
+    for name, room in rooms {
+      for (first, end) in room.outages.filter(outage => outage.0 == slot) {
+        lines.push("{times(first, end)} room {name} {counts(room.seats, first, end)}")
+      }
+    }
+  }
+
+  lines
+}
+
+// Returns whether the whole school was disrupted.
+fn check_against_model(rooms: [DrawnRoom], slots_due: Int) -> Bool {
+  ann = Supervisor { person: "ann", school: "ryde" }
+  reply = answer(state_of(rooms), ann, :disruptions("maths"), now: 5 * slots_due + 30)
+  expect reply.lines()[1..].map(line => "{line}") == expected_lines(rooms, slots_due)
+  reply.contains(" school ")
+}
+
+test "the disruptions of any exam, and their counts, agree with the model" (
+  rooms: DrawnRooms,
+  slots_to_come: Slot?,
+) {
+  _ = check_against_model(rooms, slots - (slots_to_come else 0))
+}
+
+// ## Close calls
+// Generated exams seldom have about half of their seats or rooms hit, so these are drawn to.
+
+fn draw_slot(edit rng: random.Rng) -> Slot? { Slot.of(rng.below(2 * slots)) }
+
+fn draw_seat(edit rng: random.Rng) -> DrawnSeat {
+  var marks = [Mark.usable; slots], is_hit = rng.below(3) > 0
+  for edit mark in marks {
+    if is_hit { mark = Mark.all[rng.below(3)] }
+    if rng.below(6) == 0 { is_hit = not is_hit }
+  }
+
+  DrawnSeat { marks, last_slot: draw_slot(edit rng) }
+}
+
+fn draw_room(edit rng: random.Rng) -> DrawnRoom {
+  seat_count = rng.below(6)
+  seats = List.filled_by(seat_count, _ => draw_seat(edit rng))
+  DrawnRoom { starts_late: rng.below(3) == 0, pause: draw_slot(edit rng), seats }
+}
+
+test "so do those of exams that are close to the line" {
+  var rng = random.new(1), in_school = 0
+  for _ in 0..500 {
+    rooms = List.filled_by(5, _ => draw_room(edit rng))
+    if check_against_model(rooms, slots) { in_school += 1 }
+  }
+
+  expect 100 < in_school < 400
+}
