@@ -31,6 +31,30 @@ test "an exam has a quota of seats at each school" {
   state.add_seat(SeatCode { venue: art, room: "hall", desk: "x" })
 }
 
+test "a school has 50,000 seats across all of its exams, and doesn't hold up another" {
+  var state = State {}
+  for exam in 0..20 {
+    venue = Venue { ..ryde, exam: "{exam}" }
+    state.set_room(venue, "hall", an_hour())
+    for desk in 0..2_500 {
+      state.add_seat(SeatCode { venue, room: "hall", desk: "{desk}" })
+    }
+  }
+
+  dubbo = Venue { ..ryde, school: "dubbo" }
+  for venue in [ryde, dubbo] { state.set_room(venue, "hall", an_hour()) }
+  one_more = SeatCode { venue: ryde, room: "hall", desk: "x" }
+  expect state.add_seat(one_more) fails Rejection.full
+  state.add_seat(SeatCode { ..one_more, venue: dubbo })
+
+  // A seat that it has can still be asked for, and removing one makes room for just one.
+  existing = SeatCode { venue: Venue { ..ryde, exam: "0" }, room: "hall", desk: "0" }
+  state.add_seat(existing)
+  state.remove_seat(existing)
+  state.add_seat(one_more)
+  expect state.add_seat(existing) fails Rejection.full
+}
+
 fn with_seat(seat: SeatCode, evidence: Evidence) -> State {
   var state = State {}
   state.set_room(seat.venue, seat.room, an_hour())
