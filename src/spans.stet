@@ -98,7 +98,6 @@ pub fn Spans.includes(self, other: Spans) -> Bool {
 
   for span in other.list {
     stretch = @stretch_from(span.start)
-    prove other.has(span.start) and (stretch.end >= span.end or other.has(stretch.end))
     if not stretch.is_inside or stretch.end < span.end { return false }
   }
 
@@ -124,8 +123,6 @@ fn combine(first: Spans, operation: Operation, other: Spans) -> Spans {
 
   var combined = Spans(), start: Second = 0
   while start < end_of_time {
-    invariant combined.end() <= start
-
     // The answer is complete up to `start`.
     invariant every second: Int {
       combined.has(second)

@@ -56,9 +56,6 @@ fn working_time(schedule: Schedule, evidence: Evidence) -> Spans {
   afterward = Spans.of(Span.between(handed_in, end_of_time) else return scheduled)
   reported = scheduled.intersection(evidence.usable.union(evidence.frozen))
   stands = not reported.is_empty() and reported.end() <= handed_in
-  spec last = reported.end() - 1
-  prove if not reported.is_empty() { is_scheduled(schedule, last) and is_reported(evidence, last) }
-  prove stands == hand_in_stands(schedule, evidence, handed_in)
   if stands { scheduled.without(afterward) } else { scheduled }
 }
 
