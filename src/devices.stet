@@ -9,7 +9,7 @@ import ./evidence { is_early, Receipt }
 import ./heartbeats { Batch }
 import ./signing { Secret }
 import ./spans { Second }
-import ./state { database }
+import ./state { database, State }
 import ./wall_clock
 
 const max_datagram_size = 1_200
@@ -98,7 +98,11 @@ fn handle_datagram(socket: net.Socket, datagram: Datagram, secret: Secret) {
 
 // A repeat has no limit, since a replay can't be told from a device that missed its receipt. It
 // doesn't wait for the store, and costs little more than a forgery does.
-fn is_on_disk(batch: Batch) -> Bool { database.state().has_saved(batch) }
+fn is_on_disk(batch: Batch) -> Bool {
+  claim if result { State.has_saved(_, batch) returned true }
+
+  database.state().has_saved(batch)
+}
 
 // Returns false if it's over a limit, and then nothing is spent.
 fn spend_pace(message: Str, batch: Batch, arrival: Second) -> Bool {
