@@ -3,6 +3,7 @@
 ## Open questions
 SPEC.md is a brief, so these were decided here. The owner may want them otherwise.
 - **What counts as proof that a device kept working?** A heartbeat that's signed with its seat's key. That shows who sent it, and not that the exam software told the truth, so the key has to be kept from the candidate.
+- **Should a heartbeat that got `EARLY` be refused for good?** It isn't, since a device sends each one until it gets `ACK`, and the server can't tell that from a replay. So someone with no key who captured one can send its seat to review during the exam, or have it saved once its time has come. That strains rule 6. Closing it needs a change to the protocol, such as having each heartbeat quote a recent receipt.
 - **What if two heartbeats for one seat disagree,** as when a candidate moves to a spare laptop and the first one stays frozen? The second earns no time, and the seat goes to review.
 - **How much of a room is "a whole room"?** Half of the seats at work, and at least two. A school is the same, counted in rooms.
 - **Does a disruption earn time by itself?** No. Minutes come only from a seat's own evidence, even if every seat around it froze.
@@ -28,5 +29,5 @@ SPEC.md is a brief, so these were decided here. The owner may want them otherwis
 - In a disruption's counts, each seat appears once, as frozen if it ever was, or else silent, or else offline.
 - Times in replies are in UTC. Rooms and desks are listed in the order of their names as text, so "10" comes before "2".
 - A school may have 2,000 rooms and 50,000 seats in all, and 3,000 seats in one exam. A seat may have 16 device names and 3,000 separate spans of evidence.
-- A seat may send 100 new datagrams at once, and then 5 a second. More get no reply. Early datagrams have a second allowance of that size, and copies of one that's being saved or got `FULL` have a third. A repeat of what's on disk is always acknowledged.
+- A seat may send 100 new datagrams at once, and then 5 a second. More get no reply. Early datagrams have a second allowance of that size, and copies of one that's being saved or got `FULL` have a third. A repeat of what's on disk needs no allowance. Replaying 50 or more different datagrams that got `FULL` can still use up the first, at a seat that's already in review.
 - A supervisor's connection is closed after an hour of silence.

@@ -81,13 +81,24 @@ A room is disrupted while at least half of its seats at work, and at least two, 
 ## What's proved
 These hold for any schedule, policy and evidence that a seat is assessed on:
 - Its loss is the number of seconds, over 30 seconds ago, that were in the sitting, outside every break, reported as frozen and never reported as usable. Each counts once. A seat that was usable throughout gets no minutes.
-- If even one second of exam time, over 30 seconds ago, has no evidence, and the candidate hadn't handed in, it goes to review. It's only called unaffected if every second of the exam, up to any hand-in, was shown to be usable, at least one was, and no second of the exam was reported as frozen.
+- If even one second of exam time, over 30 seconds ago, has no evidence, it goes to review, unless that second follows a hand-in that stands. A hand-in stands only if some exam time was reported before it and none after it, so a practice run's excuses nothing.
+- It's only called unaffected if every second of the exam, up to a hand-in that stands, was shown to be usable, at least one was, and no second of the exam was reported as frozen.
+- It goes to review if a second of exam time, over 30 seconds ago, was reported as both usable and frozen, or if its evidence has the mark of a `FULL`, or of an `EARLY` since the sitting began.
 - Its minutes are what the policy gives. A loss that reaches the threshold is given back in full, or goes to review.
 
-Merging a datagram's heartbeats into the evidence adds exactly their usable and frozen seconds, so order and repeats can't change those. A heartbeat isn't recorded until the signature check has passed, and no receipt is sent until the store has confirmed the change, which trusts the store's library.
+Of heartbeats:
+- What's passed to the store is what was parsed from the signed text, after the signature check passed with the key for that seat. It can change only that seat's row.
+- Saving a datagram adds exactly its usable and frozen seconds, so order and repeats can't change those. It also keeps its numbers and any hand-in. That a datagram is saved when there's room, and doesn't get `FULL`, is only tested.
+- No change to the store forgets a usable or frozen second, that a report came on time, a heartbeat's number, a hand-in, or the mark of an `EARLY` or a `FULL`. A hand-in or an `EARLY` may be replaced by a later one. This is also checked on every change.
+- No receipt is sent until the store has confirmed the change, or the heartbeats were found in what it had already saved. Neither a forgery nor a repeat of what's saved counts against a seat's pace. Replays of other datagrams are only tested.
 
-One rule is checked on every change: no second that was saved is ever forgotten.
+Of schools (src/commands.stet and src/privacy.stet):
+- No request changes another school's data, or a colleague's policy, and SEAT only picks a seat of the supervisor's own school.
+- Whatever other schools have saved, and under whatever names, a query gets the same reply, a command the same outcome and a heartbeat the same receipt. That includes refusals.
+- These proofs begin with a parsed request and its supervisor or seat, and end before the reply is sent. Signing in, working out keys, paces and the code that joins these up are only tested. Schools share the machine, so one's load can slow another, or fill the disk.
 
-The rest is only tested. That includes parsing, the signature check itself, looking up the right seat, schedule and policy, keeping schools apart, the text of replies, the other reasons for review, offline time, missing reports, disruptions, and surviving a crash or a power failure.
+The proofs trust the store's library, and say nothing of a request that panics.
+
+The rest is only tested. That includes parsing, the signature check itself, looking up the right seat, schedule and policy within a school, the text of replies, quotas, offline time, missing reports, and surviving a crash or a power failure. Disruptions and their counts are compared with a plain model on drawn exams.
 
 test/statewide.py runs the built server. With SCHOOLS=500 it has 100,000 seats, which took about 30,000 datagrams a second and 70 MB on a machine with four cores. They need 10,000 a second.
