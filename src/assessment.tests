@@ -28,6 +28,16 @@ test "a hand-in that's ignored doesn't excuse the silence after it" {
   expect summary(evidence_of(["a 1 50 u10 END", "a 2 100 u10 END"])) == "unaffected 0"
 }
 
+test "a hand-in doesn't excuse silence if a device may have carried on" {
+  handed_in = "a 1 100 u10 u10 END"
+  expect summary(evidence_of([handed_in, "a 11 200 u10"])) == "review 0 gaps"
+  expect summary(evidence_of([handed_in, "{each("a 6", "b 1")} 150 u10"])) == "review 0 gaps"
+
+  // Starting it up after the sitting is no sign of that, and nor is a report lost beforehand.
+  expect summary(evidence_of([handed_in, "{each("a 3", "b 1")} 200 u10"])) == "unaffected 0"
+  expect summary(evidence_of(["a 2 100 u20 END"])) == "unaffected 0"
+}
+
 test "the policy turns a loss into minutes" {
   evidence = evidence_of(["a 1 100 f81u19"])
   expect summary(evidence) == "extra 2"
