@@ -77,7 +77,8 @@ pub fn assess(schedule: Schedule, evidence: Evidence, policy: Policy, now: Secon
   }
 
   // **Falling silent.** Whatever the rule on hand-ins says, an unaffected seat's silence comes
-  // after a hand-in during its exam, and it was never seen at work again.
+  // after a hand-in during its sitting. Nothing more was heard from it in that sitting, and nothing
+  // afterward that shows that reports went astray.
   claim every silent: Int {
     if result.verdict is :unaffected
         and is_scheduled(schedule, silent)
@@ -85,7 +86,9 @@ pub fn assess(schedule: Schedule, evidence: Evidence, policy: Policy, now: Secon
       evidence.handed_in is some(end)
         and schedule.sitting.start < end <= silent
         and every later: Int {
-          if later >= end and is_scheduled(schedule, later) { not evidence.usable.has(later) }
+          if later >= end and (evidence.usable.has(later) or evidence.frozen.has(later)) {
+            later >= schedule.sitting.end and evidence.missing_reports() <= 0
+          }
         }
     }
   }

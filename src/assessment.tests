@@ -1,3 +1,4 @@
+import random
 import ./evidence { batch_of }
 import ./tally { evidence_of, with_a_break }
 
@@ -100,4 +101,26 @@ test "the verdict agrees with a look at each second" (runs: [Run], pause: Time, 
   expect assessment.minutes == Int(lost > 0 and lost >= threshold)
   expect (assessment.verdict is :review) == is_in_doubt
   expect (assessment.verdict is :unaffected) == (not is_in_doubt and lost == 0)
+}
+
+// A device reports every ten seconds from before the sitting, and may hand in at any point. Its
+// last heartbeat arrives, since nothing could show that it had sent one otherwise.
+test "losing datagrams is never what makes a seat unaffected" (seed: Int) {
+  var rng = random.new(seed)
+  for _ in 0..20 {
+    count = 1 + rng.below(13)
+    (outage_start, outage_end) = (rng.below(count), rng.below(count))
+    var sent = List<Text>(), arrived = List<Text>()
+    for at in 0..count {
+      run = if rng.below(8) == 0 { "f10" } else { "u10" }
+      end = if rng.below(4) == 0 { " END" } else { "" }
+      text = "a {at + 1} {90 + 10 * at} {run}{end}"
+      sent.push(text)
+      if not (outage_start <= at < outage_end) { arrived.push(text) }
+    }
+
+    if summary(evidence_of(arrived.map(text => text[..]))) == "unaffected 0" {
+      expect summary(evidence_of(sent.map(text => text[..]))) == "unaffected 0"
+    }
+  }
 }
