@@ -22,7 +22,7 @@ SPEC.md is a brief, so these were decided here. The owner may want them otherwis
 ## Other rules
 - A sitting lasts at most 24 hours. Its breaks may overlap, but have to be inside it and leave some time to work.
 - A new schedule applies to what's already been reported. Time outside the sitting never counts, so to measure a disruption during extra time, extend the room's sitting.
-- A hand-in is ignored if the seat has no evidence from exam time, or has some from after the hand-in. The latest hand-in is the one that counts.
+- A hand-in is ignored if the seat has no evidence from exam time, or has some from later in the sitting, even from a break. Evidence from after the sitting cancels it only while the seat has missing reports. The latest hand-in is the one that counts.
 - A heartbeat that's refused as `EARLY` sends its seat to review only if it arrived at or after the sitting's start. A clock that's behind can't be told from a late report, so it shows as offline time, and shifts the seat's evidence earlier.
 - A seat that has never reported counts as silent in a disruption, and one that has handed in doesn't count. Rooms with one seat don't count toward a school's disruption. A break splits a disruption in two.
 - If this server is down or overloaded, every room shows as disrupted, but nobody earns time by it.

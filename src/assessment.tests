@@ -85,12 +85,16 @@ test "the verdict agrees with a look at each second" (runs: [Run], pause: Time, 
   exam = List
     .filled_by(16, at => 4 + at)
     .filter(second => not (4 <= pause <= 17 and pause <= second < pause + 3))
-  last_seen = exam.filter(second => runs.any(run => run.covers(second))).max()
+  was_seen = exam.any(second => runs.any(run => run.covers(second)))
+  last_seen = runs.filter(run => run.start < 20).map(run => run.start + run.seconds - 1).max()
   handed_in = runs.filter(run => run.is_final).map(run => run.start + run.seconds).max()
 
   var lost = 0, is_in_doubt = false
   for second in exam {
-    if last_seen is some(seen) and handed_in is some(end) and seen < end <= second { break }
+    if was_seen and last_seen is some(seen) and handed_in is some(end) and seen < end <= second {
+      break
+    }
+
     covering = runs.filter(run => run.covers(second))
     (usable, frozen) = (covering.any(run => run.is_usable), covering.any(run => not run.is_usable))
     if usable == frozen { is_in_doubt = true } else if frozen { lost += 1 }

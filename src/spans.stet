@@ -47,6 +47,15 @@ pub spec fn Spans.has(self, second: Int) -> Bool {
 
 pub fn Spans.is_empty(self) -> Bool { @list.is_empty() }
 
+pub fn Spans.first(self) -> Second? {
+  claim if result is some(first) { @has(first) }
+  claim every second: Int {
+    if @has(second) { result is some(first) and first <= second < end_of_time }
+  }
+
+  @list.first()?.start
+}
+
 // Returns the second after the last one in the set, or 0 if it's empty.
 pub fn Spans.end(self) -> Second {
   claim every second: Int {

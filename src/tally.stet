@@ -27,13 +27,15 @@ spec fn is_reported(evidence: Evidence, second: Int) -> Bool {
 }
 
 // A hand-in at `end` is ignored if it was before the exam, as in a practice run, or if a device
-// went on to report more of the exam.
+// went on to report more of the sitting. Heartbeats that are missing may have done that too.
 spec fn hand_in_stands(schedule: Schedule, evidence: Evidence, end: Int) -> Bool {
   any second: Int {
     is_scheduled(schedule, second) and is_reported(evidence, second)
   }
     and every second: Int {
-      if is_scheduled(schedule, second) and is_reported(evidence, second) { second < end }
+      if second >= end and is_reported(evidence, second) {
+        second >= schedule.sitting.end and evidence.missing_reports() <= 0
+      }
     }
 }
 
@@ -54,9 +56,16 @@ fn working_time(schedule: Schedule, evidence: Evidence) -> Spans {
   scheduled = schedule.working_time()
   handed_in = evidence.handed_in else return scheduled
   afterward = Spans.of(Span.between(handed_in, end_of_time) else return scheduled)
-  reported = scheduled.intersection(evidence.usable.union(evidence.frozen))
-  stands = not reported.is_empty() and reported.end() <= handed_in
-  if stands { scheduled.without(afterward) } else { scheduled }
+  reported = evidence.usable.union(evidence.frozen)
+  if scheduled.intersection(reported).first() is none { return scheduled }
+
+  // It carried on, or may have done so in the heartbeats that haven't arrived.
+  if reported.intersection(afterward).first() is some(next)
+      and (next < schedule.sitting.end or evidence.missing_reports() > 0) {
+    return scheduled
+  }
+
+  scheduled.without(afterward)
 }
 
 pub fn Tally.of(schedule: Schedule, evidence: Evidence, now: Second) -> Tally {
