@@ -39,6 +39,16 @@ test "a hand-in doesn't excuse silence if a device may have carried on" {
   expect summary(evidence_of(["a 2 100 u20 END"])) == "unaffected 0"
 }
 
+test "a laptop that sleeps after its candidate hands in earns nothing without a review" {
+  handed_in = "a 1 100 u10 END"
+  expect summary(evidence_of([handed_in, "a 2 110 {each("f500", "u5 f500")}"]))
+    == "review 2 after_hand_in"
+
+  // A loss is in no doubt if it came before the hand-in, or only a practice run was handed in.
+  expect summary(evidence_of(["a 1 100 f10 END", "a 2 110 u90"])) == "extra 1"
+  expect summary(evidence_of(["a 1 90 u10 END", "a 2 100 f10 u90"])) == "extra 1"
+}
+
 test "the policy turns a loss into minutes" {
   evidence = evidence_of(["a 1 100 f81u19"])
   expect summary(evidence) == "extra 2"
