@@ -93,6 +93,13 @@ pub fn assess(schedule: Schedule, evidence: Evidence, policy: Policy, now: Secon
     }
   }
 
+  // **Finishing.** Only a person can grant time for a second after the candidate handed in.
+  claim every second: Int {
+    if was_lost(schedule, evidence, now, second) and result.verdict is not :review {
+      not (evidence.handed_in is some(end) and schedule.sitting.start < end <= second)
+    }
+  }
+
   // **Refusals.** A heartbeat that couldn't be kept may have shown a loss.
   claim result.concerns.has(:overflow) == evidence.has_overflowed
   claim result.concerns.has(:clock)
