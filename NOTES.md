@@ -13,7 +13,7 @@ SPEC.md is a brief, so these were decided here. The owner may want them otherwis
 
 ## Rules that must always hold
 1. I get no extra time for a second in which my device showed that it was usable, however late it says so.
-2. Every second that I lost counts once, and none counts twice, in a break, or outside my exam.
+2. Every second that I lost counts once, and none counts twice, in a break, or outside my exam. Only a person can grant time for after my latest hand-in.
 3. If nothing shows whether I could work, a person reviews my case. I'm never recorded as unaffected.
 4. A heartbeat that was acknowledged is never lost, and repeating or reordering heartbeats doesn't change what I lost.
 5. The minutes suggested for me follow my supervisor's own policy, and a cap never shortchanges me without a review.

@@ -70,7 +70,7 @@ In a report, `lost` is the seconds that a device showed to be frozen, and `unkno
 
 | Verdict | Meaning |
 |-|-|
-| `review` | A person has to decide, and `minutes` covers only the loss that's been shown. `why` lists any of `no_evidence`, `gaps`, `conflict` (both usable and frozen), `clock` (it got `EARLY`), `overflow` (it got `FULL`) and `over_cap`. |
+| `review` | A person has to decide, and `minutes` covers only the loss that's been shown. `why` lists any of `no_evidence`, `gaps`, `conflict` (both usable and frozen), `clock` (it got `EARLY`), `overflow` (it got `FULL`), `over_cap` and `after_hand_in` (some of the loss came after it handed in, so ask whether its exam was reopened). |
 | `extra` | It lost time, and earns those minutes. |
 | `minor` | It lost less than the threshold. |
 | `pending` | It has lost nothing so far. |
@@ -84,6 +84,7 @@ These hold for any schedule, policy and evidence that a seat is assessed on:
 - If even one second of exam time, over 30 seconds ago, has no evidence, it goes to review, unless that second follows a hand-in that stands. A hand-in stands only if some exam time was reported before it, and no more of the sitting after it. If anything later was reported, `missing_reports` has to be 0 as well.
 - It's only called unaffected if every second of the exam, up to a hand-in that stands, was shown to be usable, at least one was, and no second of the exam was reported as frozen.
 - It goes to review if a second of exam time, over 30 seconds ago, was reported as both usable and frozen, or if its evidence has the mark of a `FULL`, or of an `EARLY` since the sitting began.
+- It goes to review if any of its loss came after its latest hand-in, unless that was before the sitting.
 - Its minutes are what the policy gives. A loss that reaches the threshold is given back in full, or goes to review.
 
 Of heartbeats:

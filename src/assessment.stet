@@ -14,12 +14,13 @@ pub type Verdict =
 
 // Why a seat needs review.
 pub type Concern =
-  | no_evidence  // Nothing was reported for any of its exam.
-  | gaps         // Nothing was reported for some of it.
-  | conflict     // A second was reported as both usable and frozen.
-  | clock        // A heartbeat came from the future, so its device's clock can't be trusted.
-  | overflow     // A heartbeat was refused for lack of room.
-  | over_cap     // It earned more than the policy's cap.
+  | no_evidence    // Nothing was reported for any of its exam.
+  | gaps           // Nothing was reported for some of it.
+  | conflict       // A second was reported as both usable and frozen.
+  | clock          // A heartbeat came from the future, so its device's clock can't be trusted.
+  | overflow       // A heartbeat was refused for lack of room.
+  | over_cap       // It earned more than the policy's cap.
+  | after_hand_in  // It lost time after handing in, which only matters if its exam was reopened.
 
 pub type Assessment {
   pub readonly tally: Tally,
@@ -161,6 +162,9 @@ pub fn assess(schedule: Schedule, evidence: Evidence, policy: Policy, now: Secon
   if evidence.last_early is some(at) and at >= schedule.sitting.start { concerns.push(:clock) }
   if evidence.has_overflowed { concerns.push(:overflow) }
   if earned > policy.cap { concerns.push(:over_cap) }
+  if evidence.handed_in is some(end) and schedule.sitting.start < end < tally.lost.end() {
+    concerns.push(:after_hand_in)
+  }
 
   verdict = decide(not concerns.is_empty(), earned > 0, lost_seconds > 0, tally.is_over)
   Assessment { tally, lost_seconds, minutes: min(earned, policy.cap), concerns, verdict }

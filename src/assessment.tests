@@ -108,6 +108,7 @@ test "the verdict agrees with a look at each second" (runs: [Run], pause: Time, 
     covering = runs.filter(run => run.covers(second))
     (usable, frozen) = (covering.any(run => run.is_usable), covering.any(run => not run.is_usable))
     if usable == frozen { is_in_doubt = true } else if frozen { lost += 1 }
+    if frozen and handed_in is some(end) and 4 < end <= second { is_in_doubt = true }
   }
 
   assessment = assess(schedule, evidence, Policy { threshold }, now: 100)
