@@ -57,6 +57,15 @@ test "a school is disrupted while half of its rooms are" {
   expect find([hall, single]).map(found => found.scope) == [:room("hall")]
 }
 
+test "rooms in which just one candidate is left don't hide a school's disruption" {
+  (hall, nearly_empty) = (room_from("hall", [".f", ".f"]), room_from("small", [".f", ". "]))
+  expect find([hall, hall, nearly_empty, nearly_empty, nearly_empty])[0] == Disruption {
+    scope: :school(2),
+    span: Span { start: 10, end: 20 },
+    toll: Toll { seats: 7, frozen: 7 },
+  }
+}
+
 type Time = Int where 0 <= it <= 40
 type Draw { leaves: Time, hit_from: Time, hit_until: Time }
 
