@@ -1,3 +1,4 @@
+import random
 import ./evidence { batch_of, Evidence }
 import ./schedule { Schedule }
 import ./spans { spans_of }
@@ -64,6 +65,26 @@ test "rooms in which just one candidate is left don't hide a school's disruption
     span: Span { start: 10, end: 20 },
     toll: Toll { seats: 7, frozen: 7 },
   }
+}
+
+// Nothing goes wrong in its first ten seconds.
+fn draw_seat(edit rng: random.Rng) -> Tally {
+  var picture = "."
+  for _ in 0..3 { picture.add([".", "f", "f", "o", "?"][rng.below(5)]) }
+  seat_from(picture.first_bytes(2 + rng.below(3)).pad_end(4))
+}
+
+test "a candidate who left before any trouble began makes no difference" (seed: Int) {
+  var rng = random.new(seed), stayed = List<Room>(), everyone = List<Room>()
+  for name in 0..6 {
+    seat_count = rng.below(4)
+    var room = Room { name: "{name}", seats: List.filled_by(seat_count, _ => draw_seat(edit rng)) }
+    stayed.push(room)
+    room.seats.grow_by(rng.below(3), seat_from(".   "))
+    everyone.push(room)
+  }
+
+  expect find(everyone) == find(stayed)
 }
 
 type Time = Int where 0 <= it <= 40
