@@ -24,7 +24,7 @@ SPEC.md is a brief, so these were decided here. The owner may want them otherwis
 - A new schedule applies to what's already been reported. Time outside the sitting never counts, so to measure a disruption during extra time, extend the room's sitting.
 - A hand-in is ignored if the seat has no evidence from exam time, or has some from later in the sitting, even from a break. Evidence from after the sitting cancels it only while the seat has missing reports. The latest hand-in is the one that counts.
 - A heartbeat that's refused as `EARLY` sends its seat to review only if it arrived at or after the sitting's start. A clock that's behind can't be told from a late report, so it shows as offline time, and shifts the seat's evidence earlier.
-- A seat that has never reported counts as silent in a disruption, and one that has handed in doesn't count. Rooms with one seat don't count toward a school's disruption. A break splits a disruption in two.
+- A seat that has never reported counts as silent in a disruption, and one that has handed in doesn't count. A room counts toward a school's disruption only while it has two or more seats at work. A break splits a disruption in two.
 - If this server is down or overloaded, every room shows as disrupted, but nobody earns time by it.
 - In a disruption's counts, each seat appears once, as frozen if it ever was, or else silent, or else offline.
 - Times in replies are in UTC. Rooms and desks are listed in the order of their names as text, so "10" comes before "2".

@@ -5,6 +5,7 @@ import ./spans { Second, Span, Spans }
 import ./tally { Tally }
 
 const min_seconds = 10  // This is the length of a heartbeat.
+const min_hit = 2
 
 pub data Room { name: Name, seats: List<Tally> }
 
@@ -22,8 +23,6 @@ data Member { at_work: Spans, hit: Spans }
 pub fn find(rooms: [Room]) -> List<Disruption> {
   var in_rooms = List<Disruption>(), members = List<Member>()
   for at, room in rooms {
-    // A room of one can't be disrupted, so it mustn't count against a disruption of the school.
-    if room.seats.size < 2 { continue }
     member = as_member(room)
     for span in member.hit.list {
       toll = toll_of(rooms[at..at + 1], span)
@@ -44,17 +43,28 @@ pub fn find(rooms: [Room]) -> List<Disruption> {
 
 fn as_member(room: Room) -> Member {
   seats = room.seats.map(seat => Member { at_work: seat.due, hit: seat.interrupted() })
-  var at_work = Spans()
-  for seat in seats { at_work = at_work.union(seat.at_work) }
+
+  // A room with one seat at work can't be disrupted, so it mustn't count against the school.
+  at_work = times_when(seats, count => count.at_work >= min_hit)
   Member { at_work, hit: widespread(seats) }
 }
 
 data Headcount { at_work: Int = 0, hit: Int = 0 }
 
-fn Headcount.is_widespread(self) -> Bool { @hit >= 2 and 2 * @hit >= @at_work }
+fn Headcount.is_widespread(self) -> Bool { @hit >= min_hit and 2 * @hit >= @at_work }
 
 // Returns the times when at least half of the members at work were hit, and at least two.
 fn widespread(members: [Member]) -> Spans {
+  var found = Spans()
+  for span in times_when(members, count => count.is_widespread()).list {
+    if span.seconds() >= min_seconds { found.push(span) }
+  }
+
+  found
+}
+
+// Returns the times when the headcount passed a test, which has to fail if nobody is at work.
+fn times_when(members: [Member], test: fn(Headcount) -> Bool) -> Spans {
   var changes = Map<Second, Headcount>()
   for member in members {
     for span in member.at_work.list {
@@ -70,14 +80,10 @@ fn widespread(members: [Member]) -> Spans {
 
   var found = Spans(), count = Headcount {}, start: Second = 0
   for change in changes.entry_list().sorted_by(entry => entry.key) {
-    was_widespread = count.is_widespread()
+    if test(count) { found.push(Span { start, end: change.key }) }
     count.at_work += change.value.at_work
     count.hit += change.value.hit
-    if not was_widespread {
-      start = change.key
-    } else if not count.is_widespread() and change.key - start >= min_seconds {
-      found.push(Span { start, end: change.key })
-    }
+    start = change.key
   }
 
   found

@@ -121,7 +121,7 @@ fn expected_lines(drawn: [DrawnRoom], slots_due: Int) -> List<Text> {
 
   in_school = outages(
     slot => rooms
-      .filter(room => room.seats.size > 1 and room.seats.any(marks => marks[slot] is not none))
+      .filter(room => room.seats.count(marks => marks[slot] is not none) > 1)
       .map(room => room.is_out_during(slot, slot + 1))
   )
 
