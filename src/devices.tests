@@ -23,6 +23,21 @@ test "a receipt names the heartbeats, gives the time, and is signed" {
   })
 }
 
+test "a device whose clock was ahead before the exam needs no review if it corrects what it holds" {
+  with_device(device => {
+    expect ask("ann", "ROOM maths hall {span(200, 600)}") == "OK"
+    expect device.send(device.datagram(1, 3_690, "u10")).starts_with("EARLY")
+
+    set_clock(210)
+    (start, receipt, verdict) = each((90, "ACK", "unaffected"), (3_690, "EARLY", "review"))
+    expect device.send(device.datagram(1, start, "u10")).starts_with(receipt)
+
+    set_clock(700)
+    device.report(2, 100, "u500")
+    expect ask("ann", "REPORT maths").contains("hall 1 {verdict} ")
+  })
+}
+
 test "a datagram that the seat's device didn't sign gets no reply, and changes nothing" {
   with_device(device => {
     neighbor = enroll("hall", "2")
