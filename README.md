@@ -79,7 +79,7 @@ In a report, `lost` is the seconds that a device showed to be frozen, and `unkno
 A room is disrupted while at least half of its seats at work, and at least two, are frozen, silent or offline, for ten seconds or more. A school is disrupted while the same share of its rooms are.
 
 ## What's proved
-These hold for any schedule, policy and evidence that a seat is assessed on:
+These hold for any schedule, policy and evidence that a seat is assessed on. They take a device's times and hand-ins at its word, and NOTES.md's open questions say where that can mislead.
 - Its loss is the number of seconds, over 30 seconds ago, that were in the sitting, outside every break, reported as frozen and never reported as usable. Each counts once. A seat that was usable throughout gets no minutes.
 - If even one second of exam time, over 30 seconds ago, has no evidence, it goes to review, unless that second follows a hand-in that stands. A hand-in stands only if some exam time was reported before it, and no more of the sitting after it. If anything later was reported, `missing_reports` has to be 0 as well.
 - It's only called unaffected if every second of the exam, up to a hand-in that stands, was shown to be usable, at least one was, and no second of the exam was reported as frozen.
@@ -100,6 +100,6 @@ Of schools (src/commands.stet and src/privacy.stet):
 
 The proofs trust the store's library, and say nothing of a request that panics.
 
-The rest is only tested. That includes parsing, the signature check itself, looking up the right seat, schedule and policy within a school, the text of replies, quotas, offline time, missing reports, and surviving a crash or a power failure. Disruptions and their counts are compared with a plain model on drawn exams.
+The rest is only tested. That includes parsing, the signature check itself, looking up the right seat, schedule and policy within a school, the text of replies, quotas, offline time, counting missing reports, and surviving a crash or a power failure. Disruptions and their counts are compared with a plain model on drawn exams.
 
 test/statewide.py runs the built server. With SCHOOLS=500 it has 100,000 seats, which took about 30,000 datagrams a second and 70 MB on a machine with four cores. They need 10,000 a second.
