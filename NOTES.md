@@ -4,7 +4,7 @@
 SPEC.md is a brief, so these were decided here. The owner may want them otherwise.
 - **What counts as proof that a device kept working?** A heartbeat that's signed with its seat's key. That shows who sent it, and not that the exam software told the truth, so the key has to be kept from the candidate.
 - **Should a heartbeat that got `EARLY` be refused for good?** It isn't, since the server keeps no record of which ones it refused. So someone with no key who captured one can send its seat to review, even after the exam. They can also have it saved once its time has come, which can cover a gap and make the seat unaffected. That strains rules 3 and 6. Closing it needs a change to the protocol, such as having each heartbeat quote a recent receipt.
-- **Should a device have to show that its clock is right?** It doesn't. A clock that's behind can't be told from a late report, so it shows as offline time, and shifts the seat's evidence earlier. With one that's ten minutes behind, a freeze in the first ten minutes isn't counted, and a hand-in then makes the seat unaffected. Quoting a recent receipt would close this too.
+- **Should a device have to show that its clock is right?** It doesn't. A clock that's behind can't be told from a late report, so it shows as offline time, and shifts the seat's evidence earlier. With one that's ten minutes behind, a freeze in the first ten minutes isn't counted, and a hand-in then makes the seat unaffected. Closing this needs a change to the protocol too.
 - **How soon may a candidate hand in?** After one second. So a practice run that's handed in just after the sitting starts makes its seat unaffected, if nothing more arrives. A minimum time would send it to review.
 - **Should a second hand-in need a review?** It doesn't, since only the latest is kept. So time that's reported as frozen between two hand-ins earns minutes like any other.
 - **What if two heartbeats for one seat disagree,** as when a candidate moves to a spare laptop and the first one stays frozen? The second earns no time, and the seat goes to review.
