@@ -1,9 +1,16 @@
 import random
 import ./evidence { batch_of }
-import ./tally { evidence_of, with_a_break }
+import ./tally { evidence_of, long_sitting, with_a_break }
 
 fn summary(evidence: Evidence, policy: Policy = Policy {}, now: Second = 1_000) -> Text {
-  assessment = assess(with_a_break(), evidence, policy, now)
+  summary_of(assess(with_a_break(), evidence, policy, now))
+}
+
+fn long_summary(datagrams: [Str]) -> Text {
+  summary_of(assess(long_sitting(), evidence_of(datagrams), Policy {}, now: 10_000))
+}
+
+fn summary_of(assessment: Assessment) -> Text {
   var text = "{assessment.verdict.name} {assessment.minutes}"
   for concern in assessment.concerns { text.add(" {concern.name}") }
   text
@@ -24,19 +31,19 @@ test "a seat with no evidence goes to review once its first report is overdue" {
 }
 
 test "a hand-in that's ignored doesn't excuse the silence after it" {
-  expect summary(evidence_of(["a 1 {each(50, 90)} u10 END", "a 2 100 u10"])) == "review 0 gaps"
-  expect summary(evidence_of(["a 1 100 u10 END", "b 1 110 u1"])) == "review 0 gaps"
-  expect summary(evidence_of(["a 1 50 u10 END", "a 2 100 u10 END"])) == "unaffected 0"
+  expect long_summary(["a 1 {each(1_500, 2_400)} u600 END", "a 2 3000 u600"]) == "review 0 gaps"
+  expect long_summary(["a 1 3000 u600 END", "b 1 3600 u1"]) == "review 0 gaps"
+  expect long_summary(["a 1 1500 u600 END", "a 2 3000 u600 END"]) == "unaffected 0"
 }
 
 test "a hand-in doesn't excuse silence if a device may have carried on" {
-  handed_in = "a 1 100 u10 u10 END"
-  expect summary(evidence_of([handed_in, "a 11 200 u10"])) == "review 0 gaps"
-  expect summary(evidence_of([handed_in, "{each("a 6", "b 1")} 150 u10"])) == "review 0 gaps"
+  handed_in = "a 1 3000 u300 u300 END"
+  expect long_summary([handed_in, "a 11 6000 u300"]) == "review 0 gaps"
+  expect long_summary([handed_in, "{each("a 6", "b 1")} 4500 u300"]) == "review 0 gaps"
 
   // Starting it up after the sitting is no sign of that, and nor is a report lost beforehand.
-  expect summary(evidence_of([handed_in, "{each("a 3", "b 1")} 200 u10"])) == "unaffected 0"
-  expect summary(evidence_of(["a 2 100 u20 END"])) == "unaffected 0"
+  expect long_summary([handed_in, "{each("a 3", "b 1")} 6000 u300"]) == "unaffected 0"
+  expect long_summary(["a 2 3000 u600 END"]) == "unaffected 0"
 }
 
 test "a laptop that sleeps after its candidate hands in earns nothing without a review" {
@@ -77,48 +84,55 @@ test "a heartbeat that there was no room for isn't forgotten" {
 
 type Time = Int where 0 <= it <= 24
 type Length = Int where 1 <= it <= 24
-type Run { start: Time, seconds: Length, is_usable: Bool, is_final: Bool }
+type Run { start: Time, slots: Length, is_usable: Bool, is_final: Bool }
 
-fn Run.covers(self, second: Int) -> Bool { @start <= second < @start + @seconds }
+const slot_seconds = 300
 
-// The sitting is from 4 to 20.
+fn Run.covers(self, slot: Int) -> Bool { @start <= slot < @start + @slots }
+
+fn span_of(first: Int, end: Int) -> spans.Span {
+  spans.Span { start: slot_seconds * first, end: slot_seconds * end }
+}
+
+// Times are in slots of five minutes, and the sitting is from 4 to 20.
 test "the verdict agrees with a look at each second" (runs: [Run], pause: Time, threshold: Time) {
-  breaks = if 4 <= pause <= 17 { [spans.Span { start: pause, end: pause + 3 }][..] } else { [] }
-  schedule = Schedule.of(spans.Span { start: 4, end: 20 }, breaks) else panic("it's valid")
+  breaks = if 4 <= pause <= 17 { [span_of(pause, pause + 3)][..] } else { [] }
+  schedule = Schedule.of(span_of(4, 20), breaks) else panic("it's valid")
   texts = runs.map(run => {
     (letter, end) = (if run.is_usable { "u" } else { "f" }, if run.is_final { " END" } else { "" })
-    "a 1 {run.start} {letter}{run.seconds}{end}"
+    "a 1 {slot_seconds * run.start} {letter}{slot_seconds * run.slots}{end}"
   })
 
   evidence = evidence_of(texts.map(text => text[..]))
 
   exam = List
     .filled_by(16, at => 4 + at)
-    .filter(second => not (4 <= pause <= 17 and pause <= second < pause + 3))
-  was_seen = exam.any(second => runs.any(run => run.covers(second)))
-  last_seen = runs.filter(run => run.start < 20).map(run => run.start + run.seconds - 1).max()
-  handed_in = runs.filter(run => run.is_final).map(run => run.start + run.seconds).max()
+    .filter(slot => not (4 <= pause <= 17 and pause <= slot < pause + 3))
+  was_seen = exam.any(slot => runs.any(run => run.covers(slot)))
+  last_seen = runs.filter(run => run.start < 20).map(run => run.start + run.slots - 1).max()
+  handed_in = runs.filter(run => run.is_final).map(run => run.start + run.slots).max()
 
   var lost = 0, is_in_doubt = false
-  for second in exam {
-    if was_seen and last_seen is some(seen) and handed_in is some(end) and seen < end <= second {
+  for slot in exam {
+    if was_seen and last_seen is some(seen) and handed_in is some(end) and seen < end <= slot {
       break
     }
 
-    covering = runs.filter(run => run.covers(second))
+    covering = runs.filter(run => run.covers(slot))
     (usable, frozen) = (covering.any(run => run.is_usable), covering.any(run => not run.is_usable))
     if usable == frozen { is_in_doubt = true } else if frozen { lost += 1 }
-    if frozen and handed_in is some(end) and 4 < end <= second { is_in_doubt = true }
+    if frozen and handed_in is some(end) and 4 < end <= slot { is_in_doubt = true }
   }
 
-  assessment = assess(schedule, evidence, Policy { threshold }, now: 100)
-  expect assessment.lost_seconds == lost
-  expect assessment.minutes == Int(lost > 0 and lost >= threshold)
+  policy = Policy { threshold: slot_seconds * threshold }
+  assessment = assess(schedule, evidence, policy, now: 100_000)
+  expect assessment.lost_seconds == slot_seconds * lost
+  expect assessment.minutes == if lost >= threshold { 5 * lost } else { 0 }
   expect (assessment.verdict is :review) == is_in_doubt
   expect (assessment.verdict is :unaffected) == (not is_in_doubt and lost == 0)
 }
 
-// A device reports every ten seconds from before the sitting, and may hand in at any point. Its
+// A device reports every five minutes from before the sitting, and may hand in at any point. Its
 // last heartbeat arrives, since nothing could show that it had sent one otherwise.
 test "losing datagrams is never what makes a seat unaffected" (seed: Int) {
   var rng = random.new(seed)
@@ -127,15 +141,15 @@ test "losing datagrams is never what makes a seat unaffected" (seed: Int) {
     (outage_start, outage_end) = (rng.below(count), rng.below(count))
     var sent = List<Text>(), arrived = List<Text>()
     for at in 0..count {
-      run = if rng.below(8) == 0 { "f10" } else { "u10" }
+      run = if rng.below(8) == 0 { "f300" } else { "u300" }
       end = if rng.below(4) == 0 { " END" } else { "" }
-      text = "a {at + 1} {90 + 10 * at} {run}{end}"
+      text = "a {at + 1} {2_700 + 300 * at} {run}{end}"
       sent.push(text)
       if not (outage_start <= at < outage_end) { arrived.push(text) }
     }
 
-    if summary(evidence_of(arrived.map(text => text[..]))) == "unaffected 0" {
-      expect summary(evidence_of(sent.map(text => text[..]))) == "unaffected 0"
+    if long_summary(arrived.map(text => text[..])) == "unaffected 0" {
+      expect long_summary(sent.map(text => text[..])) == "unaffected 0"
     }
   }
 }

@@ -4,19 +4,25 @@ import ./schedule { Schedule }
 import ./spans { spans_of }
 
 // Each letter is ten seconds. They're "." for usable, "f" for frozen, "o" for offline, "?" for
-// silent, and " " once the candidate has handed in.
+// silent, and " " once the candidate has handed in. The picture begins at 600, after ten minutes in
+// which all was well.
 fn seat_from(picture: Str) -> Tally {
   var evidence = Evidence()
+  for at in 0..10 {
+    expect evidence.record(batch_of("b {at + 1} {60 * at} u60"), now: 60 * at + 30) is :saved
+  }
+
   worked = picture.trim_end()
   for at, letter in worked.bytes {
     if letter == '?' { continue }
     run = if letter == 'f' { "f10" } else { "u10" }
     end = if at == worked.size - 1 { " END" } else { "" }
-    arrival = if letter == 'o' { 1_000 } else { 10 * at + 10 }
-    expect evidence.record(batch_of("a {at + 1} {10 * at} {run}{end}"), arrival) is :saved
+    batch = batch_of("a {at + 1} {600 + 10 * at} {run}{end}")
+    expect evidence.record(batch, now: if letter == 'o' { 1_000 } else { batch.end }) is :saved
   }
 
-  schedule = Schedule.of(Span { start: 0, end: 10 * picture.size }, []) else panic("it's valid")
+  schedule =
+    Schedule.of(Span { start: 0, end: 600 + 10 * picture.size }, []) else panic("it's valid")
   Tally.of(schedule, evidence, now: 1_000)
 }
 
@@ -28,7 +34,7 @@ test "an outage is one disruption, whatever it does to each seat" {
   hall = room_from("hall", [".ff.", ".f?.", ".oo.", ".o?.", "....", ".   "])
   toll = Toll { seats: 5, frozen: 2, silent: 1, offline: 1 }
   expect find([hall])
-    == [Disruption { scope: :room("hall"), span: Span { start: 10, end: 30 }, toll }]
+    == [Disruption { scope: :room("hall"), span: Span { start: 610, end: 630 }, toll }]
 }
 
 test "freezes that are few, or at different times, aren't a disruption" {
@@ -40,7 +46,7 @@ test "freezes that are few, or at different times, aren't a disruption" {
 
 test "candidates who have handed in don't hide a disruption" {
   hall = room_from("hall", ["ff", "ff", ". ", ". ", ". "])
-  expect find([hall]).map(found => found.span) == [Span { start: 10, end: 20 }]
+  expect find([hall]).map(found => found.span) == [Span { start: 610, end: 620 }]
 }
 
 test "a school is disrupted while half of its rooms are" {
@@ -49,7 +55,7 @@ test "a school is disrupted while half of its rooms are" {
   (calm, single) = (room_from("calm", ["...", "..."]), room_from("single", [".f."]))
   expect find([hall, lab, calm, calm, single])[1] == Disruption {
     scope: :school(2),
-    span: Span { start: 10, end: 20 },
+    span: Span { start: 610, end: 620 },
     toll: Toll { seats: 9, frozen: 3, silent: 1, offline: 1 },
   }
 
@@ -62,7 +68,7 @@ test "rooms in which just one candidate is left don't hide a school's disruption
   (hall, nearly_empty) = (room_from("hall", [".f", ".f"]), room_from("small", [".f", ". "]))
   expect find([hall, hall, nearly_empty, nearly_empty, nearly_empty])[0] == Disruption {
     scope: :school(2),
-    span: Span { start: 10, end: 20 },
+    span: Span { start: 610, end: 620 },
     toll: Toll { seats: 7, frozen: 7 },
   }
 }

@@ -16,22 +16,23 @@ fn with_hall(scene: fn()) {
 
 test "in one outage, a frozen seat earns time, an offline one doesn't, and a silent one is reviewed" {
   with_hall(() => {
+    expect ask("ann", "ROOM maths hall {span(0, 900)} {span(300, 360)}") == "OK"
     devices = ["1", "2", "3"].map(desk => enroll("hall", desk))
     set_clock(20)
     for device in devices { device.report(1, 0, "u10 u10") }
 
-    set_clock(500)
+    set_clock(700)
     expect ask("ann", "REVIEW maths").starts_with("OK 3\n")
 
-    devices[0].report(3, 20, "f400 u80 END")
-    devices[1].report(3, 20, "u400 u80 END")
-    devices[2].report(5, 480, "u20 END")
-    set_clock(530)
-    silent = "hall 3 review minutes=0 lost=0 offline=0 unknown=400 missing_reports=2 why=gaps"
+    devices[0].report(3, 20, "f400 u280 END")
+    devices[1].report(3, 20, "u400 u280 END")
+    devices[2].report(5, 680, "u20 END")
+    set_clock(730)
+    silent = "hall 3 review minutes=0 lost=0 offline=0 unknown=600 missing_reports=2 why=gaps"
     expect ask("ann", "REPORT maths") == """
       OK 3
-      hall 1 extra minutes=6 lost=340 offline=50 unknown=0 missing_reports=0
-      hall 2 unaffected minutes=0 lost=0 offline=390 unknown=0 missing_reports=0
+      hall 1 extra minutes=6 lost=340 offline=250 unknown=0 missing_reports=0
+      hall 2 unaffected minutes=0 lost=0 offline=590 unknown=0 missing_reports=0
       {silent}
       """
     expect ask("ann", "REVIEW maths") == "OK 1\n{silent}"
@@ -39,7 +40,7 @@ test "in one outage, a frozen seat earns time, an offline one doesn't, and a sil
       OK 3
       {span(20, 300)} lost seconds=280
       {span(360, 420)} lost seconds=60
-      {span(420, 470)} offline seconds=50
+      {span(420, 670)} offline seconds=250
       """
   })
 }

@@ -6,6 +6,11 @@ import ./state { empty_state }
 
 const slots = 8
 
+// The slots begin at 00:10. A room that doesn't start late has had this long of its exam by then,
+// and all was well.
+const slots_start = 600
+const lead_in = 590
+
 type Slot = Int where 0 <= it < slots
 type Mark = frozen | silent | offline | usable
 
@@ -16,16 +21,27 @@ type DrawnSeats = List<DrawnSeat> where it.size <= 5
 type DrawnRoom { starts_late: Bool, pause: Slot?, seats: DrawnSeats }
 type DrawnRooms = List<DrawnRoom> where 1 <= it.size <= 5
 
-fn span_of(first: Int, end: Int) -> Span { Span { start: 5 * first, end: 5 * end } }
+fn start_of(slot: Int) -> Second { slots_start + 5 * slot }
+
+fn span_of(first: Int, end: Int) -> Span { Span { start: start_of(first), end: start_of(end) } }
 
 fn DrawnRoom.first_slot(self) -> Int {
-  if @starts_late { 2 } else { 0 }
+  if @starts_late { 2 } else { -lead_in / 5 }
 }
 
 fn DrawnRoom.is_exam(self, slot: Int) -> Bool { slot >= @first_slot() and @pause != slot }
 
 fn DrawnSeat.reports(self, slot: Int) -> Bool {
   @marks[slot] is not :silent and slot <= (@last_slot else slots)
+}
+
+fn report_lead_in(edit state: State, seat: SeatCode) {
+  for at in 0..10 {
+    start = slots_start - lead_in + at * lead_in / 10
+    batch =
+      heartbeats.parse("BEAT {seat} b {at + 1} {start} u{lead_in / 10}") else panic("it's valid")
+    expect state.record(batch, now: start + 30) == :saved
+  }
 }
 
 fn state_of(rooms: [DrawnRoom]) -> State {
@@ -43,11 +59,12 @@ fn state_of(rooms: [DrawnRoom]) -> State {
     for desk, seat in room.seats {
       code = SeatCode { venue, room: "{name}", desk: "{desk}" }
       state.add_seat(code)
+      if not room.starts_late { report_lead_in(edit state, code) }
       for slot, mark in seat.marks {
         if not seat.reports(slot) { continue }
         run = if mark is :frozen { "f5" } else { "u5" }
         end = if seat.last_slot == slot { " END" } else { "" }
-        batch = heartbeats.parse("BEAT {code} a {slot + 1} {5 * slot} {run}{end}")
+        batch = heartbeats.parse("BEAT {code} a {slot + 1} {start_of(slot)} {run}{end}")
           else panic("it's valid")
         expect state.record(batch, now: batch.end + if mark is :offline { 30 } else { 0 }) == :saved
       }
@@ -63,7 +80,9 @@ fn state_of(rooms: [DrawnRoom]) -> State {
 type Marks = List<Mark?>
 
 fn marks_at_work(room: DrawnRoom, seat: DrawnSeat, slots_due: Int) -> Marks {
-  was_seen = List.filled_by(slots, slot => room.is_exam(slot) and seat.reports(slot)).has(true)
+  reported = List.filled_by(slots, slot => room.is_exam(slot) and seat.reports(slot))
+  seconds_seen = 5 * reported.count(is_seen => is_seen) + if room.starts_late { 0 } else { lead_in }
+  was_seen = seconds_seen > 0
   List.filled_by(slots, slot => {
     has_left = was_seen and seat.last_slot is some(last) and seat.reports(last) and slot > last
     if has_left or slot >= slots_due or not room.is_exam(slot) { return none }
@@ -109,7 +128,7 @@ fn ModelRoom.is_out_during(self, first: Int, end: Int) -> Bool {
 }
 
 fn times(first: Int, end: Int) -> Text {
-  [first, end].map(slot => "1970-01-01T00:00:{(5 * slot).zero_pad(2)}Z").join("/")
+  [first, end].map(slot => "1970-01-01T00:10:{(5 * slot).zero_pad(2)}Z").join("/")
 }
 
 fn expected_lines(drawn: [DrawnRoom], slots_due: Int) -> List<Text> {
@@ -146,7 +165,7 @@ fn expected_lines(drawn: [DrawnRoom], slots_due: Int) -> List<Text> {
 // Returns whether the whole school was disrupted.
 fn check_against_model(rooms: [DrawnRoom], slots_due: Int) -> Bool {
   ann = Supervisor { person: "ann", school: "ryde" }
-  reply = answer(state_of(rooms), ann, :disruptions("maths"), now: 5 * slots_due + 30)
+  reply = answer(state_of(rooms), ann, :disruptions("maths"), now: start_of(slots_due) + 30)
   expect reply.lines()[1..].map(line => "{line}") == expected_lines(rooms, slots_due)
   reply.contains(" school ")
 }

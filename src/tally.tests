@@ -7,6 +7,12 @@ pub fn with_a_break() -> Schedule {
     else panic("it's valid")
 }
 
+// This has room for a real hand-in. It's from 3,000 to 6,000, with a break from 4,200 to 4,800.
+pub fn long_sitting() -> Schedule {
+  Schedule.of(Span { start: 3_000, end: 6_000 }, [Span { start: 4_200, end: 4_800 }])
+    else panic("it's valid")
+}
+
 // Each datagram arrives as soon as its last second is over.
 pub fn evidence_of(datagrams: [Str]) -> Evidence {
   var evidence = Evidence()
@@ -52,14 +58,18 @@ test "a second isn't judged until its report is overdue" {
   expect Tally.of(with_a_break(), Evidence(), now: 230).is_over
 }
 
+fn long_tally(datagrams: [Str], now: Second = 10_000) -> Tally {
+  Tally.of(long_sitting(), evidence_of(datagrams), now)
+}
+
 test "handing in ends a seat's exam" {
-  tally = Tally.of(with_a_break(), evidence_of(["a 1 100 u20 END"]), now: 150)
-  expect tally.is_over and tally.due == spans_of([(100, 120)])
-  expect final_tally(["a 1 100 u20 END", "a 2 300 u10"]).unknown.is_empty()
+  tally = long_tally(["a 1 3000 u600 END"], now: 3_630)
+  expect tally.is_over and tally.due == spans_of([(3_000, 3_600)])
+  expect long_tally(["a 1 3000 u600 END", "a 2 9000 u10"]).unknown.is_empty()
 }
 
 test "a hand-in doesn't stand if it came before the exam, or the exam was reopened" {
-  expect final_tally(["a 1 {each(50, 90)} u10 END"]).unknown.seconds() == 80
-  expect final_tally(["a 1 100 u20 END", "b 1 130 f10"]).unknown
-    == spans_of([(120, 130), (160, 200)])
+  expect long_tally(["a 1 {each(1_500, 2_400)} u600 END"]).unknown.seconds() == 2_400
+  expect long_tally(["a 1 3000 u600 END", "b 1 3900 f300"]).unknown
+    == spans_of([(3_600, 3_900), (4_800, 6_000)])
 }
