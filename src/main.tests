@@ -167,6 +167,58 @@ test "whatever fails, a heartbeat is kept if it or its copy was acknowledged" {
   })
 }
 
+// ## Hand-ins
+
+// Ann's hall has a one-hour exam and one seat.
+fn with_one_seat(scene: fn(Device)) {
+  with_server(() => {
+    sign_in("ann")
+    expect ask("ann", "ROOM maths hall {span(0, 3_600)}") == "OK"
+    scene(enroll("hall", "1"))
+  })
+}
+
+// Returns that seat's line, from its verdict on.
+fn seat_report() -> Text {
+  ask("ann", "REPORT maths").strip_prefix("OK 1\nhall 1 ") else panic("there's just that seat")
+}
+
+test "a practice run that's handed in just after the start doesn't clear the exam" {
+  with_one_seat(device => {
+    set_clock(4_000)
+    device.report(1, -300, "u301 END")
+    expect seat_report()
+      == "review minutes=0 lost=0 offline=1 unknown=3599 missing_reports=0 why=gaps"
+    expect ask("ann", "TIMELINE maths hall 1").ends_with("{span(1, 3_600)} unknown seconds=3599")
+  })
+}
+
+test "a hand-in excuses silence once ten minutes were reported, as usable or frozen" {
+  with_one_seat(device => {
+    set_clock(4_000)
+    (beats, expected) = each(
+      ("u599 END", "review minutes=0 lost=0 offline=599 unknown=3001 missing_reports=0 why=gaps"),
+      ("u600 END", "unaffected minutes=0 lost=0 offline=600 unknown=0 missing_reports=0"),
+      ("u500 f100 END", "extra minutes=2 lost=100 offline=500 unknown=0 missing_reports=0"),
+    )
+    device.report(1, 0, beats)
+    expect seat_report() == expected
+  })
+}
+
+test "a break doesn't count toward those ten minutes" {
+  with_one_seat(device => {
+    expect ask("ann", "ROOM maths hall {span(0, 3_600)} {span(300, 420)}") == "OK"
+    set_clock(4_000)
+    device.report(1, 0, "u700 END")
+    expect seat_report()
+      == "review minutes=0 lost=0 offline=580 unknown=2900 missing_reports=0 why=gaps"
+
+    expect ask("ann", "ROOM maths hall {span(0, 3_600)}") == "OK"
+    expect seat_report() == "unaffected minutes=0 lost=0 offline=700 unknown=0 missing_reports=0"
+  })
+}
+
 // ## Two schools with the same names
 // privacy.stet proves this of the state. These also cover signing in, keys and paces.
 
