@@ -94,6 +94,20 @@ pub fn assess(schedule: Schedule, evidence: Evidence, policy: Policy, now: Secon
     }
   }
 
+  // **Leaving early.** Unless all of its exam was reported, an unaffected seat handed in after ten
+  // minutes or more in which it was shown to be working.
+  claim every silent: Int {
+    if result.verdict is :unaffected
+        and is_scheduled(schedule, silent)
+        and not evidence.usable.has(silent) {
+      evidence.handed_in is some(end)
+        and 600 <= count_before(
+          end_of_time,
+          second => second < end and is_scheduled(schedule, second) and evidence.usable.has(second),
+        )
+    }
+  }
+
   // **Finishing.** Only a person can grant time for a second after the candidate handed in.
   claim every second: Int {
     if was_lost(schedule, evidence, now, second) and result.verdict is not :review {

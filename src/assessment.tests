@@ -95,7 +95,7 @@ fn span_of(first: Int, end: Int) -> spans.Span {
 }
 
 // Times are in slots of five minutes, and the sitting is from 4 to 20.
-test "the verdict agrees with a look at each second" (runs: [Run], pause: Time, threshold: Time) {
+fn check_against_model(runs: [Run], pause: Time, threshold: Time) {
   breaks = if 4 <= pause <= 17 { [span_of(pause, pause + 3)][..] } else { [] }
   schedule = Schedule.of(span_of(4, 20), breaks) else panic("it's valid")
   texts = runs.map(run => {
@@ -108,13 +108,13 @@ test "the verdict agrees with a look at each second" (runs: [Run], pause: Time, 
   exam = List
     .filled_by(16, at => 4 + at)
     .filter(slot => not (4 <= pause <= 17 and pause <= slot < pause + 3))
-  was_seen = exam.any(slot => runs.any(run => run.covers(slot)))
+  seen_enough = slot_seconds * exam.count(slot => runs.any(run => run.covers(slot))) >= 600
   last_seen = runs.filter(run => run.start < 20).map(run => run.start + run.slots - 1).max()
   handed_in = runs.filter(run => run.is_final).map(run => run.start + run.slots).max()
 
   var lost = 0, is_in_doubt = false
   for slot in exam {
-    if was_seen and last_seen is some(seen) and handed_in is some(end) and seen < end <= slot {
+    if seen_enough and last_seen is some(seen) and handed_in is some(end) and seen < end <= slot {
       break
     }
 
@@ -130,6 +130,25 @@ test "the verdict agrees with a look at each second" (runs: [Run], pause: Time, 
   expect assessment.minutes == if lost >= threshold { 5 * lost } else { 0 }
   expect (assessment.verdict is :review) == is_in_doubt
   expect (assessment.verdict is :unaffected) == (not is_in_doubt and lost == 0)
+}
+
+test "the verdict agrees with a look at each second" (runs: [Run], pause: Time, threshold: Time) {
+  check_against_model(runs, pause, threshold)
+}
+
+// Generated runs mostly overlap, which hides all else. These follow each other, as a device's do.
+test "so does that of a device that hands in early, or often" (seed: Int, pause: Time) {
+  var rng = random.new(seed)
+  for _ in 0..20 {
+    var runs = List<Run>(), start = 2 + rng.below(3)
+    for _ in 0..=rng.below(5) {
+      slots = 1 + rng.below(3)
+      runs.push(Run { start, slots, is_usable: rng.below(3) > 0, is_final: rng.below(2) == 0 })
+      start += slots
+    }
+
+    check_against_model(runs, pause, threshold: 0)
+  }
 }
 
 // A device reports every five minutes from before the sitting, and may hand in at any point. Its

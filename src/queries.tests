@@ -82,9 +82,9 @@ type Marks = List<Mark?>
 fn marks_at_work(room: DrawnRoom, seat: DrawnSeat, slots_due: Int) -> Marks {
   reported = List.filled_by(slots, slot => room.is_exam(slot) and seat.reports(slot))
   seconds_seen = 5 * reported.count(is_seen => is_seen) + if room.starts_late { 0 } else { lead_in }
-  was_seen = seconds_seen > 0
+  may_leave = seconds_seen >= 600
   List.filled_by(slots, slot => {
-    has_left = was_seen and seat.last_slot is some(last) and seat.reports(last) and slot > last
+    has_left = may_leave and seat.last_slot is some(last) and seat.reports(last) and slot > last
     if has_left or slot >= slots_due or not room.is_exam(slot) { return none }
     some(if seat.reports(slot) { seat.marks[slot] } else { Mark.silent })
   })
