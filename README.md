@@ -81,8 +81,8 @@ A room is disrupted while at least half of its seats at work, and at least two, 
 ## What's proved
 These hold for any schedule, policy and evidence that a seat is assessed on. They take a device's times and hand-ins at its word, and NOTES.md's open questions say where that can mislead.
 - Its loss is the number of seconds, over 30 seconds ago, that were in the sitting, outside every break, reported as frozen and never reported as usable. Each counts once. A seat that was usable throughout gets no minutes.
-- If even one second of exam time, over 30 seconds ago, has no evidence, it goes to review, unless that second follows a hand-in that stands. A hand-in stands only if some exam time was reported before it, and no more of the sitting after it. If anything later was reported, `missing_reports` has to be 0 as well.
-- It's only called unaffected if every second of the exam, up to a hand-in that stands, was shown to be usable, at least one was, and no second of the exam was reported as frozen.
+- If even one second of exam time, over 30 seconds ago, has no evidence, it goes to review, unless that second follows a hand-in that stands. A hand-in stands only if at least ten minutes of exam time were reported before it, and no more of the sitting after it. If anything later was reported, `missing_reports` has to be 0 as well.
+- It's only called unaffected if every second of the exam, up to a hand-in that stands, was shown to be usable, at least one was, and no second of the exam was reported as frozen. If that isn't the whole exam, it's at least ten minutes of it.
 - It goes to review if a second of exam time, over 30 seconds ago, was reported as both usable and frozen, or if its evidence has the mark of a `FULL`, or of an `EARLY` since the sitting began.
 - It goes to review if any of its loss came after its latest hand-in, unless that was before the sitting.
 - Its minutes are what the policy gives. A loss that reaches the threshold is given back in full, or goes to review.

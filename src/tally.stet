@@ -1,7 +1,10 @@
 // Sorts each second of a seat's exam by what the evidence says about it.
 import ./evidence { Evidence, grace, overdue_at }
 import ./schedule { Schedule }
-import ./spans { end_of_time, Second, Span, Spans }
+import ./spans { count_before, end_of_time, Second, Span, Spans }
+
+// A hand-in excuses nothing until this much exam time has been reported before it.
+const min_seconds_to_hand_in = 600
 
 pub type Tally {
   pub readonly due: Spans,       // The seat's working time, as far as it should have been reported.
@@ -26,12 +29,14 @@ spec fn is_reported(evidence: Evidence, second: Int) -> Bool {
   evidence.usable.has(second) or evidence.frozen.has(second)
 }
 
-// A hand-in at `end` is ignored if it was before the exam, as in a practice run, or if a device
-// went on to report more of the sitting. Heartbeats that are missing may have done that too.
+// A hand-in at `end` is ignored if it followed too little of the exam, as in a practice run, or if
+// a device went on to report more of the sitting. Heartbeats that are missing may have done that
+// too.
 spec fn hand_in_stands(schedule: Schedule, evidence: Evidence, end: Int) -> Bool {
-  any second: Int {
-    is_scheduled(schedule, second) and is_reported(evidence, second)
-  }
+  min_seconds_to_hand_in <= count_before(
+    end_of_time,
+    second => second < end and is_scheduled(schedule, second) and is_reported(evidence, second),
+  )
     and every second: Int {
       if second >= end and is_reported(evidence, second) {
         second >= schedule.sitting.end and evidence.missing_reports() <= 0
@@ -56,8 +61,9 @@ fn working_time(schedule: Schedule, evidence: Evidence) -> Spans {
   scheduled = schedule.working_time()
   handed_in = evidence.handed_in else return scheduled
   afterward = Spans.of(Span.between(handed_in, end_of_time) else return scheduled)
+  beforehand = scheduled.without(afterward)
   reported = evidence.usable.union(evidence.frozen)
-  if scheduled.intersection(reported).first() is none { return scheduled }
+  if beforehand.intersection(reported).seconds() < min_seconds_to_hand_in { return scheduled }
 
   // It carried on, or may have done so in the heartbeats that haven't arrived.
   if reported.intersection(afterward).first() is some(next)
@@ -65,7 +71,7 @@ fn working_time(schedule: Schedule, evidence: Evidence) -> Spans {
     return scheduled
   }
 
-  scheduled.without(afterward)
+  beforehand
 }
 
 pub fn Tally.of(schedule: Schedule, evidence: Evidence, now: Second) -> Tally {

@@ -73,3 +73,9 @@ test "a hand-in doesn't stand if it came before the exam, or the exam was reopen
   expect long_tally(["a 1 3000 u600 END", "b 1 3900 f300"]).unknown
     == spans_of([(3_600, 3_900), (4_800, 6_000)])
 }
+
+test "a second that two devices reported counts once toward a hand-in, and a silent one doesn't" {
+  expect long_tally(["a 1 3000 f599", "b 1 3000 u599 END"]).due.seconds() == 2_400
+  expect long_tally(["a 1 3000 u300", "b 1 3700 u299 END"]).due.seconds() == 2_400
+  expect long_tally(["a 1 3000 u300", "b 1 3700 u300 END"]).due.seconds() == 1_000
+}
