@@ -178,6 +178,12 @@ fn with_one_seat(scene: fn(Device)) {
   })
 }
 
+fn restart() {
+  power_loss()
+  start([])
+  sign_in_again("ann")
+}
+
 // Returns that seat's line, from its verdict on.
 fn seat_report() -> Text {
   ask("ann", "REPORT maths").strip_prefix("OK 1\nhall 1 ") else panic("there's just that seat")
@@ -216,6 +222,47 @@ test "a break doesn't count toward those ten minutes" {
 
     expect ask("ann", "ROOM maths hall {span(0, 3_600)}") == "OK"
     expect seat_report() == "unaffected minutes=0 lost=0 offline=700 unknown=0 missing_reports=0"
+  })
+}
+
+test "a second hand-in doesn't earn time for after the first, in whatever order they arrive" {
+  with_one_seat(device => {
+    (x, y) = (Device { ..device, name: "x" }, Device { ..device, name: "y" })
+    reports = [(x, 1, -600, "u300 END"), (y, 1, 0, "u600 END"), (y, 2, 600, "f2700 END")]
+    set_clock(4_000)
+    for at in each([0, 1, 2], [0, 2, 1], [1, 0, 2], [1, 2, 0], [2, 0, 1], [2, 1, 0]) {
+      (sender, number, from, beats) = reports[at]
+      sender.report(number, from, beats)
+    }
+
+    in_review =
+      "review minutes=45 lost=2700 offline=600 unknown=0 missing_reports=0 why=after_hand_in"
+    expect seat_report() == in_review
+    restart()
+    expect seat_report() == in_review
+
+    expect ask("ann", "ROOM maths hall {span(600, 3_600)}") == "OK"
+    expect seat_report() == "extra minutes=45 lost=2700 offline=0 unknown=0 missing_reports=0"
+  })
+}
+
+test "an earlier hand-in isn't taken for a repeat when its seconds are already saved" {
+  with_one_seat(device => {
+    set_clock(4_000)
+    device.report(1, 0, "u600 f2700 END")
+    device.report(1, 0, "u600 END")
+    expect seat_report().ends_with(" why=after_hand_in")
+  })
+}
+
+test "a loss that's before every hand-in in the sitting needs no review" {
+  with_one_seat(device => {
+    (x, y) = (Device { ..device, name: "x" }, Device { ..device, name: "y" })
+    set_clock(4_000)
+    x.report(1, -600, "u300 END")
+    y.report(1, 0, "u500 f100 u600 END")
+    y.report(4, 1_200, "u1200 END")
+    expect seat_report() == "extra minutes=2 lost=100 offline=2300 unknown=0 missing_reports=0"
   })
 }
 
