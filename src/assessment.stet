@@ -1,5 +1,6 @@
 // Decides what to tell a supervisor about one seat.
 import ./evidence { Evidence, grace }
+import ./heartbeats { Batch }
 import ./policy { Policy }
 import ./schedule { Schedule }
 import ./spans { count_before, end_of_time, Second }
@@ -182,6 +183,20 @@ pub fn assess(schedule: Schedule, evidence: Evidence, policy: Policy, now: Secon
 
   verdict = decide(not concerns.is_empty(), earned > 0, lost_seconds > 0, tally.is_over)
   Assessment { tally, lost_seconds, minutes: min(earned, policy.cap), concerns, verdict }
+}
+
+// This speaks of any hand-in that got a receipt, so it can't be met by forgetting one.
+pub proof fn only_a_person_grants_time_after_any_hand_in(
+  schedule: Schedule,
+  evidence: Evidence,
+  policy: Policy,
+  now: Second,
+  hand_in: Batch,
+  second: Int,
+) {
+  require hand_in.is_final, evidence.has_saved(hand_in)
+  require schedule.sitting.start < hand_in.end <= second, was_lost(schedule, evidence, now, second)
+  claim assess(schedule, evidence, policy, now).verdict is :review
 }
 
 table decide(has_concerns: Bool, has_earned: Bool, has_lost: Bool, is_over: Bool) -> Verdict {

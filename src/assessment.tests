@@ -110,25 +110,29 @@ fn check_against_model(runs: [Run], pause: Time, threshold: Time) {
     .filter(slot => not (4 <= pause <= 17 and pause <= slot < pause + 3))
   seen_enough = slot_seconds * exam.count(slot => runs.any(run => run.covers(slot))) >= 600
   last_seen = runs.filter(run => run.start < 20).map(run => run.start + run.slots - 1).max()
-  handed_in = runs.filter(run => run.is_final).map(run => run.start + run.slots).max()
+  hand_ins = runs.filter(run => run.is_final).map(run => run.start + run.slots)
 
-  var lost = 0, is_in_doubt = false
+  var lost = 0, is_in_doubt = false, lost_after_hand_in = false
   for slot in exam {
-    if seen_enough and last_seen is some(seen) and handed_in is some(end) and seen < end <= slot {
+    if seen_enough
+        and last_seen is some(seen)
+        and hand_ins.max() is some(end)
+        and seen < end <= slot {
       break
     }
 
     covering = runs.filter(run => run.covers(slot))
     (usable, frozen) = (covering.any(run => run.is_usable), covering.any(run => not run.is_usable))
     if usable == frozen { is_in_doubt = true } else if frozen { lost += 1 }
-    if frozen and handed_in is some(end) and 4 < end <= slot { is_in_doubt = true }
+    if frozen and not usable and hand_ins.any(end => 4 < end <= slot) { lost_after_hand_in = true }
   }
 
   policy = Policy { threshold: slot_seconds * threshold }
   assessment = assess(schedule, evidence, policy, now: 100_000)
   expect assessment.lost_seconds == slot_seconds * lost
   expect assessment.minutes == if lost >= threshold { 5 * lost } else { 0 }
-  expect (assessment.verdict is :review) == is_in_doubt
+  expect assessment.concerns.has(:after_hand_in) == lost_after_hand_in
+  expect (assessment.verdict is :review) == (is_in_doubt or lost_after_hand_in)
   expect (assessment.verdict is :unaffected) == (not is_in_doubt and lost == 0)
 }
 
