@@ -70,7 +70,7 @@ In a report, `lost` is the seconds that a device showed to be frozen, and `unkno
 
 | Verdict | Meaning |
 |-|-|
-| `review` | A person has to decide, and `minutes` covers only the loss that's been shown. `why` lists any of `no_evidence`, `gaps`, `conflict` (both usable and frozen), `clock` (it got `EARLY`), `overflow` (it got `FULL`), `over_cap` and `after_hand_in` (some of the loss came after it handed in, so ask whether its exam was reopened). |
+| `review` | A person has to decide, and `minutes` covers only the loss that's been shown. `why` lists any of `no_evidence`, `gaps`, `conflict` (both usable and frozen), `clock` (it got `EARLY`), `overflow` (it got `FULL`), `over_cap` and `after_hand_in` (some of the loss came after a hand-in, so ask whether its exam was reopened). |
 | `extra` | It lost time, and earns those minutes. |
 | `minor` | It lost less than the threshold. |
 | `pending` | It has lost nothing so far. |
@@ -84,13 +84,13 @@ These hold for any schedule, policy and evidence that a seat is assessed on. The
 - If even one second of exam time, over 30 seconds ago, has no evidence, it goes to review, unless that second follows a hand-in that stands. A hand-in stands only if at least ten minutes of exam time were reported before it, and no more of the sitting after it. If anything later was reported, `missing_reports` has to be 0 as well.
 - It's only called unaffected if every second of the exam, up to a hand-in that stands, was shown to be usable, at least one was, and no second of the exam was reported as frozen. If that isn't the whole exam, it's at least ten minutes of it.
 - It goes to review if a second of exam time, over 30 seconds ago, was reported as both usable and frozen, or if its evidence has the mark of a `FULL`, or of an `EARLY` since the sitting began.
-- It goes to review if any of its loss came after its latest hand-in, unless that was before the sitting.
+- It goes to review if any of its loss came after any hand-in that's later than the sitting's start.
 - Its minutes are what the policy gives. A loss that reaches the threshold is given back in full, or goes to review.
 
 Of heartbeats:
 - What's passed to the store is what was parsed from the signed text, after the signature check passed with the key for that seat. It can change only that seat's row.
 - Saving a datagram adds exactly its usable and frozen seconds, so order and repeats can't change those. It also keeps its numbers and any hand-in. That a datagram is saved when there's room, and doesn't get `FULL`, is only tested.
-- No change to the store forgets a usable or frozen second, that a report came on time, a heartbeat's number, a hand-in, or the mark of an `EARLY` or a `FULL`. A hand-in or an `EARLY` may be replaced by a later one. This is also checked on every change.
+- No change to the store forgets a usable or frozen second, that a report came on time, a heartbeat's number, a hand-in, or the mark of an `EARLY` or a `FULL`. The time of an `EARLY` may be replaced by a later one. This is also checked on every change.
 - No receipt is sent until the store has confirmed the change, or the heartbeats were found in what it had already saved. Neither a forgery nor a repeat of what's saved counts against a seat's pace. Replays of other datagrams are only tested.
 
 Of schools (src/commands.stet and src/privacy.stet):

@@ -109,10 +109,10 @@ pub fn assess(schedule: Schedule, evidence: Evidence, policy: Policy, now: Secon
     }
   }
 
-  // **Finishing.** Only a person can grant time for a second after the candidate handed in.
-  claim every second: Int {
-    if was_lost(schedule, evidence, now, second) and result.verdict is not :review {
-      not (evidence.handed_in is some(end) and schedule.sitting.start < end <= second)
+  // **Finishing.** Only a person can grant time for a second after a hand-in in the sitting.
+  claim result.concerns.has(:after_hand_in) == any second: Int {
+    was_lost(schedule, evidence, now, second) and any end: Second {
+      evidence.has_hand_in(end) and schedule.sitting.start < end <= second
     }
   }
 
@@ -149,6 +149,9 @@ pub fn assess(schedule: Schedule, evidence: Evidence, policy: Policy, now: Secon
     is_scheduled(schedule, last_usable) and evidence.usable.has(last_usable)
   }
 
+  spec last_lost = tally.lost.end() - 1
+  prove if not tally.lost.is_empty() { was_lost(schedule, evidence, now, last_lost) }
+
   spec last_unknown = tally.unknown.end() - 1
   spec last_disputed = tally.disputed.end() - 1
   prove if not tally.unknown.is_empty() {
@@ -177,7 +180,7 @@ pub fn assess(schedule: Schedule, evidence: Evidence, policy: Policy, now: Secon
   if evidence.last_early is some(at) and at >= schedule.sitting.start { concerns.push(:clock) }
   if evidence.has_overflowed { concerns.push(:overflow) }
   if earned > policy.cap { concerns.push(:over_cap) }
-  if evidence.handed_in is some(end) and schedule.sitting.start < end < tally.lost.end() {
+  if evidence.has_hand_in_between(schedule.sitting.start, tally.lost.end()) {
     concerns.push(:after_hand_in)
   }
 

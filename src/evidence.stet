@@ -9,19 +9,22 @@ import ./spans { Second, Span, Spans }
 // by this much.
 pub const grace = 30
 
-// These bound a seat's row. One that's never interrupted has one device and three spans.
+// These bound a seat's row. One that's never interrupted has one device and three spans. Each
+// hand-in but the latest counts as a span.
 const max_devices = 16
 const max_spans = 3_000
 
 pub type Evidence {
   pub readonly usable: Spans = Spans(),
   pub readonly frozen: Spans = Spans(),
-  pub readonly live: Spans = Spans(),  // The usable seconds whose reports weren't late.
-  pub readonly handed_in: Second? = none,
+  pub readonly live: Spans = Spans(),      // The usable seconds whose reports weren't late.
+  pub readonly handed_in: Second? = none,  // The latest hand-in.
+  pub readonly earlier_hand_ins: Set<Second> = Set(),
   pub readonly last_early: Second? = none,    // When a heartbeat last arrived from the future.
   pub readonly has_overflowed: Bool = false,  // A heartbeat was refused for lack of room.
   numbers: Map<Name, Spans> = Map(),          // The heartbeats that have arrived from each device.
 }
+  claim every end in @earlier_hand_ins { @handed_in is some(latest) and end < latest }
 
 pub Evidence is Bytes
 
@@ -51,6 +54,10 @@ pub fn Evidence.record(edit self, batch: Batch, now: Second) -> Receipt {
   // A hand-in excuses the silence after it, so it comes only from a device.
   claim @handed_in == old @handed_in
     or (result is :saved and batch.is_final and @handed_in == batch.end)
+  claim every end: Second {
+    @has_hand_in(end)
+      == ((old self).has_hand_in(end) or (result is :saved and batch.is_final and end == batch.end))
+  }
 
   // A refusal leaves a mark, which sends the seat to review.
   claim (result is :early) == (batch.end > now + grace)
@@ -79,14 +86,29 @@ fn Evidence.merged_with(self, batch: Batch, now: Second) -> Evidence {
   merged.usable = @usable.union(batch.usable)
   merged.frozen = @frozen.union(batch.frozen)
   merged.live = @live.union(batch.usable.without(overdue_at(now)))
-  if batch.is_final { merged.handed_in = max(@handed_in else batch.end, batch.end) }
+  if batch.is_final { merged.add_hand_in(batch.end) }
   edit numbers = merged.numbers.get_or_insert(batch.device, Spans())
   numbers = numbers.union(Spans.of(batch.numbers))
   merged
 }
 
+fn Evidence.add_hand_in(edit self, end: Second) {
+  latest = @handed_in else end
+  @handed_in = max(latest, end)
+  if end != latest { @earlier_hand_ins.add(min(latest, end)) }
+}
+
+pub fn Evidence.has_hand_in(self, end: Second) -> Bool {
+  @handed_in == end or @earlier_hand_ins.has(end)
+}
+
+pub fn Evidence.has_hand_in_between(self, after: Second, before: Second) -> Bool {
+  (@handed_in is some(latest) and after < latest < before)
+    or @earlier_hand_ins.any(end => after < end < before)
+}
+
 fn Evidence.fits(self) -> Bool {
-  var span_count = @usable.list.size + @frozen.list.size + @live.list.size
+  var span_count = @usable.list.size + @frozen.list.size + @live.list.size + @earlier_hand_ins.size
   for _, numbers in @numbers { span_count += numbers.list.size }
   @numbers.size <= max_devices and span_count <= max_spans
 }
@@ -96,7 +118,7 @@ pub fn Evidence.has_saved(self, batch: Batch) -> Bool {
   @has_numbers(batch.device, Spans.of(batch.numbers))
     and @usable.includes(batch.usable)
     and @frozen.includes(batch.frozen)
-    and (not batch.is_final or is_no_earlier(@handed_in, batch.end))
+    and (not batch.is_final or @has_hand_in(batch.end))
 }
 
 // The store only allows changes that include the earlier evidence, so none can lose a heartbeat.
@@ -111,14 +133,25 @@ pub proof fn saved_heartbeats_stay_saved(earlier: Evidence, later: Evidence, bat
   claim if batch.is_final { later.handed_in is some(end) and end >= batch.end }
 }
 
-// Whether it still has all that `earlier` had. A time may have been replaced by a later one.
+// Whether it still has all that `earlier` had. `last_early` may have moved later.
 pub fn Evidence.includes(self, earlier: Evidence) -> Bool {
   // This names every field, so that a new one can't be left out.
-  Evidence { usable, frozen, live, handed_in, last_early, has_overflowed, numbers } = earlier
+  Evidence {
+    usable,
+    frozen,
+    live,
+    handed_in,
+    earlier_hand_ins,
+    last_early,
+    has_overflowed,
+    numbers,
+  } = earlier
+
   @usable.includes(usable)
     and @frozen.includes(frozen)
     and @live.includes(live)
-    and is_no_earlier(@handed_in, handed_in)
+    and (if handed_in is some(latest) { @has_hand_in(latest) } else { true })
+    and earlier_hand_ins.all(end => @has_hand_in(end))
     and is_no_earlier(@last_early, last_early)
     and (@has_overflowed or not has_overflowed)
     and numbers.all((device, arrived) => @has_numbers(device, arrived))

@@ -12,6 +12,7 @@ pub fn full_evidence() -> Evidence {
     frozen: spans_of([(120, 130)]),
     live: spans_of([(110, 120)]),
     handed_in: 130,
+    earlier_hand_ins: Set.of([120]),
     last_early: 90,
     has_overflowed: true,
     numbers: Map.of_pairs([("a", spans_of([(1, 4)])), ("b", spans_of([(1, 2)]))]),
@@ -28,8 +29,9 @@ pub fn each_lesser_evidence() -> List<Evidence> {
     Evidence { ..full, usable: spans_of([(101, 120)]) },
     Evidence { ..full, frozen: spans_of([(120, 129)]) },
     Evidence { ..full, live: Spans() },
-    Evidence { ..full, handed_in: none },
-    Evidence { ..full, handed_in: 129 },
+    Evidence { ..full, handed_in: none, earlier_hand_ins: Set() },
+    Evidence { ..full, handed_in: 120, earlier_hand_ins: Set() },
+    Evidence { ..full, earlier_hand_ins: Set() },
     Evidence { ..full, last_early: none },
     Evidence { ..full, last_early: 89 },
     Evidence { ..full, has_overflowed: false },
@@ -80,6 +82,15 @@ test "a seat has room for only so many spans" {
   stutter = "u1f1".repeat(max_spans / 2 - 1)
   expect evidence.record(batch_of("a 1 0 {stutter}u1"), now: 9_000) is :saved
   expect evidence.record(batch_of("a 2 {max_spans - 1} f1"), now: 9_000) is :full
+}
+
+test "hand-ins take up that room too" {
+  var evidence = Evidence()
+  for end in 1..max_spans {
+    expect evidence.record(batch_of("a 1 0 u{end} END"), now: 9_000) is :saved
+  }
+
+  expect evidence.record(batch_of("a 1 0 u{max_spans} END"), now: 9_000) is :full
 }
 
 type Digit = Int where 1 <= it <= 9
