@@ -1,7 +1,9 @@
 // Whole exams, as devices and supervisors see them.
 import tasks
 import server/scenarios { power_loss, start }
-import ./scenes { Device, ask, enroll, set_clock, sign_in, sign_in_again, span, with_server }
+import ./scenes {
+  Device, ask, enroll, exam_start, set_clock, sign_in, sign_in_again, span, with_server,
+}
 
 with scenarios
 
@@ -263,6 +265,45 @@ test "a loss that's before every hand-in in the sitting needs no review" {
     y.report(1, 0, "u500 f100 u600 END")
     y.report(4, 1_200, "u1200 END")
     expect seat_report() == "extra minutes=2 lost=100 offline=2300 unknown=0 missing_reports=0"
+  })
+}
+
+// ## Refused datagrams
+
+test "a datagram that got EARLY can't cover a gap once its time has come" {
+  with_one_seat(device => {
+    (x, y) = (Device { ..device, name: "x" }, Device { ..device, name: "y" })
+    refused = x.datagram(1, 100, "u10")
+    for at in [-60, 50, 4_000] {
+      set_clock(at)
+      expect x.send(refused) == x.sign("EARLY x 1 1 {exam_start + at}")
+    }
+
+    y.report(1, 0, "u100")
+    y.report(3, 110, "u3490")
+    restart()
+    expect x.send(refused).starts_with("EARLY x 1 1 ")
+    expect seat_report()
+      == "review minutes=0 lost=0 offline=3590 unknown=10 missing_reports=1 why=gaps"
+
+    y.report(2, 100, "u10")
+    expect seat_report() == "unaffected minutes=0 lost=0 offline=3600 unknown=0 missing_reports=0"
+  })
+}
+
+test "a seat remembers 50 refused datagrams, and a 51st sends it to review" {
+  with_one_seat(device => {
+    (count, verdict, why) = each((50, "unaffected", ""), (51, "review", " why=clock"))
+    refused = List.filled_by(count, i => device.datagram(1 + i, 10 * i, "f10"))
+    set_clock(-600)
+    for datagram in refused + refused { expect device.send(datagram).starts_with("EARLY") }
+
+    restart()
+    set_clock(4_000)
+    device.report(1, 0, "u3600")
+    for datagram in refused[..50] { expect device.send(datagram).starts_with("EARLY") }
+    expect seat_report()
+      == "{verdict} minutes=0 lost=0 offline=3600 unknown=0 missing_reports=0{why}"
   })
 }
 
