@@ -178,3 +178,40 @@ test "a datagram that adds anything to what's on disk isn't taken for a repeat" 
     expect scenarios.stored_rows("seats") != rows
   })
 }
+
+type Minute = Int where 1 <= it <= 4
+
+// `is_split` writes the same heartbeat in other words, which makes it another datagram.
+type Step = send(minute: Minute, is_frozen: Bool, is_split: Bool) | wait(Minute) | restart
+type Steps = List<Step> where it.size <= 10
+
+test "whatever follows an EARLY, a copy gets EARLY and changes nothing" (steps: Steps) {
+  with_device(device => {
+    var now = 100, refused = Set<Text>()
+    for step in steps {
+      match step {
+        :send(minute, is_frozen, is_split) => {
+          letter = if is_frozen { "f" } else { "u" }
+          beat = if is_split { "{letter}5{letter}5" } else { "{letter}10" }
+          datagram = device.datagram(minute, 60 * minute, beat)
+          if 60 * minute + 10 > now + 30 { refused.add(datagram) }
+          receipt = if refused.has(datagram) { "EARLY" } else { "ACK" }
+          expect device.send(datagram).starts_with(receipt)
+        }
+        :wait(minutes) => now += 60 * minutes
+        :restart => {
+          scenarios.power_loss()
+          scenarios.start([])
+        }
+      }
+
+      set_clock(now)
+      rows = scenarios.stored_rows("seats")
+      for datagram in refused {
+        expect device.send(respelled(datagram, now)).starts_with("EARLY")
+      }
+
+      expect scenarios.stored_rows("seats") == rows
+    }
+  })
+}
