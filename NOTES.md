@@ -3,7 +3,6 @@
 ## Open questions
 SPEC.md is a brief, so these were decided here. The owner may want them otherwise.
 - **What counts as proof that a device kept working?** A heartbeat that's signed with its seat's key. That shows who sent it, and not that the exam software told the truth, so the key has to be kept from the candidate.
-- **Should a heartbeat that got `EARLY` be refused for good?** It isn't, since the server keeps no record of which ones it refused. So someone with no key who captured one can send its seat to review, even after the exam. They can also have it saved once its time has come, which can cover a gap and make the seat unaffected. That strains rules 3 and 6. Closing it needs a change to the protocol, such as having each heartbeat quote a recent receipt.
 - **Should a device have to show that its clock is right?** It doesn't. A clock that's behind can't be told from a late report, so it shows as offline time, and shifts the seat's evidence earlier. With one that's ten minutes behind, a freeze in the first ten minutes isn't counted, and a hand-in then makes the seat unaffected. Closing this needs a change to the protocol too.
 - **What if two heartbeats for one seat disagree,** as when a candidate moves to a spare laptop and the first one stays frozen? The second earns no time, and the seat goes to review.
 - **How much of a room is "a whole room"?** Half of the seats at work, and at least two. A school is the same, counted in rooms.
@@ -22,6 +21,7 @@ SPEC.md is a brief, so these were decided here. The owner may want them otherwis
 5. The minutes suggested for me follow my supervisor's own policy, and a cap never shortchanges me without a review.
 6. Only my seat's device can report for me, and only my school's supervisors can see or change my exam.
 7. I'm never recorded as unaffected on a hand-in that follows less than ten minutes of reported exam time, unless all of my exam was reported.
+8. Sending again a datagram that got `EARLY` never puts my seat into review, or takes it out.
 
 ## Other rules
 - A sitting lasts at most 24 hours. Its breaks may overlap, but have to be inside it and leave some time to work.
@@ -29,11 +29,12 @@ SPEC.md is a brief, so these were decided here. The owner may want them otherwis
 - A hand-in stands, and so excuses the silence after it, only if at least 600 seconds of exam time before it were reported, as usable or frozen. Time in a break or outside the sitting isn't exam time.
 - A hand-in doesn't stand if the seat has evidence from later in the sitting, even from a break. Evidence from after the sitting cancels it only while the seat has missing reports. Only the latest hand-in can stand.
 - A seat gets `after_hand_in` if it lost a second at or after any hand-in that's later than the sitting's start, whether or not that hand-in stands.
-- A heartbeat that's refused as `EARLY` sends its seat to review only if it arrived at or after the sitting's start.
+- A datagram that gets `EARLY` sends its seat to review if it first arrived at or after the sitting's start, or if it's the seat's 51st different one. Only the first 50 are remembered, so a later one can be saved once its time comes, but the seat stays in review.
+- Two datagrams are copies if all that's before their signatures is the same.
 - After a hand-in that stands, a seat doesn't count in a disruption, and nor do the rooms of another exam. A room counts toward a school's disruption only while it has two or more seats at work. A break splits a disruption in two.
 - If this server is down or overloaded, every room shows as disrupted, but nobody earns time by it.
 - In a disruption's counts, each seat appears once, as frozen if it ever was, or else silent, or else offline.
 - Times in replies are in UTC. Rooms and desks are listed in the order of their names as text, so "10" comes before "2".
 - A school may have 2,000 rooms and 50,000 seats in all, and 3,000 seats in one exam. A seat may have 16 device names and 3,000 separate spans of evidence, and each hand-in but its latest counts as one.
-- A seat may send 100 new datagrams at once, and then 5 a second. More get no reply. Early datagrams have a second allowance of that size, and copies of one that's being saved or got `FULL` have a third. A repeat of what's on disk needs no allowance.
+- A seat may send 100 new datagrams at once, and then 5 a second. More get no reply. Early datagrams have a second allowance of that size, and copies of one that's being saved or got `FULL` have a third. A repeat of what's on disk needs no allowance, and nor does a copy of an `EARLY` that's remembered.
 - A supervisor's connection is closed after an hour of silence.

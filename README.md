@@ -46,7 +46,7 @@ A device sends a heartbeat every ten seconds, in a datagram of at most 1,200 byt
 - `device` is a name that it picks. It numbers its heartbeats from 1, and picks a new name if it has to start again.
 - `signature` is the HMAC-SHA-256, in hex, of all that's before the last space. Its key is the text that SEAT returned, and replies are signed in the same way.
 - A device keeps each heartbeat, and sends it again, until it gets `ACK`, which means that it's on disk. `EARLY` in place of `ACK` means that it ends over 30 seconds in the future, and `FULL` that the seat has no room for it. A malformed or wrongly signed datagram gets no reply.
-- A device should send a heartbeat before the exam, and set its clock by the reply. It then has to correct the `start` of each heartbeat that it still holds. One that got `EARLY` and is sent again unchanged can send the seat to review, and later counts for the wrong time.
+- A device should send a heartbeat before the exam, and set its clock by the reply. It then has to correct the `start` of each heartbeat that it still holds. An exact copy of a datagram that got `EARLY` gets `EARLY` again, however late, and changes nothing. A seat remembers 50 such datagrams, and a 51st sends it to review, even before the exam.
 
 ## Supervisors
 A request is one line. The reply is `OK …` or `ERR word`, and a listing is `OK n` followed by n lines. A name has 1 to 32 lower-case letters, digits and hyphens. A span is two RFC 3339 times in whole seconds, with a slash between them, and doesn't include its end.

@@ -119,7 +119,8 @@ pub fn assess(schedule: Schedule, evidence: Evidence, policy: Policy, now: Secon
   // **Refusals.** A heartbeat that couldn't be kept may have shown a loss.
   claim result.concerns.has(:overflow) == evidence.has_overflowed
   claim result.concerns.has(:clock)
-    == (evidence.last_early is some(at) and at >= schedule.sitting.start)
+    == (evidence.has_forgotten_refusal
+      or (evidence.last_early is some(at) and at >= schedule.sitting.start))
 
   // **Shortchanging.** A loss that reaches the threshold is given back in full, or reviewed.
   claim result.lost_seconds < policy.threshold
@@ -176,8 +177,10 @@ pub fn assess(schedule: Schedule, evidence: Evidence, policy: Policy, now: Secon
 
   if not tally.disputed.is_empty() { concerns.push(:conflict) }
 
-  // A device that set its clock right before the exam has done no harm.
-  if evidence.last_early is some(at) and at >= schedule.sitting.start { concerns.push(:clock) }
+  // A device that set its clock right before the exam has done no harm, unless a datagram that it
+  // sent then was forgotten, and so could yet be saved.
+  was_early = evidence.last_early is some(at) and at >= schedule.sitting.start
+  if was_early or evidence.has_forgotten_refusal { concerns.push(:clock) }
   if evidence.has_overflowed { concerns.push(:overflow) }
   if earned > policy.cap { concerns.push(:over_cap) }
   if evidence.has_hand_in_between(schedule.sitting.start, tally.lost.end()) {

@@ -73,6 +73,8 @@ test "a clock that's ahead matters only from the start of the exam" {
   expect evidence.record(batch_of("b 1 500 u10"), now: 99) is :early
   expect summary(evidence) == "unaffected 0"
   expect evidence.record(batch_of("b 1 500 u10"), now: 100) is :early
+  expect summary(evidence) == "unaffected 0"
+  expect evidence.record(batch_of("b 2 510 u10"), now: 100) is :early
   expect summary(evidence) == "review 0 clock"
 }
 

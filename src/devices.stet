@@ -71,11 +71,11 @@ fn handle_datagram(socket: net.Socket, datagram: Datagram, secret: Secret) {
   }
 
   // No receipt is sent until it's on disk.
-  claim before Udp.reply(_, _, _) { record returned some(_) or is_on_disk returned true }
+  claim before Udp.reply(_, _, _) { record returned some(_) or receipt_on_disk returned some(_) }
 
   // Neither a forgery nor a replay of what's on disk counts against a seat.
   claim before spend_pace(_, _, _) {
-    signing.SeatKey.has_signed returned true and is_on_disk returned false
+    signing.SeatKey.has_signed returned true and receipt_on_disk returned none
   }
 
   text = datagram.bytes.utf8() else return
@@ -84,11 +84,12 @@ fn handle_datagram(socket: net.Socket, datagram: Datagram, secret: Secret) {
   key = secret.key_of(batch.seat)
   if not key.has_signed(message, signature) { return }
 
-  var receipt = Receipt.saved
-  if not is_on_disk(batch) {
+  receipt = if receipt_on_disk(batch) is some(known) {
+    known
+  } else {
     arrival = wall_clock.now()
     if not spend_pace(message, batch, arrival) { return }
-    receipt = record(batch, arrival) else return
+    record(batch, arrival) else return
   }
 
   numbers = batch.numbers
@@ -98,10 +99,10 @@ fn handle_datagram(socket: net.Socket, datagram: Datagram, secret: Secret) {
 
 // A repeat has no limit, since a replay can't be told from a device that missed its receipt. It
 // doesn't wait for the store, and costs little more than a forgery does.
-fn is_on_disk(batch: Batch) -> Bool {
-  claim if result { State.has_saved(_, batch) returned true }
+fn receipt_on_disk(batch: Batch) -> Receipt? {
+  claim any State.receipt_for_repeat(_, asked) returned found { asked == batch and found == result }
 
-  database.state().has_saved(batch)
+  database.state().receipt_for_repeat(batch)
 }
 
 // Returns false if it's over a limit, and then nothing is spent.

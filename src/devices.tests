@@ -23,13 +23,14 @@ test "a receipt names the heartbeats, gives the time, and is signed" {
   })
 }
 
-test "a device whose clock was ahead before the exam needs no review if it corrects what it holds" {
+test "a device whose clock was ahead before the exam needs no review if it corrects or resends that" {
   with_device(device => {
     expect ask("ann", "ROOM maths hall {span(200, 600)}") == "OK"
     expect device.send(device.datagram(1, 3_690, "u10")).starts_with("EARLY")
 
     set_clock(210)
-    (start, receipt, verdict) = each((90, "ACK", "unaffected"), (3_690, "EARLY", "review"))
+    (start, receipt, verdict) =
+      each((90, "ACK", "unaffected"), (3_690, "EARLY", "unaffected"), (3_700, "EARLY", "review"))
     expect device.send(device.datagram(1, start, "u10")).starts_with(receipt)
 
     set_clock(700)
@@ -155,6 +156,21 @@ test "nor can someone who replays heartbeats that were early" {
     replies = replay(List.filled_by(110, i => device.datagram(1 + i, 3_600 + 10 * i, "u10")))
     expect replies.count(reply => reply.starts_with("EARLY")) == 100
     device.report(1, 0, "f10")
+  })
+}
+
+test "nor can someone who replays those once their time has come, and every copy gets EARLY" {
+  with_device(device => {
+    refused = List.filled_by(50, i => device.datagram(1 + i, 200 + i, "u1"))
+    expect replay(refused).all(reply => reply.starts_with("EARLY"))
+
+    set_clock(300)
+    device.report(1, 200, "u1 ".repeat(50).trim_end())
+    for _ in 0..3 {
+      expect replay(refused).all(reply => reply.starts_with("EARLY"))
+    }
+
+    device.report(51, 250, "f10")
   })
 }
 

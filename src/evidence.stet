@@ -1,7 +1,7 @@
 // All that a seat's devices have reported. It's kept by the clock and not by the schedule, so it
 // stays right when a supervisor moves a sitting or a break.
 import bytes { Bytes }
-import ./heartbeats { Batch }
+import ./heartbeats { Batch, Digest }
 import ./names { Name }
 import ./spans { Second, Span, Spans }
 
@@ -13,6 +13,7 @@ pub const grace = 30
 // hand-in but the latest counts as a span.
 const max_devices = 16
 const max_spans = 3_000
+const max_refusals = 50
 
 pub type Evidence {
   pub readonly usable: Spans = Spans(),
@@ -20,9 +21,11 @@ pub type Evidence {
   pub readonly live: Spans = Spans(),      // The usable seconds whose reports weren't late.
   pub readonly handed_in: Second? = none,  // The latest hand-in.
   pub readonly earlier_hand_ins: Set<Second> = Set(),
-  pub readonly last_early: Second? = none,    // When a heartbeat last arrived from the future.
+  pub readonly last_early: Second? = none,  // When a new datagram last came from the future.
+  pub readonly refusals: Set<Digest> = Set(),  // The datagrams that got EARLY.
+  pub readonly has_forgotten_refusal: Bool = false,  // There were too many of those to remember.
   pub readonly has_overflowed: Bool = false,  // A heartbeat was refused for lack of room.
-  numbers: Map<Name, Spans> = Map(),          // The heartbeats that have arrived from each device.
+  numbers: Map<Name, Spans> = Map(),  // The heartbeats that have arrived from each device.
 }
   claim every end in @earlier_hand_ins { @handed_in is some(latest) and end < latest }
 
@@ -60,12 +63,31 @@ pub fn Evidence.record(edit self, batch: Batch, now: Second) -> Receipt {
   }
 
   // A refusal leaves a mark, which sends the seat to review.
-  claim (result is :early) == (batch.end > now + grace)
-  claim if result is :early { @last_early is some(second) and second >= now }
+  spec is_copy = (old @refusals).has(batch.digest)
+  spec is_newly_early = batch.end > now + grace and not is_copy
+  claim (result is :early) == (is_newly_early or is_copy)
+  claim if is_newly_early { @last_early is some(second) and second >= now }
   claim @has_overflowed == (old @has_overflowed or result is :full)
 
+  // The first 50 that get EARLY are remembered, and a copy of one changes nothing.
+  spec has_room = (old @refusals).size < 50
+  claim every digest: Digest {
+    @refusals.has(digest)
+      == ((old @refusals).has(digest) or (is_newly_early and has_room and digest == batch.digest))
+  }
+
+  claim @has_forgotten_refusal == (old @has_forgotten_refusal or (is_newly_early and not has_room))
+  claim if is_copy { identical(self, old self) }
+
+  if @refusals.has(batch.digest) { return :early }
   if is_early(batch, now) {
     @last_early = max(@last_early else now, now)
+    if @refusals.size < max_refusals {
+      @refusals.add(batch.digest)
+    } else {
+      @has_forgotten_refusal = true
+    }
+
     return :early
   }
 
@@ -113,6 +135,17 @@ fn Evidence.fits(self) -> Bool {
   @numbers.size <= max_devices and span_count <= max_spans
 }
 
+// Returns none if the batch has to be recorded. One that was refused stays so, even once other
+// datagrams have said all that it does.
+pub fn Evidence.receipt_for_repeat(self, batch: Batch) -> Receipt? {
+  claim (result is some(:early)) == @refusals.has(batch.digest)
+  claim (result is some(:saved)) == (@has_saved(batch) and not @refusals.has(batch.digest))
+  claim result is not some(:full)
+
+  if @refusals.has(batch.digest) { return :early }
+  if @has_saved(batch) { :saved } else { none }
+}
+
 // Whether it has all that the batch says. Unlike a merge, this doesn't visit all of a seat's spans.
 pub fn Evidence.has_saved(self, batch: Batch) -> Bool {
   @has_numbers(batch.device, Spans.of(batch.numbers))
@@ -143,6 +176,8 @@ pub fn Evidence.includes(self, earlier: Evidence) -> Bool {
     handed_in,
     earlier_hand_ins,
     last_early,
+    refusals,
+    has_forgotten_refusal,
     has_overflowed,
     numbers,
   } = earlier
@@ -153,6 +188,8 @@ pub fn Evidence.includes(self, earlier: Evidence) -> Bool {
     and (if handed_in is some(latest) { @has_hand_in(latest) } else { true })
     and earlier_hand_ins.all(end => @has_hand_in(end))
     and is_no_earlier(@last_early, last_early)
+    and @refusals.has_all(refusals)
+    and (@has_forgotten_refusal or not has_forgotten_refusal)
     and (@has_overflowed or not has_overflowed)
     and numbers.all((device, arrived) => @has_numbers(device, arrived))
 }

@@ -14,6 +14,8 @@ pub fn full_evidence() -> Evidence {
     handed_in: 130,
     earlier_hand_ins: Set.of([120]),
     last_early: 90,
+    refusals: Set.of([batch_of("a 1 500 u10").digest]),
+    has_forgotten_refusal: true,
     has_overflowed: true,
     numbers: Map.of_pairs([("a", spans_of([(1, 4)])), ("b", spans_of([(1, 2)]))]),
   }
@@ -34,6 +36,8 @@ pub fn each_lesser_evidence() -> List<Evidence> {
     Evidence { ..full, earlier_hand_ins: Set() },
     Evidence { ..full, last_early: none },
     Evidence { ..full, last_early: 89 },
+    Evidence { ..full, refusals: Set() },
+    Evidence { ..full, has_forgotten_refusal: false },
     Evidence { ..full, has_overflowed: false },
     without_number,
     without_device,
@@ -61,8 +65,9 @@ test "each device numbers its own heartbeats" {
 
 test "a device can't vouch for the future" {
   var evidence = Evidence()
-  expect evidence.record(batch_of("a 1 100 u31"), now: 100) is :early
-  expect evidence == Evidence { last_early: 100 }
+  early = batch_of("a 1 100 u31")
+  expect evidence.record(early, now: 100) is :early
+  expect evidence == Evidence { last_early: 100, refusals: Set.of([early.digest]) }
   expect evidence.record(batch_of("a 1 100 u30"), now: 100) is :saved
 }
 

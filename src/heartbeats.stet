@@ -1,10 +1,15 @@
 // Parses what a device sends. README.md has the format.
+import sha256
 import ./names { Name, SeatCode }
 import ./spans { Second, Span, Spans }
 
 const digit = ascii_set("0123456789")
 
 type Number = Int where 1 <= it <= 1_000_000_000
+
+// Tells one datagram from another. It leaves out the signature, since anyone can change the case of
+// its letters.
+pub type Digest = [u8; 32]
 
 // One datagram's heartbeats, which follow on from each other in both number and time.
 pub data Batch {
@@ -15,6 +20,7 @@ pub data Batch {
   frozen: Spans,
   end: Second,
   is_final: Bool,  // The candidate handed in at `end`.
+  digest: Digest,
 }
 
 // Reads a datagram without its signature, such as "BEAT ryde/maths/hall/7 a 3 1803891600 u10 u4f6".
@@ -31,6 +37,7 @@ pub fn parse(text: Str) -> Batch? {
     frozen: Spans(),
     end: try Second.of(try start.parse_digits(10)),
     is_final: text.ends_with(" END"),
+    digest: sha256.sha256(text),
   }
 
   for beat in beats {

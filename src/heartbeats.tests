@@ -7,8 +7,9 @@ test "a datagram can hold several heartbeats" {
   expect batch.usable == spans_of([(100, 114), (122, 130)])
   expect batch.frozen == spans_of([(114, 122)])
   expect batch.end == 130 and not batch.is_final
-  expect parse("BEAT ryde/maths/hall/7 a 3 100 u10 u4f6 f2u8 END")
-    == Batch { ..batch, is_final: true }
+
+  text = "BEAT ryde/maths/hall/7 a 3 100 u10 u4f6 f2u8 END"
+  expect parse(text) == Batch { ..batch, is_final: true, digest: sha256.sha256(text) }
 }
 
 test "a malformed datagram is refused whole" {

@@ -291,6 +291,22 @@ test "a datagram that got EARLY can't cover a gap once its time has come" {
   })
 }
 
+test "whatever fails, a datagram stays refused if it or its copy got EARLY" {
+  with_one_seat(device => {
+    datagram = device.datagram(1, 100, "u10")
+    replies = simulate(() => tasks.map(["first", "copy"], path => {
+      scenarios.udp_connect_to(path, 8091)
+      scenarios.write_bytes(path, datagram, 2s).bytes()
+    }))
+
+    restart()
+    set_clock(4_000)
+    receipt = device.send(datagram)
+    expect receipt.starts_with("EARLY")
+      or (receipt.starts_with("ACK") and replies.all(reply => reply.is_empty()))
+  })
+}
+
 test "a seat remembers 50 refused datagrams, and a 51st sends it to review" {
   with_one_seat(device => {
     (count, verdict, why) = each((50, "unaffected", ""), (51, "review", " why=clock"))

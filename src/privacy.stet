@@ -106,7 +106,7 @@ pub fn heartbeat_ignores_other_schools(
   proved require a.agrees_at(b, batch.seat.venue.school)
   claim result
 
-  is_same_repeat = a.has_saved(batch) == b.has_saved(batch)
+  is_same_repeat = a.receipt_for_repeat(batch) == b.receipt_for_repeat(batch)
   is_same_receipt = a.record(batch, now) == b.record(batch, now)
   proof_only(is_same_repeat and is_same_receipt and a.agrees_at(b, batch.seat.venue.school))
 }

@@ -126,16 +126,21 @@ pub fn State.remove_seat(edit self, seat: SeatCode) {
   @seats.remove(key_of(seat))
 }
 
-pub fn State.has_saved(self, batch: Batch) -> Bool {
-  claim result == (@seats.row(key_of(batch.seat)) is some(seat) and seat.evidence.has_saved(batch))
+pub fn State.receipt_for_repeat(self, batch: Batch) -> Receipt? {
+  claim result
+    == if @seats.row(key_of(batch.seat)) is some(seat) {
+      seat.evidence.receipt_for_repeat(batch)
+    } else {
+      none
+    }
 
-  @seats.read(key_of(batch.seat), seat => seat.evidence.has_saved(batch)) else false
+  try @seats.read(key_of(batch.seat), seat => seat.evidence.receipt_for_repeat(batch))
 }
 
 // Returns none if there's no such seat.
 pub fn State.record(edit self, batch: Batch, now: Second) -> Receipt? {
   claim (result is none) == ((old @seats).row(key_of(batch.seat)) is none)
-  claim if result is some(:saved) { @has_saved(batch) }
+  claim if result is some(:saved) { @receipt_for_repeat(batch) is some(:saved) }
 
   // Only that seat's row can change.
   claim identical(self, State { ..old self, seats: @seats })
