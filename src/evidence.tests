@@ -1,3 +1,4 @@
+import codec
 import ./spans { spans_of }
 
 // Takes a datagram from its device's name on, such as "a 1 100 u10".
@@ -42,6 +43,22 @@ pub fn each_lesser_evidence() -> List<Evidence> {
     without_number,
     without_device,
   ]
+}
+
+test "evidence that was saved with one hand-in and no refusals still opens, and takes more" {
+  saved = "875f10ba39b04aeda143ca23fba2fb817a54a102241ff4611878186e644161817a54a102241ff46104014162"
+    + "817a54a102241ff4610201185a817a54a102241ff46118821878817a54a102241ff46118781864188201"
+  encoded = codec.from_hex(saved) else panic("it's hex")
+  var evidence = bytes.try_decode<Evidence>(encoded) else panic("it doesn't open")
+  expect evidence == Evidence {
+    ..full_evidence(),
+    earlier_hand_ins: Set(),
+    refusals: Set(),
+    has_forgotten_refusal: false,
+  }
+
+  expect evidence.record(batch_of("a 4 130 f10 END"), now: 140) is :saved
+  expect evidence.has_hand_in(130) and evidence.handed_in == 140
 }
 
 test "a lost report isn't lost time, and can be filled in" {
