@@ -76,8 +76,8 @@ def signed(key, message):
     return f"{message} {hmac.new(key.encode(), message.encode(), 'sha256').hexdigest()}".encode()
 
 
-def deliver(reports):
-    """Sends each (seat, number, start, beats) until it's acknowledged, 500 at a time."""
+def deliver(reports, expected=b"ACK"):
+    """Sends each (seat, number, start, beats) until it has its receipt, 500 at a time."""
     unsent = list(enumerate(reports))
     waiting = {}
     deadline = time.monotonic() + 240
@@ -100,7 +100,7 @@ def deliver(reports):
                     link.send(datagram)
                 continue
             word, device, *_ = receipt.split()
-            assert word == b"ACK", receipt
+            assert word == expected, receipt
             if sent := waiting.pop(int(device), None):
                 assert receipt == signed(sent[0], receipt[:-65].decode())
                 assert len(receipt) <= len(sent[1])
@@ -144,6 +144,25 @@ def sit_largest_exam(stuttering_seats):
     assert len(supervisor.listing("TIMELINE largest 0 0")) == 2 * 6 * 249 + 2
 
 
+def refuse_all_that_seats_remember(seat_count):
+    """Before an exam, each seat gets EARLY for 50 datagrams, twice. Then one gets it for a 51st."""
+    supervisor = Supervisor(SCHOOLS[0])
+    supervisor.ask(f"ROOM tomorrow 0 {span(86400, 86400 + LENGTH)}")
+    seats = [supervisor.ask(f"SEAT tomorrow 0 {desk}") for desk in range(seat_count)]
+    refused = [(seat, 1 + at, 86400 + 10 * at, "u10") for at in range(50) for seat in seats]
+    for what in ("early datagrams", "copies of them"):
+        with timed(f"{len(refused)} {what}"):
+            deliver(refused, b"EARLY")
+    assert supervisor.listing("REVIEW tomorrow") == []
+    deliver([(seats[0], 51, 86900, "u10")], b"EARLY")
+
+
+def check_refusals():
+    assert Supervisor(SCHOOLS[0]).listing("REVIEW tomorrow") == [
+        "0 0 review minutes=0 lost=0 offline=0 unknown=0 missing_reports=0 why=clock"
+    ]
+
+
 def report_beside_a_replayer():
     """Someone with no key replays a device's first datagram and its latest. The device sends each once."""
     (code, key), = Supervisor(SCHOOLS[0]).enroll("replayed", 1, 1)
@@ -164,9 +183,11 @@ with running_server():
         report_beside_a_replayer()
     sit_statewide_exam()
     sit_largest_exam(int(os.environ.get("STUTTERING", 100)))
+    refuse_all_that_seats_remember(int(os.environ.get("REFUSED", 500)))
 
 # The first server was killed, so this one has only what was on disk.
 with timed("restarting, and reading each school's report"), running_server() as server:
     check_statewide_exam()
+    check_refusals()
     server.terminate()
     assert server.wait(10) == 0
