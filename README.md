@@ -42,11 +42,11 @@ A device sends a heartbeat every ten seconds, in a datagram of at most 1,200 byt
     ACK device number count server-time signature
 
 - A heartbeat is runs of usable and frozen seconds, so `u4f6` is four usable and then six frozen. A device that was itself hung or off reports that time as frozen when it's back.
-- The first heartbeat has that `number`, and begins at `start`, in Unix seconds. Any others follow on from it, which is how a device fills in its buffer. `END` says that the candidate then handed in.
+- The first heartbeat has that `number`, and begins at `start`, in Unix seconds. Any others follow on from it, which is how a device fills in its buffer. `END` says that the candidate then handed in, which excuses the silence after it only if ten minutes of exam time were reported before it.
 - `device` is a name that it picks. It numbers its heartbeats from 1, and picks a new name if it has to start again.
 - `signature` is the HMAC-SHA-256, in hex, of all that's before the last space. Its key is the text that SEAT returned, and replies are signed in the same way.
 - A device keeps each heartbeat, and sends it again, until it gets `ACK`, which means that it's on disk. `EARLY` in place of `ACK` means that it ends over 30 seconds in the future, and `FULL` that the seat has no room for it. A malformed or wrongly signed datagram gets no reply.
-- A device should send a heartbeat before the exam, and set its clock by the reply. It then has to correct the `start` of each heartbeat that it still holds. An exact copy of a datagram that got `EARLY` gets `EARLY` again, however late, and changes nothing. A seat remembers 50 such datagrams, and a 51st sends it to review, even before the exam.
+- A device should send a heartbeat before the exam, and set its clock by the reply. It then has to correct the `start` of each heartbeat that it still holds, which makes a new datagram. An exact copy of a datagram that got `EARLY` gets `EARLY` again, however late, and changes nothing. A seat remembers 50 such datagrams, and a 51st sends it to review, even before the exam.
 
 ## Supervisors
 A request is one line. The reply is `OK …` or `ERR word`, and a listing is `OK n` followed by n lines. A name has 1 to 32 lower-case letters, digits and hyphens. A span is two RFC 3339 times in whole seconds, with a slash between them, and doesn't include its end.
@@ -70,7 +70,7 @@ In a report, `lost` is the seconds that a device showed to be frozen, and `unkno
 
 | Verdict | Meaning |
 |-|-|
-| `review` | A person has to decide, and `minutes` covers only the loss that's been shown. `why` lists any of `no_evidence`, `gaps`, `conflict` (both usable and frozen), `clock` (it got `EARLY`), `overflow` (it got `FULL`), `over_cap` and `after_hand_in` (some of the loss came after a hand-in, so ask whether its exam was reopened). |
+| `review` | A person has to decide, and `minutes` covers only the loss that's been shown. `why` lists any of `no_evidence`, `gaps`, `conflict` (both usable and frozen), `clock` (a new datagram got `EARLY` once the sitting had begun, or over 50 did at any time), `overflow` (it got `FULL`), `over_cap` and `after_hand_in` (some of the loss came after a hand-in, so ask whether its exam was reopened). |
 | `extra` | It lost time, and earns those minutes. |
 | `minor` | It lost less than the threshold. |
 | `pending` | It has lost nothing so far. |
@@ -78,20 +78,26 @@ In a report, `lost` is the seconds that a device showed to be frozen, and `unkno
 
 A room is disrupted while at least half of its seats at work, and at least two, are frozen, silent or offline, for ten seconds or more. A school is disrupted while the same share of its rooms are.
 
+## What it can't tell
+Neither of these can be told from a late report.
+- **A clock that's behind** shifts the seat's evidence earlier, and shows only as offline time. What happened early in the exam then seems to be before it. With a clock that's ten minutes behind, a freeze in the first ten minutes isn't counted, and a later hand-in can make the seat `unaffected`. A hand-in in those minutes looks like a practice run's, so time that's frozen after it can earn minutes without a review.
+- **A datagram that someone holds back** until its time has come never gets `EARLY`, so it's saved like any other. That takes no key. If it's from a device whose clock was ahead, it counts for the wrong time, and hides that the clock was wrong. It can cover a gap, and so take a seat out of review, as `unaffected` or with minutes that it didn't lose then.
+
 ## What's proved
-These hold for any schedule, policy and evidence that a seat is assessed on. They take a device's times and hand-ins at its word, and NOTES.md's open questions say where that can mislead.
+These hold for any schedule, policy and evidence that a seat is assessed on. They take a device's times and hand-ins at its word, and the section above says where that can mislead.
 - Its loss is the number of seconds, over 30 seconds ago, that were in the sitting, outside every break, reported as frozen and never reported as usable. Each counts once. A seat that was usable throughout gets no minutes.
 - If even one second of exam time, over 30 seconds ago, has no evidence, it goes to review, unless that second follows a hand-in that stands. A hand-in stands only if at least ten minutes of exam time were reported before it, and no more of the sitting after it. If anything later was reported, `missing_reports` has to be 0 as well.
 - It's only called unaffected if every second of the exam, up to a hand-in that stands, was shown to be usable, at least one was, and no second of the exam was reported as frozen. If that isn't the whole exam, it's at least ten minutes of it.
-- It goes to review if a second of exam time, over 30 seconds ago, was reported as both usable and frozen, or if its evidence has the mark of a `FULL`, or of an `EARLY` since the sitting began.
+- It goes to review if a second of exam time, over 30 seconds ago, was reported as both usable and frozen, or if its evidence has the mark of a `FULL`, of an `EARLY` since the sitting began, or of a 51st different `EARLY`.
 - It goes to review if any of its loss came after any hand-in that's later than the sitting's start.
 - Its minutes are what the policy gives. A loss that reaches the threshold is given back in full, or goes to review.
 
 Of heartbeats:
 - What's passed to the store is what was parsed from the signed text, after the signature check passed with the key for that seat. It can change only that seat's row.
 - Saving a datagram adds exactly its usable and frozen seconds, so order and repeats can't change those. It also keeps its numbers and any hand-in. That a datagram is saved when there's room, and doesn't get `FULL`, is only tested.
-- No change to the store forgets a usable or frozen second, that a report came on time, a heartbeat's number, a hand-in, or the mark of an `EARLY` or a `FULL`. The time of an `EARLY` may be replaced by a later one. This is also checked on every change.
-- No receipt is sent until the store has confirmed the change, or the heartbeats were found in what it had already saved. Neither a forgery nor a repeat of what's saved counts against a seat's pace. Replays of other datagrams are only tested.
+- No change to the store forgets a usable or frozen second, that a report came on time, a heartbeat's number, a hand-in, a refused datagram that it remembered, or the mark of an `EARLY` or a `FULL`. The time of an `EARLY` may be replaced by a later one. This is also checked on every change.
+- Recording again a datagram that got `EARLY` never puts its seat into review, or takes it out. A seat remembers the first 50, and a copy of one gets `EARLY` and changes nothing. Recognizing a copy, by the SHA-256 of its signed text, is only tested.
+- No receipt is sent until the store has confirmed the change, or the heartbeats or their refusal were found in what it had already saved. Neither a forgery nor a repeat of what's saved, or of a remembered refusal, counts against a seat's pace. Replays of other datagrams are only tested.
 
 Of schools (src/commands.stet and src/privacy.stet):
 - No request changes another school's data, or a colleague's policy, and SEAT only picks a seat of the supervisor's own school.
@@ -102,4 +108,4 @@ The proofs trust the store's library, and say nothing of a request that panics.
 
 The rest is only tested. That includes parsing, the signature check itself, looking up the right seat, schedule and policy within a school, the text of replies, quotas, offline time, counting missing reports, and surviving a crash or a power failure. Disruptions and their counts are compared with a plain model on drawn exams.
 
-test/statewide.py runs the built server. With SCHOOLS=500 it has 100,000 seats, which took about 30,000 datagrams a second and 70 MB on a machine with four cores. They need 10,000 a second.
+test/statewide.py runs the built server. With SCHOOLS=500 it has 100,000 seats, which took about 30,000 datagrams a second and 90 MB on a machine with four cores. They need 10,000 a second.
