@@ -1,9 +1,7 @@
 # Notes
 
 ## Open questions
-The owner has left these as they are for now.
-- **Should an absent candidate's seat stay in review?** It does until a supervisor removes it with UNSEAT. That's refused if its device sent anything, even before the exam. The server keeps no record of a removal, or of what a reviewer decides.
-- **Should a seat that has never reported count in a disruption?** It counts as silent, so that an outage from the start shows. But two absent candidates make their room look disrupted once the others have handed in, and two such rooms can do that for a school.
+- **Should a decision settle a seat that got `EARLY` for over 50 datagrams?** The ticket on decisions lets one settle any `clock`, but here that would break rule 8. The 51st isn't remembered, so anyone could send it again once its time had come, change the seat's seconds and put it back into review. So such a seat's decision is recorded and its extra time applies, but it never holds, and the seat stays in review with `clock` and `changed`. A device that ignores `EARLY` gets there in under nine minutes. To let these seats be settled, limit rule 8 to the 50 that are remembered.
 
 ## Rules that must always hold
 1. I get no extra time for a second in which my device showed that it was usable, however late it says so.
@@ -14,12 +12,19 @@ The owner has left these as they are for now.
 6. Only my seat's device can report for me, and only my school's supervisors can see or change my exam.
 7. I'm never recorded as unaffected on a hand-in that follows less than ten minutes of reported exam time, unless all of my exam was reported.
 8. Sending again a datagram that got `EARLY` never puts my seat into review, or takes it out.
+9. A decision never keeps me out of review for a lost, unknown or conflicting second that didn't show when it was made, unless I'm marked absent and none of my exam was reported.
+10. A decision that got `OK` is never lost or altered, and names who made it.
+11. A decision about another seat never changes my line in a report.
 
 ## Other rules
 - A heartbeat that's signed with its seat's key counts as proof that the device kept working. That shows who sent it, and not that the exam software told the truth, so the key has to be kept from the candidate.
 - A second that's reported as both usable and frozen earns no time, and the seat goes to review. That happens when a candidate moves to a spare laptop and the first one stays frozen.
-- A sitting lasts at most 24 hours. Its breaks may overlap, but have to be inside it and leave some time to work.
-- A new schedule applies to what's already been reported. Time outside the sitting never counts, so to measure a disruption during extra time, extend the room's sitting.
+- A room's sitting lasts at most 24 hours. Its breaks may overlap, but have to be inside it and leave some time to work.
+- A new schedule applies to what's already been reported. Time outside a seat's sitting never counts.
+- A seat's sitting ends later than its room's by the minutes of its latest decision, whether or not that holds, and even beyond 24 hours. Every rule here goes by that sitting. Like all times, it stops at the end of the year 9999.
+- A decision settles what showed just before it, under the extra time that the seat had until then. So one that adds or takes away minutes with a lost, unknown or conflicting second in them doesn't hold until it's made again.
+- Rules 1, 2 and 5 are about the minutes that the server suggests. A person may decide on more or fewer, and those stay in force when later evidence sends the seat back to review.
+- An absent candidate stays in review, and counts as silent in disruptions, until someone records the absence. A report from a seat's extra time is enough to refuse an absence, and one from a break or outside its sitting isn't.
 - A hand-in stands, and so excuses the silence after it, only if at least 600 seconds of exam time before it were reported, as usable or frozen. Time in a break or outside the sitting isn't exam time.
 - A hand-in doesn't stand if the seat has evidence from later in the sitting, even from a break. Evidence from after the sitting cancels it only while the seat has missing reports. Only the latest hand-in can stand.
 - A seat gets `after_hand_in` if it lost a second at or after any hand-in that's later than the sitting's start, whether or not that hand-in stands.
@@ -35,5 +40,5 @@ The owner has left these as they are for now.
 - Replaying 50 or more different datagrams that got `FULL` uses up a seat's pace, so its device gets nothing saved until that stops. The seat is already in review.
 - Nobody reads the whole state. Each supervisor sees one school, and nothing is grouped across schools.
 - Evidence is kept for good. Nothing deletes an exam, so start a new data folder when the quotas fill.
-- Data that was saved before seats kept every hand-in and refusal opens with each seat's latest hand-in, and no remembered refusals.
+- Data that was saved before seats kept every hand-in and refusal opens with each seat's latest hand-in, and no remembered refusals. Data from before decisions opens with none.
 - A supervisor's connection is closed after an hour of silence.
