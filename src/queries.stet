@@ -1,9 +1,9 @@
 // The requests that only read. Rows are fetched in a list's `map` and never in a loop, since that's
 // what privacy.stet's proof can follow.
 import time
-import ./assessment { assess, Assessment, Verdict }
+import ./assessment { Assessment, Verdict }
+import ./cases { Case }
 import ./disruptions { Disruption, Room }
-import ./evidence { Evidence }
 import ./names { Name, SeatCode, Supervisor }
 import ./policy { Policy }
 import ./requests { Query }
@@ -30,14 +30,12 @@ pub fn answer(state: State, supervisor: Supervisor, query: Query, now: Second) -
     }
     :disruptions(exam) => {
       seats = state.seats_at(supervisor.venue(exam))
-      tallies = seats.map(
-        seat => Tally.of(state.schedule_of(seat.venue, seat.room), state.evidence_of(seat), now)
-      )
+      tallies = seats.map(seat => state.case_of(seat).tally(now))
       listing(disruption_lines(seats, tallies))
     }
     :timeline(exam, room, desk) => {
       seat = SeatCode { venue: supervisor.venue(exam), room, desk }
-      listing(timeline(Tally.of(state.schedule_of(seat.venue, room), state.evidence_of(seat), now)))
+      listing(timeline(state.case_of(seat).tally(now)))
     }
   }
 }
@@ -58,33 +56,20 @@ data Entry { verdict: Verdict, line: Text }
 
 fn report(state: State, supervisor: Supervisor, exam: Name, now: Second) -> List<Entry> {
   policy = state.policy_of(supervisor)
-  state.seats_at(supervisor.venue(exam)).map(
-    seat => entry_of(
-      seat,
-      state.schedule_of(seat.venue, seat.room),
-      state.evidence_of(seat),
-      policy,
-      now,
-    )
-  )
+  seats = state.seats_at(supervisor.venue(exam))
+  seats.map(seat => entry_of(seat, state.case_of(seat), policy, now))
 }
 
-fn entry_of(
-  seat: SeatCode,
-  schedule: Schedule,
-  evidence: Evidence,
-  policy: Policy,
-  now: Second,
-) -> Entry {
-  assessment = assess(schedule, evidence, policy, now)
-  Entry { verdict: assessment.verdict, line: seat_line(seat, evidence, assessment) }
+fn entry_of(seat: SeatCode, case: Case, policy: Policy, now: Second) -> Entry {
+  assessment = case.assess(policy, now)
+  Entry { verdict: assessment.verdict, line: seat_line(seat, case, assessment) }
 }
 
-fn seat_line(seat: SeatCode, evidence: Evidence, assessment: Assessment) -> Text {
+fn seat_line(seat: SeatCode, case: Case, assessment: Assessment) -> Text {
   tally = assessment.tally
   var line = "{seat.room} {seat.desk} {assessment.verdict.name} minutes={assessment.minutes}"
   line.add(" lost={assessment.lost_seconds} offline={tally.offline.seconds()}")
-  line.add(" unknown={tally.unknown.seconds()} missing_reports={evidence.missing_reports()}")
+  line.add(" unknown={tally.unknown.seconds()} missing_reports={case.evidence.missing_reports()}")
   if not assessment.concerns.is_empty() {
     line.add(" why={assessment.concerns.map(concern => concern.name).join(",")}")
   }

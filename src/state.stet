@@ -3,6 +3,7 @@ part privacy
 
 import server/saved_state
 import server/store
+import ./cases { Case }
 import ./evidence { Evidence, Receipt }
 import ./heartbeats { Batch }
 import ./names { Name, SeatCode, Supervisor, Venue }
@@ -96,8 +97,12 @@ fn key_of(seat: SeatCode) -> (Name, Name, Name, Name) {
   (seat.venue.school, seat.venue.exam, seat.room, seat.desk)
 }
 
-pub fn State.evidence_of(self, seat: SeatCode) -> Evidence {
+fn State.evidence_of(self, seat: SeatCode) -> Evidence {
   @seats.get(key_of(seat))?.evidence else fail Rejection.missing
+}
+
+pub fn State.case_of(self, seat: SeatCode) -> Case {
+  Case { room_schedule: @schedule_of(seat.venue, seat.room), evidence: @evidence_of(seat) }
 }
 
 // Returns an exam's seats, in the order of their rooms' names and then their desks'.
