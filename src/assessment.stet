@@ -12,6 +12,7 @@ pub type Verdict =
   | minor       // It lost less than the policy's threshold.
   | pending     // It has lost nothing so far, but its exam isn't over.
   | unaffected  // Its exam is over, and it was shown to be usable throughout.
+  | decided     // A person decided on its minutes, and that still holds.
 
 // Why a seat needs review.
 pub type Concern =
@@ -22,6 +23,7 @@ pub type Concern =
   | overflow       // A heartbeat was refused for lack of room.
   | over_cap       // It earned more than the policy's cap.
   | after_hand_in  // It lost time after handing in, which only matters if its exam was reopened.
+  | changed        // Its latest decision doesn't hold.
 
 pub type Assessment {
   pub readonly tally: Tally,
@@ -38,6 +40,7 @@ spec fn was_lost(schedule: Schedule, evidence: Evidence, now: Int, second: Int) 
     and not evidence.usable.has(second)
 }
 
+// Gives the usual verdict, which a decision may then replace. cases.stet does that.
 pub fn assess(schedule: Schedule, evidence: Evidence, policy: Policy, now: Second) -> Assessment {
   // **Counting.** The loss is what you'd get by looking at each second once.
   claim result.lost_seconds
@@ -189,6 +192,14 @@ pub fn assess(schedule: Schedule, evidence: Evidence, policy: Policy, now: Secon
 
   verdict = decide(not concerns.is_empty(), earned > 0, lost_seconds > 0, tally.is_over)
   Assessment { tally, lost_seconds, minutes: min(earned, policy.cap), concerns, verdict }
+}
+
+pub fn Assessment.settled_as(take self, verdict: Verdict) -> Assessment {
+  Assessment { ..self, concerns: [], verdict }
+}
+
+pub fn Assessment.reopened(take self) -> Assessment {
+  Assessment { ..self, concerns: @concerns + [:changed], verdict: :review }
 }
 
 // This speaks of any hand-in that got a receipt, so it can't be met by forgetting one.

@@ -1,15 +1,49 @@
 // A seat's case is all that its line in a report depends on, apart from the reader and the time.
+// This applies its latest decision to what the evidence says.
 import ./assessment { assess, Assessment }
+import ./decisions { Decision, Decisions, Findings, Ruling }
 import ./evidence { Evidence }
+import ./names { Name }
 import ./policy { Policy }
+import ./rejection { Rejection }
 import ./schedule { Schedule }
 import ./spans { Second }
 import ./tally { Tally }
 
-pub data Case { room_schedule: Schedule, evidence: Evidence }
+const max_decisions = 20
 
-pub fn Case.tally(self, now: Second) -> Tally { Tally.of(@room_schedule, @evidence, now) }
+pub data Case { room_schedule: Schedule, evidence: Evidence, decisions: Decisions }
+
+// Returns the seat's own schedule, which every rule goes by.
+fn Case.schedule(self) -> Schedule { @room_schedule.extended(60 * @decisions.extra_minutes()) }
+
+pub fn Case.tally(self, now: Second) -> Tally { Tally.of(@schedule(), @evidence, now) }
 
 pub fn Case.assess(self, policy: Policy, now: Second) -> Assessment {
-  assess(@room_schedule, @evidence, policy, now)
+  usual = assess(@schedule(), @evidence, policy, now)
+  match @decisions.ruling() {
+    :undecided => usual
+    :minutes(_) if @decisions.cover(usual) => usual.settled_as(:decided)
+    :minutes(_) => usual.reopened()
+  }
+}
+
+pub fn Case.decide(edit self, person: Name, ruling: Ruling, reason: Name, now: Second) {
+  if @decisions.list.size >= max_decisions { fail Rejection.full }
+
+  // Any policy would do, since only a seat with a loss can be over a cap.
+  shown = assess(@schedule(), @evidence, Policy {}, now)
+  is_untroubled = shown.lost_seconds == 0 and shown.concerns.is_empty()
+  if ruling is :minutes(minutes) and minutes > 0 and is_untroubled { fail Rejection.no_loss }
+
+  decision = Decision {
+    at: now,
+    person,
+    ruling,
+    reason,
+    lost_seconds: shown.lost_seconds,
+    unknown_seconds: shown.tally.unknown.seconds(),
+  }
+
+  @decisions.add(decision, Findings.of(shown))
 }

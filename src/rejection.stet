@@ -4,5 +4,6 @@ pub type Rejection =
   | args     // It has the wrong number of arguments.
   | bad      // An argument is malformed or out of range.
   | missing  // The school has no such exam, room or seat.
-  | full     // The school has used up a quota.
+  | full     // The school or the seat has used up a quota.
   | in_use   // The seat can't be removed, because a device has reported for it.
+  | no_loss  // The seat can't be given minutes, since it has no loss and no reason for review.

@@ -1,6 +1,6 @@
 // When the candidates in one room are meant to be working.
 import bytes { Bytes }
-import ./spans { Span, Spans }
+import ./spans { end_of_time, Second, Span, Spans }
 
 const max_sitting_seconds = 86_400
 
@@ -26,6 +26,12 @@ pub fn Schedule.of(sitting: Span, breaks: [Span]) -> Schedule? {
 
   schedule = Schedule { sitting, breaks: paused }
   if schedule.working_time().is_empty() { none } else { schedule }
+}
+
+// Returns it with a sitting that ends that much later, or when time itself does.
+pub fn Schedule.extended(self, seconds: Second) -> Schedule {
+  end = min(@sitting.end + seconds, end_of_time)
+  Schedule { ..self, sitting: Span { start: @sitting.start, end } }
 }
 
 pub fn Schedule.working_time(self) -> Spans {

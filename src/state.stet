@@ -4,6 +4,7 @@ part privacy
 import server/saved_state
 import server/store
 import ./cases { Case }
+import ./decisions { Decisions }
 import ./evidence { Evidence, Receipt }
 import ./heartbeats { Batch }
 import ./names { Name, SeatCode, Supervisor, Venue }
@@ -102,7 +103,11 @@ fn State.evidence_of(self, seat: SeatCode) -> Evidence {
 }
 
 pub fn State.case_of(self, seat: SeatCode) -> Case {
-  Case { room_schedule: @schedule_of(seat.venue, seat.room), evidence: @evidence_of(seat) }
+  Case {
+    room_schedule: @schedule_of(seat.venue, seat.room),
+    evidence: @evidence_of(seat),
+    decisions: Decisions(),
+  }
 }
 
 // Returns an exam's seats, in the order of their rooms' names and then their desks'.

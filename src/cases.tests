@@ -1,0 +1,113 @@
+import ./evidence { batch_of }
+import ./spans { end_of_time, Span }
+import ./tally { evidence_of }
+
+const long_after = 500_000
+
+fn sitting(start: Second, end: Second) -> Schedule {
+  Schedule.of(Span { start, end }, []) else panic("it's valid")
+}
+
+// The room's sitting is from 1,000 to 4,600.
+fn case_of(datagrams: [Str]) -> Case {
+  Case {
+    room_schedule: sitting(1_000, 4_600),
+    evidence: evidence_of(datagrams),
+    decisions: Decisions(),
+  }
+}
+
+fn Case.summary(self, now: Second = long_after, policy: Policy = Policy {}) -> Text {
+  assessment = @assess(policy, now)
+  var text = "{assessment.verdict.name}"
+  for concern in assessment.concerns { text.add(" {concern.name}") }
+  text
+}
+
+// These two return the new summary.
+fn Case.rule(edit self, ruling: Ruling, now: Second = long_after) -> Text {
+  @decide("ann", ruling, "outage", now)
+  @summary(now)
+}
+
+fn Case.receive(edit self, datagram: Str, now: Second = long_after) -> Text {
+  _ = @evidence.record(batch_of(datagram), now)
+  @summary(now)
+}
+
+test "a decision doesn't settle other seconds, even if there are as many" {
+  var case = case_of(["a 1 1000 f60 u3540 f60"])
+  expect case.rule(:minutes(0)) == "decided"
+  case.room_schedule = sitting(1_060, 4_660)
+  expect case.summary() == "review changed"
+}
+
+test "a decision settles a conflict only if it showed" {
+  var case = case_of(["a 1 1000 u3600 END"])
+  expect case.rule(:minutes(0)) == "decided"
+  expect case.receive("b 1 2000 f1") == "review conflict changed"
+  expect case.rule(:minutes(5)) == "decided"
+  expect case.receive("b 2 2001 f1") == "review conflict changed"
+}
+
+test "a new reason reopens a decision, and one that it had doesn't" {
+  var case = case_of(["a 1 1000 u1000 f60 u2540 END"])
+  expect case.rule(:minutes(1)) == "decided"
+  expect case.receive("b 1 900000 u10") == "review clock changed"
+  expect case.rule(:minutes(1)) == "decided"
+  expect case.receive("b 2 900010 u10") == "decided"
+
+  expect case.receive("a 1 1000 u900 END") == "review clock after_hand_in changed"
+  expect case.rule(:minutes(1)) == "decided"
+
+  for device in 0..15 { expect case.receive("{device} 1 1000 u1") == "decided" }
+  expect case.receive("x 1 1000 u1") == "review clock overflow after_hand_in changed"
+  expect case.rule(:minutes(1)) == "decided"
+}
+
+test "a decision before or during the exam holds until something goes wrong" {
+  var case = case_of([])
+  expect case.rule(:minutes(1), now: 0) fails Rejection.no_loss
+  expect case.rule(:minutes(0), now: 0) == "decided"
+  expect case.summary(now: 1_031) == "review no_evidence changed"
+  expect case.receive("a 1 1000 u100", now: 1_100) == "decided"
+
+  // The last 30 seconds of this freeze don't show yet, so they aren't settled.
+  expect case.receive("a 2 1100 f60", now: 1_160) == "review changed"
+  expect case.rule(:minutes(1), now: 1_160) == "decided"
+  expect case.summary(now: 1_161) == "review changed"
+}
+
+test "minutes need a loss or a reason for review, which may be settled already" {
+  var case = case_of(["a 1 1010 u3590 END"])
+  for minutes in [0, 5, 1_440] { expect case.rule(:minutes(minutes)) == "decided" }
+
+  expect case.receive("b 1 1000 u10") == "review changed"
+  expect case.rule(:minutes(1)) fails Rejection.no_loss
+  expect case.decisions.list.size == 3
+  expect case.rule(:undecided) == "unaffected"
+}
+
+test "a cap is a reason for review only while the decision doesn't hold" {
+  var case = case_of(["a 1 1000 f600 u3000"])
+  expect case.rule(:minutes(10)) == "review gaps changed"
+  expect case.summary(policy: Policy { cap: 1 }) == "review gaps over_cap changed"
+  expect case.rule(:minutes(10)) == "decided"
+  expect case.summary(policy: Policy { cap: 1 }) == "decided"
+}
+
+test "evidence from extra time cancels a hand-in, as any in the sitting does" {
+  var case = case_of(["a 1 1000 f60 u3540 END", "a 3 4600 f30"])
+  expect case.summary() == "extra"
+  expect case.rule(:minutes(1)) == "review gaps after_hand_in changed"
+}
+
+test "extra time follows the room's schedule, beyond 24 hours and up to the end of time" {
+  var case = case_of([])
+  _ = case.rule(:minutes(1_440))
+  case.room_schedule = sitting(0, 86_400)
+  expect case.tally(long_after).unknown.seconds() == 2 * 86_400
+
+  case.room_schedule = sitting(end_of_time - 100, end_of_time - 90)
+  expect case.tally(end_of_time).unknown.seconds() == 70
+}

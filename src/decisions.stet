@@ -1,0 +1,82 @@
+// What supervisors have decided about one seat.
+import bytes { Bytes }
+import ./assessment { Assessment }
+import ./names { Name }
+import ./spans { Second, Spans }
+
+pub type ExtraMinutes = Int where 0 <= it <= 1_440
+
+pub type Ruling = minutes(ExtraMinutes) | undecided
+
+pub Ruling is Bytes
+
+pub Ruling is Shown {
+  fn text(self) -> Text {
+    match self {
+      :minutes(minutes) => "{minutes}"
+      :undecided => "none"
+    }
+  }
+}
+
+pub data Decision {
+  at: Second,
+  person: Name,
+  ruling: Ruling,
+  reason: Name,
+  lost_seconds: Int,  // These two are the seat's totals just before it.
+  unknown_seconds: Int,
+}
+
+// The part of an assessment that a decision settles. None of it depends on a policy.
+pub data Findings {
+  lost: Spans,
+  unknown: Spans,
+  disputed: Spans,
+  has_bad_clock: Bool,
+  has_overflowed: Bool,
+  has_lost_after_hand_in: Bool,
+}
+
+pub fn Findings.of(assessment: Assessment) -> Findings {
+  Findings {
+    lost: assessment.tally.lost,
+    unknown: assessment.tally.unknown,
+    disputed: assessment.tally.disputed,
+    has_bad_clock: assessment.concerns.has(:clock),
+    has_overflowed: assessment.concerns.has(:overflow),
+    has_lost_after_hand_in: assessment.concerns.has(:after_hand_in),
+  }
+}
+
+// Findings can have thousands of spans, so only the latest decision's are kept.
+pub type Decisions {
+  pub readonly list: List<Decision> = [],  // The oldest is first.
+  pub readonly findings: Findings? = none,
+}
+
+pub Decisions is Bytes
+
+pub fn Decisions.new() -> Decisions { Decisions {} }
+
+pub fn Decisions.add(edit self, take decision: Decision, take findings: Findings) {
+  @list.push(decision)
+  @findings = findings
+}
+
+pub fn Decisions.ruling(self) -> Ruling { @list.last()?.ruling else :undecided }
+
+pub fn Decisions.extra_minutes(self) -> ExtraMinutes {
+  if @ruling() is :minutes(minutes) { minutes } else { 0 }
+}
+
+// Whether `later` shows exactly the seconds that the latest decision saw, and no new reason.
+pub fn Decisions.cover(self, later: Assessment) -> Bool {
+  seen = @findings else return false
+  later.tally.lost == seen.lost
+    and later.tally.unknown == seen.unknown
+    and later.tally.disputed == seen.disputed
+    and (seen.has_bad_clock or not later.concerns.has(:clock))
+    and (seen.has_overflowed or not later.concerns.has(:overflow))
+    and (seen.has_lost_after_hand_in or not later.concerns.has(:after_hand_in))
+}
