@@ -1,10 +1,14 @@
 // The requests that write.
+import ./assessment { Verdict }
 import ./names { Name, SeatCode, Supervisor }
 import ./requests { Command }
+import ./spans { Second }
 import ./state { State }
 
-// Returns the seat whose key the supervisor is to be given, if there is one.
-pub fn apply(edit state: State, supervisor: Supervisor, command: Command) -> SeatCode? {
+// What the supervisor is to be told, after "OK".
+pub type Reply = done | key(SeatCode) | verdict(Verdict)
+
+pub fn apply(edit state: State, supervisor: Supervisor, command: Command, now: Second) -> Reply {
   // No other school's data changes, and nor does a colleague's policy.
   claim every school: Name {
     school == supervisor.school or state.agrees_at(old state, school)
@@ -15,7 +19,7 @@ pub fn apply(edit state: State, supervisor: Supervisor, command: Command) -> Sea
   }
 
   // A key is only given out for one of the school's own seats.
-  claim if succeeds and result is some(seat) { seat.venue.school == supervisor.school }
+  claim if succeeds and result is :key(seat) { seat.venue.school == supervisor.school }
 
   match command {
     :set_policy(policy) => state.set_policy(supervisor, policy)
@@ -23,11 +27,15 @@ pub fn apply(edit state: State, supervisor: Supervisor, command: Command) -> Sea
     :add_seat(exam, room, desk) => {
       seat = SeatCode { venue: supervisor.venue(exam), room, desk }
       state.add_seat(seat)
-      return seat
+      return :key(seat)
     }
     :remove_seat(exam, room, desk) =>
       state.remove_seat(SeatCode { venue: supervisor.venue(exam), room, desk })
+    :decide(exam, room, desk, ruling, reason) => {
+      seat = SeatCode { venue: supervisor.venue(exam), room, desk }
+      return :verdict(state.decide(supervisor, seat, ruling, reason, now))
+    }
   }
 
-  none
+  :done
 }

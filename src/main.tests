@@ -2,7 +2,8 @@
 import tasks
 import server/scenarios { power_loss, start }
 import ./scenes {
-  Device, ask, enroll, exam_start, set_clock, sign_in, sign_in_again, span, with_server,
+  Device, ask, enroll, exam_start, restart, seat_report, set_clock, sign_in, sign_in_again, span,
+  with_one_seat, with_server,
 }
 
 with scenarios
@@ -170,26 +171,6 @@ test "whatever fails, a heartbeat is kept if it or its copy was acknowledged" {
 }
 
 // ## Hand-ins
-
-// Ann's hall has a one-hour exam and one seat.
-fn with_one_seat(scene: fn(Device)) {
-  with_server(() => {
-    sign_in("ann")
-    expect ask("ann", "ROOM maths hall {span(0, 3_600)}") == "OK"
-    scene(enroll("hall", "1"))
-  })
-}
-
-fn restart() {
-  power_loss()
-  start([])
-  sign_in_again("ann")
-}
-
-// Returns that seat's line, from its verdict on.
-fn seat_report() -> Text {
-  ask("ann", "REPORT maths").strip_prefix("OK 1\nhall 1 ") else panic("there's just that seat")
-}
 
 test "a practice run that's handed in just after the start doesn't clear the exam" {
   with_one_seat(device => {

@@ -5,7 +5,7 @@
 // Nothing calls this code.
 part of state
 
-import ./commands
+import ./commands { Reply }
 import ./queries
 import ./requests { Command, Query }
 
@@ -25,8 +25,11 @@ fn outcome_of_command(
   edit state: State,
   supervisor: Supervisor,
   command: Command,
-) -> Outcome<SeatCode?> {
-  :replied(commands.apply(edit state, supervisor, command) catch reason { return :refused(reason) })
+  now: Second,
+) -> Outcome<Reply> {
+  :replied(commands.apply(edit state, supervisor, command, now) catch reason {
+    return :refused(reason)
+  })
 }
 
 inline fn is_answered_alike(
@@ -84,6 +87,7 @@ pub fn command_ignores_other_schools(
   edit b: State,
   supervisor: Supervisor,
   command: Command,
+  now: Second,
 ) -> ProofOnly<Bool> fails nothing {
   proved require a.agrees_at(b, supervisor.school)
   claim result
@@ -91,8 +95,8 @@ pub fn command_ignores_other_schools(
   compare_school(a, b, supervisor.school)
   if command is :add_seat(exam, _, _) { compare_exam(a, b, supervisor.venue(exam)) }
   (first, second) = (
-    outcome_of_command(edit a, supervisor, command),
-    outcome_of_command(edit b, supervisor, command),
+    outcome_of_command(edit a, supervisor, command, now),
+    outcome_of_command(edit b, supervisor, command, now),
   )
   proof_only(first == second and a.agrees_at(b, supervisor.school))
 }

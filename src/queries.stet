@@ -70,6 +70,10 @@ fn seat_line(seat: SeatCode, case: Case, assessment: Assessment) -> Text {
   var line = "{seat.room} {seat.desk} {assessment.verdict.name} minutes={assessment.minutes}"
   line.add(" lost={assessment.lost_seconds} offline={tally.offline.seconds()}")
   line.add(" unknown={tally.unknown.seconds()} missing_reports={case.evidence.missing_reports()}")
+  if case.decisions.list.last() is some(latest) and latest.ruling is not :undecided {
+    line.add(" decision={latest.ruling} by={latest.person}")
+  }
+
   if not assessment.concerns.is_empty() {
     line.add(" why={assessment.concerns.map(concern => concern.name).join(",")}")
   }

@@ -1,5 +1,6 @@
 // Parses a supervisor's line into a request. README.md lists them.
 import time
+import ./decisions { ExtraMinutes, Ruling }
 import ./names { Name }
 import ./policy { Minutes, Policy, Seconds }
 import ./rejection { Rejection }
@@ -21,6 +22,7 @@ pub type Command =
   | set_room(exam: Name, room: Name, schedule: Schedule)
   | add_seat(exam: Name, room: Name, desk: Name)
   | remove_seat(exam: Name, room: Name, desk: Name)
+  | decide(exam: Name, room: Name, desk: Name, ruling: Ruling, reason: Name)
 
 pub fn parse(line: [u8]) -> Request {
   text = line.utf8() else fail Rejection.unknown
@@ -35,6 +37,15 @@ pub fn parse(line: [u8]) -> Request {
       :command(:add_seat(parse_name(exam), parse_name(room), parse_name(desk)))
     ["UNSEAT", exam, room, desk] =>
       :command(:remove_seat(parse_name(exam), parse_name(room), parse_name(desk)))
+    ["DECIDE", exam, room, desk, ruling, reason] => :command(
+      :decide(
+        parse_name(exam),
+        parse_name(room),
+        parse_name(desk),
+        parse_ruling(ruling),
+        parse_name(reason),
+      )
+    )
     ["REPORT", exam] => :query(:report(parse_name(exam)))
     ["REVIEW", exam] => :query(:review(parse_name(exam)))
     ["DISRUPTIONS", exam] => :query(:disruptions(parse_name(exam)))
@@ -47,7 +58,7 @@ pub fn parse(line: [u8]) -> Request {
 
 fn is_command(word: Str) -> Bool {
   word is "POLICY" | "ROOM" | "ROOMS" | "SEAT" | "UNSEAT" | "REPORT" | "REVIEW" | "DISRUPTIONS"
-    | "TIMELINE"
+    | "TIMELINE" | "DECIDE"
 }
 
 fn parse_policy(threshold: Str, step: Str, cap: Str) -> Policy {
@@ -55,6 +66,13 @@ fn parse_policy(threshold: Str, step: Str, cap: Str) -> Policy {
     threshold: Seconds.of(parse_number(threshold)) else fail Rejection.bad,
     step: Minutes.of(parse_number(step)) else fail Rejection.bad,
     cap: Minutes.of(parse_number(cap)) else fail Rejection.bad,
+  }
+}
+
+fn parse_ruling(word: Str) -> Ruling {
+  match word {
+    "none" => :undecided
+    else => :minutes(ExtraMinutes.of(parse_number(word)) else fail Rejection.bad)
   }
 }
 

@@ -42,6 +42,12 @@ pub fn sign_in_again(person: Str) {
   sign_in(person)
 }
 
+pub fn restart() {
+  scenarios.power_loss()
+  scenarios.start([])
+  sign_in_again("ann")
+}
+
 // ## Exams
 
 pub const exam_start = 1_803_895_200  // 10:00 UTC on the day of a scene, which begins at 09:00.
@@ -83,4 +89,20 @@ pub fn Device.send(self, datagram: [u8]) -> Text {
 // Sends heartbeats, and expects them to be acknowledged.
 pub fn Device.report(self, number: Int, start: Int, beats: Str) {
   expect @send(@datagram(number, start, beats)).starts_with("ACK {@name} {number} ")
+}
+
+// ## One seat
+
+// Ann's hall has a one-hour exam and one seat.
+pub fn with_one_seat(scene: fn(Device)) {
+  with_server(() => {
+    sign_in("ann")
+    expect ask("ann", "ROOM maths hall {span(0, 3_600)}") == "OK"
+    scene(enroll("hall", "1"))
+  })
+}
+
+// Returns that seat's line, from its verdict on.
+pub fn seat_report() -> Text {
+  ask("ann", "REPORT maths").strip_prefix("OK 1\nhall 1 ") else panic("there's just that seat")
 }

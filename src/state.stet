@@ -3,8 +3,9 @@ part privacy
 
 import server/saved_state
 import server/store
+import ./assessment { Verdict }
 import ./cases { Case }
-import ./decisions { Decisions }
+import ./decisions { Decisions, Ruling }
 import ./evidence { Evidence, Receipt }
 import ./heartbeats { Batch }
 import ./names { Name, SeatCode, Supervisor, Venue }
@@ -25,6 +26,9 @@ pub type State {
   policies: store.Table<(Name, Name), Policy> = store.Table(),  // Then the person.
   rooms: store.Table<(Name, Name, Name), Room> = store.Table(),  // Then the exam and the room.
   seats: store.Table<(Name, Name, Name, Name), Seat> = store.Table(),  // Those, and the desk.
+
+  // These are apart from the seats, so that a heartbeat doesn't write them again.
+  decisions: store.Table<(Name, Name, Name, Name), Decisions> = store.Table(),
 }
 
 pub State is store.Tables
@@ -47,7 +51,7 @@ pub State is saved_state.Stored {
 // Whether the two states have the same rows for this school.
 pub spec fn State.agrees_at(self, other: State, school: Name) -> Bool {
   // This names every table, so that a new one can't be left out.
-  State { policies, rooms, seats } = other
+  State { policies, rooms, seats, decisions } = other
   every key: (Name, Name) {
     key.0 != school or identical(@policies.row(key), policies.row(key))
   }
@@ -56,6 +60,9 @@ pub spec fn State.agrees_at(self, other: State, school: Name) -> Bool {
     }
     and every key: (Name, Name, Name, Name) {
       key.0 != school or identical(@seats.row(key), seats.row(key))
+    }
+    and every key: (Name, Name, Name, Name) {
+      key.0 != school or identical(@decisions.row(key), decisions.row(key))
     }
 }
 
@@ -106,7 +113,7 @@ pub fn State.case_of(self, seat: SeatCode) -> Case {
   Case {
     room_schedule: @schedule_of(seat.venue, seat.room),
     evidence: @evidence_of(seat),
-    decisions: Decisions(),
+    decisions: @decisions_of(seat),
   }
 }
 
@@ -130,9 +137,9 @@ pub fn State.add_seat(edit self, seat: SeatCode) {
   @seats.insert(key_of(seat), Seat {})
 }
 
-// This is for an absent candidate, or a seat that was added by mistake.
+// This is for a seat that was added by mistake.
 pub fn State.remove_seat(edit self, seat: SeatCode) {
-  if @evidence_of(seat) != Evidence() { fail Rejection.in_use }
+  if @evidence_of(seat) != Evidence() or @decisions.has(key_of(seat)) { fail Rejection.in_use }
   @seats.remove(key_of(seat))
 }
 
@@ -166,4 +173,25 @@ pub fn State.record(edit self, batch: Batch, now: Second) -> Receipt? {
   // Anyone can replay a datagram, so a copy mustn't cost a write.
   if evidence != seat.evidence { @seats.put(key_of(batch.seat), Seat { evidence }) }
   receipt
+}
+
+// ## Decisions
+
+pub fn State.decisions_of(self, seat: SeatCode) -> Decisions {
+  @decisions.get(key_of(seat)) else Decisions()
+}
+
+// Returns the seat's new verdict, under that supervisor's policy.
+pub fn State.decide(
+  edit self,
+  supervisor: Supervisor,
+  seat: SeatCode,
+  ruling: Ruling,
+  reason: Name,
+  now: Second,
+) -> Verdict {
+  var case = @case_of(seat)
+  case.decide(supervisor.person, ruling, reason, now)
+  @decisions.put(key_of(seat), case.decisions)
+  case.assess(@policy_of(supervisor), now).verdict
 }

@@ -92,9 +92,13 @@ fn answer(supervisor: Supervisor, query: Query) -> Text {
 }
 
 fn carry_out(supervisor: Supervisor, command: Command, secret: Secret) -> Text {
-  added = database.change(
+  reply = database.change(
     rules.no_caller(),
-    (state, _) => commands.apply(edit state, supervisor, command),
+    (state, tx) => commands.apply(edit state, supervisor, command, wall_clock.second_of(tx.now)),
   )
-  if added is some(seat) { "OK {seat} {secret.key_of(seat).digits}" } else { "OK" }
+  match reply {
+    :done => "OK"
+    :key(seat) => "OK {seat} {secret.key_of(seat).digits}"
+    :verdict(verdict) => "OK {verdict.name}"
+  }
 }

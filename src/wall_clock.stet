@@ -1,6 +1,8 @@
 // The time, as heartbeats and schedules count it.
 import ./spans { Second }
 
-pub fn now() -> Second {
-  Second.of(Clock.now().seconds()) else panic("the clock is set to a year from 1970 to 9999")
+pub fn now() -> Second { second_of(Clock.now()) }
+
+pub fn second_of(moment: Moment) -> Second {
+  Second.of(moment.seconds()) else panic("the clock is set to a year from 1970 to 9999")
 }

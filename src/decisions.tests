@@ -1,0 +1,116 @@
+// Decisions, as supervisors see them.
+import server/scenarios
+import ./scenes {
+  Device, ask, restart, seat_report, set_clock, sign_in, sign_in_again, span, with_one_seat,
+}
+
+with scenarios
+
+// The one-hour exam is long over, and both of Ryde's supervisors are signed in.
+fn after_the_exam(scene: fn(Device)) {
+  with_one_seat(device => {
+    set_clock(7_200)
+    sign_in("bo")
+    scene(device)
+  })
+}
+
+fn decide(ruling: Str, person: Str = "ann", desk: Str = "1") -> Text {
+  ask(person, "DECIDE maths hall {desk} {ruling} outage")
+}
+
+test "a decision takes a seat out of review for its whole school, and outlasts a power failure" {
+  after_the_exam(device => {
+    device.report(1, 10, "u3590")
+    expect ask("ann", "DECIDE maths hall 1 0 late-start") == "OK decided"
+    if each(false, true) {
+      restart()
+      sign_in_again("bo")
+    }
+
+    line = "decided minutes=0 lost=0 offline=3590 unknown=10 missing_reports=0 decision=0 by=ann"
+    for person in ["ann", "bo"] {
+      expect ask(person, "REPORT maths") == "OK 1\nhall 1 {line}"
+      expect ask(person, "REVIEW maths") == "OK 0"
+    }
+
+    sign_in("cy")
+    expect decide("0", "cy") == "ERR missing"
+  })
+}
+
+test "moving the sitting reopens a decision, and moving it back restores it" {
+  after_the_exam(device => {
+    device.report(1, 10, "u3590")
+    expect decide("0") == "OK decided"
+
+    numbers = "minutes=0 lost=0 offline=3590 unknown=10 missing_reports=0 decision=0 by=ann"
+    expect ask("ann", "ROOM maths hall {span(10, 3_610)}") == "OK"
+    expect seat_report() == "review {numbers} why=gaps,changed"
+    expect ask("ann", "ROOM maths hall {span(0, 3_600)}") == "OK"
+    expect seat_report() == "decided {numbers}"
+  })
+}
+
+test "a freeze in extra time is lost, and needs a decision of its own" {
+  after_the_exam(device => {
+    device.report(1, 0, "u600 f900 u2300 f300 u700 END")
+    undecided = "extra minutes=15 lost=900 offline=2700 unknown=0 missing_reports=0"
+    expect seat_report() == undecided
+
+    expect decide("15") == "OK review"
+    expect seat_report()
+      == "review minutes=20 lost=1200 offline=3300 unknown=0 missing_reports=0 decision=15 by=ann"
+        + " why=changed"
+
+    expect decide("20", "bo") == "OK decided"
+    expect seat_report()
+      == "decided minutes=20 lost=1200 offline=3600 unknown=0 missing_reports=0 decision=20 by=bo"
+
+    expect decide("none") == "OK extra"
+    expect seat_report() == undecided
+  })
+}
+
+test "a report that fills in a gap reopens its decision, and no minutes can be given again" {
+  after_the_exam(device => {
+    device.report(1, 0, "u600")
+    device.report(3, 1_200, "u2400 END")
+    expect decide("10") == "OK decided"
+    expect seat_report()
+      == "decided minutes=0 lost=0 offline=3000 unknown=600 missing_reports=1 decision=10 by=ann"
+
+    device.report(2, 600, "u600")
+    expect seat_report()
+      == "review minutes=0 lost=0 offline=3600 unknown=0 missing_reports=0 decision=10 by=ann"
+        + " why=changed"
+    expect decide("10") == "ERR no_loss"
+    expect decide("0") == "OK decided"
+  })
+}
+
+test "silence in extra time is unknown, and once that's decided it holds under anyone's policy" {
+  after_the_exam(device => {
+    device.report(1, 0, "u600 f120 u2880")
+    numbers = "lost=120 offline=3480 unknown=120 missing_reports=0 decision=2 by=ann"
+    expect decide("2") == "OK review"
+    expect seat_report() == "review minutes=2 {numbers} why=gaps,changed"
+    expect ask("ann", "TIMELINE maths hall 1").ends_with("{span(3_600, 3_720)} unknown seconds=120")
+
+    expect decide("2") == "OK decided"
+    expect ask("bo", "POLICY 0 1 1") == "OK"
+    expect ask("bo", "REPORT maths") == "OK 1\nhall 1 decided minutes=1 {numbers}"
+    expect ask("bo", "ROOMS maths") == "OK 1\nhall {span(0, 3_600)}"
+
+    // An undecided seat's verdict goes by the policy of whoever is told it.
+    expect decide("none", "bo") == "OK review"
+    expect decide("none") == "OK extra"
+  })
+}
+
+test "a seat with any decision on record can't be removed" {
+  after_the_exam(_ => {
+    expect decide(each("0", "none")).starts_with("OK ")
+    expect ask("ann", "UNSEAT maths hall 1") == "ERR in_use"
+  })
+}
