@@ -1,7 +1,7 @@
 // Decisions, as supervisors see them.
 import server/scenarios
 import ./scenes {
-  Device, ask, restart, seat_report, set_clock, sign_in, sign_in_again, span, with_one_seat,
+  Device, ask, enroll, restart, seat_report, set_clock, sign_in, sign_in_again, span, with_one_seat,
 }
 
 with scenarios
@@ -19,9 +19,17 @@ fn decide(ruling: Str, person: Str = "ann", desk: Str = "1") -> Text {
   ask(person, "DECIDE maths hall {desk} {ruling} outage")
 }
 
+// Returns the lines of DECISIONS, without their times.
+fn record(person: Str = "ann") -> List<Text> {
+  ask(person, "DECISIONS maths")
+    .lines()[1..]
+    .map(line => line.words().filter(word => not word.has(':')).join(" "))
+}
+
 test "a decision takes a seat out of review for its whole school, and outlasts a power failure" {
   after_the_exam(device => {
     device.report(1, 10, "u3590")
+    set_clock(9_000)
     expect ask("ann", "DECIDE maths hall 1 0 late-start") == "OK decided"
     if each(false, true) {
       restart()
@@ -32,10 +40,13 @@ test "a decision takes a seat out of review for its whole school, and outlasts a
     for person in ["ann", "bo"] {
       expect ask(person, "REPORT maths") == "OK 1\nhall 1 {line}"
       expect ask(person, "REVIEW maths") == "OK 0"
+      expect ask(person, "DECISIONS maths")
+        == "OK 1\nhall 1 2027-03-01T12:30:00Z ann 0 late-start lost=0 unknown=10"
     }
 
     sign_in("cy")
     expect decide("0", "cy") == "ERR missing"
+    expect ask("cy", "DECISIONS maths") == "ERR missing"
   })
 }
 
@@ -69,6 +80,11 @@ test "a freeze in extra time is lost, and needs a decision of its own" {
 
     expect decide("none") == "OK extra"
     expect seat_report() == undecided
+    expect record() == [
+      "hall 1 ann 15 outage lost=900 unknown=0",
+      "hall 1 bo 20 outage lost=1200 unknown=0",
+      "hall 1 ann none outage lost=1200 unknown=0",
+    ]
   })
 }
 
@@ -112,5 +128,49 @@ test "a seat with any decision on record can't be removed" {
   after_the_exam(_ => {
     expect decide(each("0", "none")).starts_with("OK ")
     expect ask("ann", "UNSEAT maths hall 1") == "ERR in_use"
+  })
+}
+
+// ## The record
+
+test "a refusal records nothing, and a seat has room for 20 decisions" {
+  after_the_exam(_ => {
+    for line in ["DECIDE maths hall 1 0", "DECIDE maths hall 1 maybe a b", "DECISIONS"] {
+      expect ask("ann", line) == "ERR args"
+    }
+
+    for ruling in ["1441", "-1", "maybe"] { expect decide(ruling) == "ERR bad" }
+    expect ask("ann", "DECIDE maths hall 1 0 Late") == "ERR bad"
+    expect decide("maybe", desk: "2") == "ERR bad"
+    expect decide("0", desk: "2") == "ERR missing"
+    expect ask("ann", "DECISIONS art") == "ERR missing"
+    expect ask("ann", "DECISIONS maths") == "OK 0"
+
+    for _ in 0..20 { expect decide("0") == "OK decided" }
+    expect decide("0") == "ERR full"
+    expect record() == List<Text>.filled(20, "hall 1 ann 0 outage lost=0 unknown=3600")
+  })
+}
+
+test "deciding none uses up that room too, and a full seat is told so before anything else" {
+  after_the_exam(device => {
+    device.report(1, 0, "u3600")
+    for _ in 0..20 { expect decide("none") == "OK unaffected" }
+    for ruling in ["5", "none"] { expect decide(ruling) == "ERR full" }
+  })
+}
+
+test "the record has seats in a report's order, and each seat's oldest decision first" {
+  after_the_exam(_ => {
+    for desk in ["2", "10"] { _ = enroll("hall", desk) }
+    for (desk, ruling) in [("2", "5"), ("10", "0"), ("2", "1")] {
+      expect decide(ruling, desk: desk).starts_with("OK ")
+    }
+
+    expect record() == [
+      "hall 10 ann 0 outage lost=0 unknown=3600",
+      "hall 2 ann 5 outage lost=0 unknown=3600",
+      "hall 2 ann 1 outage lost=0 unknown=3900",
+    ]
   })
 }

@@ -318,6 +318,7 @@ type Action =
   | unseat(Desk)
   | freeze(Desk, Length)
   | run_ahead(Desk)
+  | decide(Desk, Length)
 
 type Actions = List<(Person, Action)> where it.size <= 8
 
@@ -327,6 +328,7 @@ fn act(person: Str, action: Action) {
     :schedule(end) => expect ask(person, "ROOM maths hall {span(0, end)}") == "OK"
     :seat(desk) => _ = enroll("hall", "{desk}", person)
     :unseat(desk) => _ = ask(person, "UNSEAT maths hall {desk}")
+    :decide(desk, minutes) => _ = ask(person, "DECIDE maths hall {desk} {minutes} outage")
     :freeze(desk, seconds) => enroll("hall", "{desk}", person).report(1, 0, "f{seconds}")
     :run_ahead(desk) => {
       device = enroll("hall", "{desk}", person)
@@ -342,6 +344,7 @@ fn all_replies_to(person: Str) -> List<Text> {
     "REPORT maths",
     "REVIEW maths",
     "DISRUPTIONS maths",
+    "DECISIONS maths",
     "TIMELINE maths hall 1",
     "TIMELINE maths hall 2",
   ].map(request => ask(person, request))

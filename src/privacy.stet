@@ -73,6 +73,12 @@ pub fn query_ignores_other_schools(
       prove is_alike
       is_alike
     }
+    :decisions(exam) => {
+      compare_exam(a, b, supervisor.venue(exam))
+      is_alike = is_answered_alike(a, b, supervisor, :decisions(exam), now)
+      prove is_alike
+      is_alike
+    }
     :disruptions(exam) => {
       compare_exam(a, b, supervisor.venue(exam))
       is_alike = is_answered_alike(a, b, supervisor, :disruptions(exam), now)

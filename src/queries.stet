@@ -3,6 +3,7 @@
 import time
 import ./assessment { Assessment, Verdict }
 import ./cases { Case }
+import ./decisions { Decision }
 import ./disruptions { Disruption, Room }
 import ./names { Name, SeatCode, Supervisor }
 import ./policy { Policy }
@@ -32,6 +33,10 @@ pub fn answer(state: State, supervisor: Supervisor, query: Query, now: Second) -
       seats = state.seats_at(supervisor.venue(exam))
       tallies = seats.map(seat => state.case_of(seat).tally(now))
       listing(disruption_lines(seats, tallies))
+    }
+    :decisions(exam) => {
+      seats = state.seats_at(supervisor.venue(exam))
+      listing(decision_lines(seats, seats.map(seat => state.decisions_of(seat).list)))
     }
     :timeline(exam, room, desk) => {
       seat = SeatCode { venue: supervisor.venue(exam), room, desk }
@@ -79,6 +84,22 @@ fn seat_line(seat: SeatCode, case: Case, assessment: Assessment) -> Text {
   }
 
   line
+}
+
+// Takes a list of decisions for each seat.
+fn decision_lines(seats: [SeatCode], records: [List<Decision>]) -> List<Text> {
+  var lines = List<Text>()
+  for at, seat in seats {
+    for decision in records[at] { lines.push(decision_line(seat, decision)) }
+  }
+
+  lines
+}
+
+fn decision_line(seat: SeatCode, decision: Decision) -> Text {
+  Decision { at, person, ruling, reason, lost_seconds, unknown_seconds } = decision
+  totals = "lost={lost_seconds} unknown={unknown_seconds}"
+  "{seat.room} {seat.desk} {timestamp(at)} {person} {ruling} {reason} {totals}"
 }
 
 // Takes a tally for each seat. A room's seats have to be next to each other.

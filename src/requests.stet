@@ -15,6 +15,7 @@ pub type Query =
   | report(exam: Name)
   | review(exam: Name)
   | disruptions(exam: Name)
+  | decisions(exam: Name)
   | timeline(exam: Name, room: Name, desk: Name)
 
 pub type Command =
@@ -49,6 +50,7 @@ pub fn parse(line: [u8]) -> Request {
     ["REPORT", exam] => :query(:report(parse_name(exam)))
     ["REVIEW", exam] => :query(:review(parse_name(exam)))
     ["DISRUPTIONS", exam] => :query(:disruptions(parse_name(exam)))
+    ["DECISIONS", exam] => :query(:decisions(parse_name(exam)))
     ["TIMELINE", exam, room, desk] =>
       :query(:timeline(parse_name(exam), parse_name(room), parse_name(desk)))
     [word, ..] if is_command(word) => fail Rejection.args
@@ -58,7 +60,7 @@ pub fn parse(line: [u8]) -> Request {
 
 fn is_command(word: Str) -> Bool {
   word is "POLICY" | "ROOM" | "ROOMS" | "SEAT" | "UNSEAT" | "REPORT" | "REVIEW" | "DISRUPTIONS"
-    | "TIMELINE" | "DECIDE"
+    | "TIMELINE" | "DECIDE" | "DECISIONS"
 }
 
 fn parse_policy(threshold: Str, step: Str, cap: Str) -> Policy {
