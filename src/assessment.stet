@@ -13,6 +13,7 @@ pub type Verdict =
   | pending     // It has lost nothing so far, but its exam isn't over.
   | unaffected  // Its exam is over, and it was shown to be usable throughout.
   | decided     // A person decided on its minutes, and that still holds.
+  | absent      // A person recorded its candidate as absent, and that still holds.
 
 // Why a seat needs review.
 pub type Concern =

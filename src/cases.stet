@@ -19,17 +19,26 @@ fn Case.schedule(self) -> Schedule { @room_schedule.extended(60 * @decisions.ext
 
 pub fn Case.tally(self, now: Second) -> Tally { Tally.of(@schedule(), @evidence, now) }
 
+// Unlike a tally, this counts the last 30 seconds.
+fn Case.has_reported_exam_time(self) -> Bool {
+  reported = @evidence.usable.union(@evidence.frozen)
+  not @schedule().working_time().intersection(reported).is_empty()
+}
+
 pub fn Case.assess(self, policy: Policy, now: Second) -> Assessment {
   usual = assess(@schedule(), @evidence, policy, now)
+  may_hold = @decisions.saw_reasons_of(usual)
   match @decisions.ruling() {
     :undecided => usual
-    :minutes(_) if @decisions.cover(usual) => usual.settled_as(:decided)
-    :minutes(_) => usual.reopened()
+    :minutes(_) if may_hold and @decisions.saw_seconds_of(usual) => usual.settled_as(:decided)
+    :absent if may_hold and not @has_reported_exam_time() => usual.settled_as(:absent)
+    :minutes(_) | :absent => usual.reopened()
   }
 }
 
 pub fn Case.decide(edit self, person: Name, ruling: Ruling, reason: Name, now: Second) {
   if @decisions.list.size >= max_decisions { fail Rejection.full }
+  if ruling is :absent and @has_reported_exam_time() { fail Rejection.in_use }
 
   // Any policy would do, since only a seat with a loss can be over a cap.
   shown = assess(@schedule(), @evidence, Policy {}, now)

@@ -111,3 +111,35 @@ test "extra time follows the room's schedule, beyond 24 hours and up to the end 
   case.room_schedule = sitting(end_of_time - 100, end_of_time - 90)
   expect case.tally(end_of_time).unknown.seconds() == 70
 }
+
+// ## Absences
+
+test "exam time that was only just reported refuses an absence, or reopens one" {
+  datagram = "a 1 1000 {each("u1", "f1")}"
+  var present = case_of([datagram])
+  expect present.rule(:absent, now: 990) fails Rejection.in_use
+
+  var case = case_of([])
+  expect case.rule(:absent, now: 0) == "absent"
+  expect case.summary() == "absent"
+  expect case.receive(datagram, now: 990) == "review changed"
+}
+
+test "a break isn't exam time, but extra time is" {
+  var case = case_of(["a 1 2000 u100", "a 2 4600 u10"])
+  case.room_schedule = Schedule.of(case.room_schedule.sitting, [Span { start: 2_000, end: 2_100 }])
+    else panic("it's valid")
+  expect case.rule(:absent) == "absent"
+  expect case.rule(:minutes(1)) == "review gaps changed"
+  expect case.rule(:absent) fails Rejection.in_use
+}
+
+test "a new reason reopens an absence" {
+  var case = case_of([])
+  expect case.rule(:absent) == "absent"
+  expect case.receive("a 1 900000 u10") == "review no_evidence clock changed"
+  expect case.rule(:absent) == "absent"
+
+  for device in 0..16 { expect case.receive("{device} 1 0 u1") == "absent" }
+  expect case.receive("x 1 1000 u1") == "review no_evidence clock overflow changed"
+}

@@ -6,7 +6,7 @@ import ./spans { Second, Spans }
 
 pub type ExtraMinutes = Int where 0 <= it <= 1_440
 
-pub type Ruling = minutes(ExtraMinutes) | undecided
+pub type Ruling = minutes(ExtraMinutes) | absent | undecided
 
 pub Ruling is Bytes
 
@@ -14,6 +14,7 @@ pub Ruling is Shown {
   fn text(self) -> Text {
     match self {
       :minutes(minutes) => "{minutes}"
+      :absent => "absent"
       :undecided => "none"
     }
   }
@@ -70,13 +71,18 @@ pub fn Decisions.extra_minutes(self) -> ExtraMinutes {
   if @ruling() is :minutes(minutes) { minutes } else { 0 }
 }
 
-// Whether `later` shows exactly the seconds that the latest decision saw, and no new reason.
-pub fn Decisions.cover(self, later: Assessment) -> Bool {
+// Whether `later` shows exactly the seconds that the latest decision saw.
+pub fn Decisions.saw_seconds_of(self, later: Assessment) -> Bool {
   seen = @findings else return false
   later.tally.lost == seen.lost
     and later.tally.unknown == seen.unknown
     and later.tally.disputed == seen.disputed
-    and (seen.has_bad_clock or not later.concerns.has(:clock))
+}
+
+// Whether `later` has none of these three reasons but those that the latest decision saw.
+pub fn Decisions.saw_reasons_of(self, later: Assessment) -> Bool {
+  seen = @findings else return false
+  (seen.has_bad_clock or not later.concerns.has(:clock))
     and (seen.has_overflowed or not later.concerns.has(:overflow))
     and (seen.has_lost_after_hand_in or not later.concerns.has(:after_hand_in))
 }

@@ -131,6 +131,35 @@ test "a seat with any decision on record can't be removed" {
   })
 }
 
+test "absent candidates count in no disruption, until their exam time is reported" {
+  after_the_exam(first => {
+    (second, third, fourth) = (enroll("hall", "2"), enroll("hall", "3"), enroll("hall", "4"))
+    for device in [first, second] { device.report(1, 0, "u1800 END") }
+    third.report(1, -600, "u10")
+    expect ask("ann", "DISRUPTIONS maths")
+      == "OK 1\n{span(0, 3_600)} room hall seats=4 frozen=0 silent=2 offline=2"
+
+    expect decide("absent") == "ERR in_use"
+    line = "absent minutes=0 lost=0 offline=0 unknown=3600 missing_reports=0 decision=absent by=ann"
+    for desk in ["3", "4"] {
+      expect decide("absent", desk: desk) == "OK absent"
+      expect ask("ann", "REPORT maths").lines().has("hall {desk} {line}")
+    }
+
+    expect ask("ann", "REVIEW maths") == "OK 0"
+    expect ask("ann", "DISRUPTIONS maths")
+      == "OK 1\n{span(0, 1_800)} room hall seats=2 frozen=0 silent=0 offline=2"
+    expect ask("ann", "UNSEAT maths hall 4") == "ERR in_use"
+
+    fourth.report(1, 0, "u100")
+    expect ask("ann", "REVIEW maths")
+      == "OK 1\nhall 4 review minutes=0 lost=0 offline=100 unknown=3500 missing_reports=0"
+        + " decision=absent by=ann why=gaps,changed"
+    expect ask("ann", "DISRUPTIONS maths")
+      == "OK 1\n{span(0, 1_800)} room hall seats=3 frozen=0 silent=1 offline=2"
+  })
+}
+
 // ## The record
 
 test "a refusal records nothing, and a seat has room for 20 decisions" {
@@ -156,7 +185,7 @@ test "deciding none uses up that room too, and a full seat is told so before any
   after_the_exam(device => {
     device.report(1, 0, "u3600")
     for _ in 0..20 { expect decide("none") == "OK unaffected" }
-    for ruling in ["5", "none"] { expect decide(ruling) == "ERR full" }
+    for ruling in ["5", "absent", "none"] { expect decide(ruling) == "ERR full" }
   })
 }
 

@@ -31,8 +31,8 @@ pub fn answer(state: State, supervisor: Supervisor, query: Query, now: Second) -
     }
     :disruptions(exam) => {
       seats = state.seats_at(supervisor.venue(exam))
-      tallies = seats.map(seat => state.case_of(seat).tally(now))
-      listing(disruption_lines(seats, tallies))
+      assessments = seats.map(seat => state.case_of(seat).assess(Policy {}, now))
+      listing(disruption_lines(seats, assessments))
     }
     :decisions(exam) => {
       seats = state.seats_at(supervisor.venue(exam))
@@ -102,13 +102,14 @@ fn decision_line(seat: SeatCode, decision: Decision) -> Text {
   "{seat.room} {seat.desk} {timestamp(at)} {person} {ruling} {reason} {totals}"
 }
 
-// Takes a tally for each seat. A room's seats have to be next to each other.
-fn disruption_lines(seats: [SeatCode], take tallies: List<Tally>) -> List<Text> {
+// Takes an assessment for each seat. A room's seats have to be next to each other.
+fn disruption_lines(seats: [SeatCode], take assessments: List<Assessment>) -> List<Text> {
   var rooms = List<Room>()
-  for at, tally in take tallies {
+  for at, assessment in take assessments {
+    if assessment.verdict is :absent { continue }
     name = seats[at].room
     if rooms.last()?.name != name { rooms.push(Room { name, seats: [] }) }
-    rooms[rooms.size - 1].seats.push(tally)
+    rooms[rooms.size - 1].seats.push(assessment.tally)
   }
 
   disruptions.find(rooms).map(disruption => disruption_line(disruption))

@@ -1,9 +1,11 @@
 // Compares DISRUPTIONS with a model that follows README.md and NOTES.md, five seconds at a time.
 import random
+import ./decisions { Ruling }
 import ./heartbeats
 import ./names { Venue }
 import ./state { empty_state }
 
+const ann = Supervisor { person: "ann", school: "ryde" }
 const slots = 8
 
 // The slots begin at 00:10. A room that doesn't start late has had this long of its exam by then,
@@ -14,11 +16,14 @@ const lead_in = 590
 type Slot = Int where 0 <= it < slots
 type Mark = frozen | silent | offline | usable
 
+// One that's `absent` reports nothing. One that's `marked_absent` reports as if it weren't.
+type Status = undecided | extra_minute | absent | marked_absent
+
 // A seat whose last slot is silent can't say that it handed in.
-type DrawnSeat { marks: [Mark; slots], last_slot: Slot? }
+type DrawnSeat { marks: [Mark; slots], last_slot: Slot?, status: Status = :undecided }
 type DrawnSeats = List<DrawnSeat> where it.size <= 5
 
-type DrawnRoom { starts_late: Bool, pause: Slot?, seats: DrawnSeats }
+type DrawnRoom { starts_late: Bool, ends_early: Bool = false, pause: Slot?, seats: DrawnSeats }
 type DrawnRooms = List<DrawnRoom> where 1 <= it.size <= 5
 
 fn start_of(slot: Int) -> Second { slots_start + 5 * slot }
@@ -29,10 +34,18 @@ fn DrawnRoom.first_slot(self) -> Int {
   if @starts_late { 2 } else { -lead_in / 5 }
 }
 
-fn DrawnRoom.is_exam(self, slot: Int) -> Bool { slot >= @first_slot() and @pause != slot }
+fn DrawnRoom.end_slot(self) -> Int {
+  if @ends_early { slots - 3 } else { slots }
+}
+
+// An extra minute outlasts the slots.
+fn DrawnRoom.is_exam(self, seat: DrawnSeat, slot: Int) -> Bool {
+  if slot >= @end_slot() { return seat.status is :extra_minute }
+  slot >= @first_slot() and @pause != slot
+}
 
 fn DrawnSeat.reports(self, slot: Int) -> Bool {
-  @marks[slot] is not :silent and slot <= (@last_slot else slots)
+  @status is not :absent and @marks[slot] is not :silent and slot <= (@last_slot else slots)
 }
 
 fn report_lead_in(edit state: State, seat: SeatCode) {
@@ -48,18 +61,25 @@ fn state_of(rooms: [DrawnRoom]) -> State {
   var state = empty_state()
   venue = Venue { school: "ryde", exam: "maths" }
   for name, room in rooms {
-    breaks: List<Span> = if room.pause is some(slot) and slot >= room.first_slot() {
+    breaks: List<Span> = if room.pause is some(slot)
+        and room.first_slot() <= slot < room.end_slot() {
       [span_of(slot, slot + 1)]
     } else {
       []
     }
 
-    schedule = Schedule.of(span_of(room.first_slot(), slots), breaks) else panic("it's valid")
+    schedule =
+      Schedule.of(span_of(room.first_slot(), room.end_slot()), breaks) else panic("it's valid")
     state.set_room(venue, "{name}", schedule)
     for desk, seat in room.seats {
       code = SeatCode { venue, room: "{name}", desk: "{desk}" }
       state.add_seat(code)
-      if not room.starts_late { report_lead_in(edit state, code) }
+      if seat.status is not :undecided {
+        ruling: Ruling = if seat.status is :extra_minute { :minutes(1) } else { :absent }
+        _ = state.decide(ann, code, ruling, "outage", now: 1_000)
+      }
+
+      if not room.starts_late and seat.status is not :absent { report_lead_in(edit state, code) }
       for slot, mark in seat.marks {
         if not seat.reports(slot) { continue }
         run = if mark is :frozen { "f5" } else { "u5" }
@@ -80,12 +100,14 @@ fn state_of(rooms: [DrawnRoom]) -> State {
 type Marks = List<Mark?>
 
 fn marks_at_work(room: DrawnRoom, seat: DrawnSeat, slots_due: Int) -> Marks {
-  reported = List.filled_by(slots, slot => room.is_exam(slot) and seat.reports(slot))
+  reported = List.filled_by(slots, slot => room.is_exam(seat, slot) and seat.reports(slot))
+  is_absent = seat.status is :absent
+    or (seat.status is :marked_absent and room.starts_late and not reported.has(true))
   seconds_seen = 5 * reported.count(is_seen => is_seen) + if room.starts_late { 0 } else { lead_in }
   may_leave = seconds_seen >= 600
   List.filled_by(slots, slot => {
     has_left = may_leave and seat.last_slot is some(last) and seat.reports(last) and slot > last
-    if has_left or slot >= slots_due or not room.is_exam(slot) { return none }
+    if is_absent or has_left or slot >= slots_due or not room.is_exam(seat, slot) { return none }
     some(if seat.reports(slot) { seat.marks[slot] } else { Mark.silent })
   })
 }
@@ -164,7 +186,6 @@ fn expected_lines(drawn: [DrawnRoom], slots_due: Int) -> List<Text> {
 
 // Returns whether the whole school was disrupted.
 fn check_against_model(rooms: [DrawnRoom], slots_due: Int) -> Bool {
-  ann = Supervisor { person: "ann", school: "ryde" }
   reply = answer(state_of(rooms), ann, :disruptions("maths"), now: start_of(slots_due) + 30)
   expect reply.lines()[1..].map(line => "{line}") == expected_lines(rooms, slots_due)
   reply.contains(" school ")
@@ -206,4 +227,19 @@ test "so do those of exams that are close to the line" {
   }
 
   expect 100 < in_school < 400
+}
+
+test "so do those of exams with absences and extra time" {
+  var rng = random.new(1), in_school = 0
+  for _ in 0..300 {
+    var rooms = List.filled_by(5, _ => draw_room(edit rng))
+    for edit room in rooms {
+      room.ends_early = rng.below(2) == 0
+      for edit seat in room.seats { seat.status = Status.all[rng.below(4)] }
+    }
+
+    if check_against_model(rooms, slots) { in_school += 1 }
+  }
+
+  expect 30 < in_school < 240
 }

@@ -5,5 +5,5 @@ pub type Rejection =
   | bad      // An argument is malformed or out of range.
   | missing  // The school has no such exam, room or seat.
   | full     // The school or the seat has used up a quota.
-  | in_use   // The seat can't be removed, because it has a report or a decision.
+  | in_use   // UNSEAT found a report or a decision, or an absence found reported exam time.
   | no_loss  // The seat can't be given minutes, since it has no loss and no reason for review.

@@ -73,6 +73,7 @@ fn parse_policy(threshold: Str, step: Str, cap: Str) -> Policy {
 
 fn parse_ruling(word: Str) -> Ruling {
   match word {
+    "absent" => :absent
     "none" => :undecided
     else => :minutes(ExtraMinutes.of(parse_number(word)) else fail Rejection.bad)
   }
