@@ -217,28 +217,6 @@ pub proof fn only_a_person_grants_time_after_any_hand_in(
   claim assess(schedule, evidence, policy, now).verdict is :review
 }
 
-// Nothing calls this. `later` is the seat at any time after the refusal, since the store only
-// allows changes that include the earlier evidence.
-pub fn resending_what_got_early_changes_no_review(
-  edit evidence: Evidence,
-  edit later: Evidence,
-  batch: Batch,
-  arrivals: (Second, Second),
-  schedule: Schedule,
-  policy: Policy,
-  now: Second,
-) -> Bool {
-  claim result
-
-  if evidence.record(batch, arrivals.0) is not :early or not later.includes(evidence) {
-    return true
-  }
-
-  was_in_review = assess(schedule, later, policy, now).verdict is :review
-  _ = later.record(batch, arrivals.1)
-  was_in_review == (assess(schedule, later, policy, now).verdict is :review)
-}
-
 table decide(has_concerns: Bool, has_earned: Bool, has_lost: Bool, is_over: Bool) -> Verdict {
   true | _    | _    | _     => :review
   _    | true | _    | _     => :extra

@@ -3,6 +3,7 @@
 import ./assessment { assess, Assessment }
 import ./decisions { Decision, Decisions, Findings, Ruling }
 import ./evidence { Evidence }
+import ./heartbeats { Batch }
 import ./names { Name }
 import ./policy { Policy }
 import ./rejection { Rejection }
@@ -27,7 +28,10 @@ fn Case.has_reported_exam_time(self) -> Bool {
 
 pub fn Case.assess(self, policy: Policy, now: Second) -> Assessment {
   usual = assess(@schedule(), @evidence, policy, now)
-  may_hold = @decisions.saw_reasons_of(usual)
+
+  // Anyone could reopen a decision by resending a refused datagram that the seat has forgotten.
+  // Resending mustn't change a review, so such a seat is never settled.
+  may_hold = @decisions.saw_reasons_of(usual) and not @evidence.has_forgotten_refusal
   match @decisions.ruling() {
     :undecided => usual
     :minutes(_) if may_hold and @decisions.saw_seconds_of(usual) => usual.settled_as(:decided)
@@ -55,4 +59,25 @@ pub fn Case.decide(edit self, person: Name, ruling: Ruling, reason: Name, now: S
   }
 
   @decisions.add(decision, Findings.of(shown))
+}
+
+// Nothing calls this. `later` is the seat at any time after the refusal, since the store only
+// allows changes that include the earlier evidence.
+pub fn resending_what_got_early_changes_no_review(
+  edit evidence: Evidence,
+  edit later: Case,
+  batch: Batch,
+  arrivals: (Second, Second),
+  policy: Policy,
+  now: Second,
+) -> Bool {
+  claim result
+
+  if evidence.record(batch, arrivals.0) is not :early or not later.evidence.includes(evidence) {
+    return true
+  }
+
+  was_in_review = later.assess(policy, now).verdict is :review
+  _ = later.evidence.record(batch, arrivals.1)
+  was_in_review == (later.assess(policy, now).verdict is :review)
 }

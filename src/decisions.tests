@@ -160,6 +160,22 @@ test "absent candidates count in no disruption, until their exam time is reporte
   })
 }
 
+test "resending a 51st refused datagram can't reopen a decision, since the seat stays in review" {
+  with_one_seat(device => {
+    refused = List.filled_by(51, i => device.datagram(1 + i, 10 * i, "f10"))
+    for datagram in refused[..50] { expect device.send(datagram).starts_with("EARLY") }
+    ruling = each("0", "absent")
+    expect decide(ruling) == if ruling == "0" { "OK decided" } else { "OK absent" }
+    expect device.send(refused[50]).starts_with("EARLY")
+
+    set_clock(7_200)
+    expect decide(ruling) == "OK review"
+    expect seat_report().ends_with(" decision={ruling} by=ann why=no_evidence,clock,changed")
+    expect device.send(refused[50]).starts_with("ACK")
+    expect seat_report().starts_with("review minutes=1 lost=10 ")
+  })
+}
+
 // ## The record
 
 test "a refusal records nothing, and a seat has room for 20 decisions" {
