@@ -65,6 +65,11 @@ pub fn Decisions.add(edit self, take decision: Decision, take findings: Findings
   @findings = findings
 }
 
+// Whether these are `earlier`'s decisions, unaltered, and then more.
+pub fn Decisions.adds_to(self, earlier: Decisions) -> Bool {
+  @list.size > earlier.list.size and @list[..earlier.list.size] == earlier.list
+}
+
 pub fn Decisions.ruling(self) -> Ruling { @list.last()?.ruling else :undecided }
 
 pub fn Decisions.extra_minutes(self) -> ExtraMinutes {

@@ -1,4 +1,5 @@
 // Decisions, as supervisors see them.
+import tasks
 import server/scenarios
 import ./scenes {
   Device, ask, enroll, restart, seat_report, set_clock, sign_in, sign_in_again, span, with_one_seat,
@@ -217,5 +218,48 @@ test "the record has seats in a report's order, and each seat's oldest decision 
       "hall 2 ann 5 outage lost=0 unknown=3600",
       "hall 2 ann 1 outage lost=0 unknown=3900",
     ]
+  })
+}
+
+// ## Races and failures
+
+test "whatever fails, a decision that got OK is kept" {
+  after_the_exam(_ => {
+    reply = simulate(() => decide("absent", "bo"))
+    restart()
+    kept = record()
+    expect kept == ["hall 1 bo absent outage lost=0 unknown=3600"]
+      or (kept.is_empty() and not reply.starts_with("OK"))
+  })
+}
+
+test "two supervisors who decide at once are both on record, and the later one's is in force" {
+  after_the_exam(_ => {
+    replies = simulate(only: [], () => tasks.all(() => decide("5"), () => decide("5", "bo")))
+    expect [replies.0, replies.1].sorted() == ["OK decided", "OK review"]
+
+    (first, second) = if replies.0 == "OK review" { ("ann", "bo") } else { ("bo", "ann") }
+    expect seat_report().ends_with(" decision=5 by={second}")
+    expect record() == [
+      "hall 1 {first} 5 outage lost=0 unknown=3600",
+      "hall 1 {second} 5 outage lost=0 unknown=3900",
+    ]
+  })
+}
+
+test "a freeze that arrives with a decision is settled only if the record shows it" {
+  after_the_exam(device => {
+    ruling = each("0", "absent")
+    _ = simulate(only: [], () => tasks.all(() => device.report(1, 0, "f60"), () => decide(ruling)))
+    was_seen = record() == ["hall 1 ann 0 outage lost=60 unknown=3540"]
+    expect seat_report().starts_with(if was_seen { "decided " } else { "review " })
+  })
+}
+
+test "if a seat is removed as it's decided, only one of them succeeds" {
+  after_the_exam(_ => {
+    (decided, removed) =
+      simulate(only: [], () => tasks.all(() => decide("0"), () => ask("bo", "UNSEAT maths hall 1")))
+    expect "{decided}, {removed}" is "OK decided, ERR in_use" | "ERR missing, OK"
   })
 }

@@ -45,6 +45,22 @@ pub State is saved_state.Stored {
 
     kept_evidence = tx.keeps_rule("nothing that a seat reported is ever forgotten", keeps_evidence)
     proved require kept_evidence
+
+    keeps_decisions = after.decisions.all_changes(before.decisions, (_, old_row, new_row) => {
+      earlier = old_row else return true
+      new_row is some(later) and later.adds_to(earlier)
+    })
+
+    kept_decisions = tx.keeps_rule("no decision is ever lost or altered", keeps_decisions)
+    proved require kept_decisions
+
+    // Decisions are listed by seat, so removing one would hide them.
+    keeps_seats = after.seats.all_changes(
+      before.seats,
+      (key, _, new_seat) => new_seat is not none or not after.decisions.has(key),
+    )
+    kept_seats = tx.keeps_rule("a seat with a decision is never removed", keeps_seats)
+    proved require kept_seats
   }
 }
 

@@ -94,3 +94,21 @@ test "the store refuses a change that forgets any one thing, and allows one that
     }
   }
 }
+
+fn State.decide_as(edit self, person: Name) {
+  _ = @decide(Supervisor { person, school: "ryde" }, first_seat, :minutes(0), "outage", now: 100)
+}
+
+test "the store allows another decision, but not losing one, altering it or removing its seat" {
+  var before = with_seat(first_seat, Evidence()), by_bo = copy before
+  before.decide_as("ann")
+  for _ in 0..each(1, 2) { by_bo.decide_as("bo") }
+
+  var added = copy before, lost = copy before, altered = copy before, unseated = copy before
+  added.decide_as("bo")
+  lost.decisions.remove(key_of(first_seat))
+  altered.decisions.put(key_of(first_seat), by_bo.decisions_of(first_seat))
+  unseated.seats.remove(key_of(first_seat))
+  expect is_allowed(before, added)
+  for after in [lost, altered, unseated] { expect not is_allowed(before, after) }
+}
