@@ -8,25 +8,54 @@ import ./names { Name }
 import ./policy { Policy }
 import ./rejection { Rejection }
 import ./schedule { Schedule }
-import ./spans { Second }
-import ./tally { Tally }
+import ./spans { end_of_time, Second }
+import ./tally { is_reported, is_scheduled, Tally }
 
 const max_decisions = 20
 
 pub data Case { room_schedule: Schedule, evidence: Evidence, decisions: Decisions }
 
 // Returns the seat's own schedule, which every rule goes by.
-fn Case.schedule(self) -> Schedule { @room_schedule.extended(60 * @decisions.extra_minutes()) }
+fn Case.schedule(self) -> Schedule {
+  spec room = @room_schedule
+  claim result.sitting.start == room.sitting.start and result.breaks == room.breaks
+  claim result.sitting.end
+    == if @decisions.list.last()?.ruling is some(:minutes(minutes)) {
+      min(room.sitting.end + 60 * minutes, end_of_time)
+    } else {
+      room.sitting.end
+    }
+
+  @room_schedule.extended(60 * @decisions.extra_minutes())
+}
 
 pub fn Case.tally(self, now: Second) -> Tally { Tally.of(@schedule(), @evidence, now) }
 
 // Unlike a tally, this counts the last 30 seconds.
 fn Case.has_reported_exam_time(self) -> Bool {
+  claim result == any second: Int {
+    is_scheduled(@schedule(), second) and is_reported(@evidence, second)
+  }
+
   reported = @evidence.usable.union(@evidence.frozen)
   not @schedule().working_time().intersection(reported).is_empty()
 }
 
 pub fn Case.assess(self, policy: Policy, now: Second) -> Assessment {
+  // Apart from its extra time, a decision changes only the verdict and its reasons.
+  spec undecided = assess(@schedule(), @evidence, policy, now)
+  spec ruling = @decisions.ruling()
+  claim result.tally == undecided.tally and result.tally == @tally(now)
+  claim result.lost_seconds == undecided.lost_seconds and result.minutes == undecided.minutes
+  claim if ruling is :undecided {
+    result == undecided and not (result.verdict is :decided | :absent)
+  } else if result.verdict is :review {
+    result.concerns == undecided.concerns + [:changed]
+  } else {
+    result.concerns.is_empty()
+      and result.verdict == if ruling is :absent { :absent } else { :decided }
+  }
+
   usual = assess(@schedule(), @evidence, policy, now)
 
   // Anyone could reopen a decision by resending a refused datagram that the seat has forgotten.
@@ -41,6 +70,25 @@ pub fn Case.assess(self, policy: Policy, now: Second) -> Assessment {
 }
 
 pub fn Case.decide(edit self, person: Name, ruling: Ruling, reason: Name, now: Second) {
+  // It adds just one decision, which has the totals that a report showed, or else changes nothing.
+  spec earlier = (old @decisions).list
+  spec tally = (old self).tally(now)
+  claim if fails { identical(self, old self) }
+  claim if succeeds {
+    @decisions.list.last() is some(latest)
+      and @decisions.list == earlier + [latest]
+      and (latest.at, latest.person, latest.ruling, latest.reason) == (now, person, ruling, reason)
+      and latest.lost_seconds == tally.lost.seconds()
+      and latest.unknown_seconds == tally.unknown.seconds()
+  }
+
+  claim fails
+    == (earlier.size >= 20
+      or (ruling is :absent and (old self).has_reported_exam_time())
+      or (ruling is :minutes(1..=1_440)
+        and assess((old self).schedule(), @evidence, Policy {}, now).verdict is :pending
+          | :unaffected))
+
   if @decisions.list.size >= max_decisions { fail Rejection.full }
   if ruling is :absent and @has_reported_exam_time() { fail Rejection.in_use }
 
@@ -61,7 +109,57 @@ pub fn Case.decide(edit self, person: Name, ruling: Ruling, reason: Name, now: S
   @decisions.add(decision, Findings.of(shown))
 }
 
-// Nothing calls this. `later` is the seat at any time after the refusal, since the store only
+// ## Proofs
+// Nothing calls this code.
+
+// Makes a decision, and then reads it at any time, with any schedule, evidence and policy.
+pub fn decision_settles_only_what_showed(
+  edit case: Case,
+  decision: Decision,
+  room_schedule: Schedule,
+  evidence: Evidence,
+  policy: Policy,
+  now: Second,
+) -> Assessment {
+  require decision.ruling is not :undecided
+
+  spec shown = (old case).assess(policy, decision.at).tally
+  claim if succeeds and result.verdict is not :review {
+    every second: Int {
+      if decision.ruling is :absent {
+        not (is_scheduled(room_schedule, second) and is_reported(evidence, second))
+      } else {
+        result.tally.lost.has(second) == shown.lost.has(second)
+          and result.tally.unknown.has(second) == shown.unknown.has(second)
+          and result.tally.disputed.has(second) == shown.disputed.has(second)
+      }
+    }
+  }
+
+  spec known = assess((old case).schedule(), (old case).evidence, policy, decision.at).concerns
+  claim if succeeds and result.verdict is not :review {
+    every concern in assess(case.schedule(), evidence, policy, now).concerns {
+      if concern is :clock | :overflow | :after_hand_in { known.has(concern) }
+    }
+  }
+
+  case.decide(decision.person, decision.ruling, decision.reason, decision.at)
+  case = Case { ..case, room_schedule, evidence }
+  case.assess(policy, now)
+}
+
+// A decision that leaves the seat's extra time as it was holds at once, for every reader.
+pub fn decision_settles_what_showed(edit case: Case, decision: Decision, policy: Policy) -> Bool {
+  require decision.ruling is not :undecided, not case.evidence.has_forgotten_refusal
+  claim if succeeds { result }
+
+  minutes = case.decisions.extra_minutes()
+  case.decide(decision.person, decision.ruling, decision.reason, decision.at)
+  case.decisions.extra_minutes() != minutes
+    or case.assess(policy, decision.at).verdict is :decided | :absent
+}
+
+// `later` is the seat at any time after the refusal, since the store only
 // allows changes that include the earlier evidence.
 pub fn resending_what_got_early_changes_no_review(
   edit evidence: Evidence,

@@ -25,7 +25,7 @@ pub spec fn is_scheduled(schedule: Schedule, second: Int) -> Bool {
   schedule.sitting.has(second) and not schedule.breaks.has(second)
 }
 
-spec fn is_reported(evidence: Evidence, second: Int) -> Bool {
+pub spec fn is_reported(evidence: Evidence, second: Int) -> Bool {
   evidence.usable.has(second) or evidence.frozen.has(second)
 }
 
