@@ -21,6 +21,14 @@ pub fn apply(edit state: State, supervisor: Supervisor, command: Command, now: S
   // A key is only given out for one of the school's own seats.
   claim if succeeds and result is :key(seat) { seat.venue.school == supervisor.school }
 
+  // A decision is put on its seat's record, and names who made it.
+  claim if succeeds and command is :decide(exam, room, desk, ruling, reason) {
+    state.decisions_of(SeatCode { venue: supervisor.venue(exam), room, desk }).list.last()
+        is some(latest)
+      and (latest.at, latest.person, latest.ruling, latest.reason)
+        == (now, supervisor.person, ruling, reason)
+  }
+
   match command {
     :set_policy(policy) => state.set_policy(supervisor, policy)
     :set_room(exam, room, schedule) => state.set_room(supervisor.venue(exam), room, schedule)

@@ -140,3 +140,24 @@ fn timeline(tally: Tally) -> List<Text> {
 fn span_text(span: Span) -> Text { "{timestamp(span.start)}/{timestamp(span.end)}" }
 
 fn timestamp(second: Second) -> time.Timestamp { time.Timestamp.of(Moment.from_seconds(second)) }
+
+// ## Proofs
+
+// Nothing calls this.
+pub fn decision_changes_no_other_line(
+  edit state: State,
+  supervisor: Supervisor,
+  decided: SeatCode,
+  decision: Decision,
+  reader: Supervisor,
+  seat: SeatCode,
+  now: Second,
+) -> Bool {
+  require seat != decided
+  claim if succeeds { result }
+
+  before = entry_of(seat, state.case_of(seat), state.policy_of(reader), now)
+  _ = state.decide(supervisor, decided, decision.ruling, decision.reason, decision.at)
+  before
+    == entry_of(seat, state.case_of(seat) catch _ { return false }, state.policy_of(reader), now)
+}

@@ -6,6 +6,7 @@ import server/auth_throttle
 import server/config
 import server/listener
 import server/rules
+import server/saved_state
 import ./commands
 import ./names { Supervisor }
 import ./queries
@@ -92,6 +93,8 @@ fn answer(supervisor: Supervisor, query: Query) -> Text {
 }
 
 fn carry_out(supervisor: Supervisor, command: Command, secret: Secret) -> Text {
+  claim if succeeds { saved_state.Database.change returned _ }
+
   reply = database.change(
     rules.no_caller(),
     (state, tx) => commands.apply(edit state, supervisor, command, wall_clock.second_of(tx.now)),
