@@ -144,6 +144,31 @@ def sit_largest_exam(stuttering_seats):
     assert len(supervisor.listing("TIMELINE largest 0 0")) == 2 * 6 * 249 + 2
 
 
+def decide_largest_exam():
+    """Each seat gets all the decisions that it may. The first brings 45 minutes of silence to light."""
+    def decide_room(room):
+        supervisor = Supervisor(SCHOOLS[0])
+        for desk in range(30):
+            verdicts = [supervisor.ask(f"DECIDE largest {room} {desk} 45 {'r' * 32}") for _ in range(20)]
+            assert verdicts == [["review"]] + 19 * [["decided"]]
+
+    with timed("60000 decisions"), ThreadPoolExecutor(50) as pool:
+        list(pool.map(decide_room, range(100)))
+
+
+def check_decisions():
+    supervisor = Supervisor(SCHOOLS[0])
+    with timed("the largest record"):
+        record = supervisor.listing("DECISIONS largest")
+    assert len(record) == 60000
+    assert record[0].endswith(f" ann 45 {'r' * 32} lost=2988 unknown=4224")
+    assert record[1].endswith(f" lost=2988 unknown={4224 + 45 * 60}")
+    with timed("its review, once it's decided"):
+        assert supervisor.listing("REVIEW largest") == []
+    with timed("its disruptions, with extra time"):
+        assert supervisor.listing("DISRUPTIONS largest")[-1].startswith(span(4200, LENGTH + 45 * 60))
+
+
 def refuse_all_that_seats_remember(seat_count):
     """Before an exam, each seat gets EARLY for 50 datagrams, twice. Then one gets it for a 51st."""
     supervisor = Supervisor(SCHOOLS[0])
@@ -183,11 +208,13 @@ with running_server():
         report_beside_a_replayer()
     sit_statewide_exam()
     sit_largest_exam(int(os.environ.get("STUTTERING", 100)))
+    decide_largest_exam()
     refuse_all_that_seats_remember(int(os.environ.get("REFUSED", 500)))
 
 # The first server was killed, so this one has only what was on disk.
 with timed("restarting, and reading each school's report"), running_server() as server:
     check_statewide_exam()
     check_refusals()
+    check_decisions()
     server.terminate()
     assert server.wait(10) == 0
