@@ -1,5 +1,5 @@
 # Exam Disruption Tally
-Collects heartbeats from online exam devices, and measures the working time that each candidate lost. Devices report by UDP, and fill in what they buffered while offline. Supervisors connect by TCP, to read suggested extra minutes under their own policy, the seats that need review, and the disruptions that hit a whole room or school.
+Collects heartbeats from online exam devices, and measures the working time that each candidate lost. Devices report by UDP, and fill in what they buffered while offline. Supervisors connect by TCP, to read suggested extra minutes under their own policy, the seats that need review, and the disruptions that hit a whole room or school. They also record what they decide for each seat.
 
 ## Running it
     stet build
@@ -57,26 +57,49 @@ A request is one line. The reply is `OK …` or `ERR word`, and a listing is `OK
 | `ROOM exam room sitting [break…]` | Adds a room, or replaces its schedule. The sitting and the breaks are spans. |
 | `ROOMS exam` | Lists the schedules. |
 | `SEAT exam room desk` | Adds a seat if it's new, and returns its seat code and key. |
-| `UNSEAT exam room desk` | Removes a seat that no device has reported for, such as an absent candidate's. |
+| `UNSEAT exam room desk` | Removes a seat that was added by mistake. It's refused if a device has reported for it, or it has any decision on record. |
 | `POLICY [threshold step cap]` | Shows or sets your own policy, which starts as `0 1 1440`. A total loss of under `threshold` seconds earns nothing. Any other is rounded up to a multiple of `step` minutes, and limited to `cap` minutes. |
 | `REPORT exam` | Lists each seat, as above. |
 | `REVIEW exam` | Lists just the seats that need review. |
 | `TIMELINE exam room desk` | Lists when a seat was lost, unknown, offline or in conflict. |
 | `DISRUPTIONS exam` | Lists each disruption, as in `span room hall seats=30 frozen=9 silent=1 offline=20` or `span school rooms=4 seats=…`. |
+| `DECIDE exam room desk decision reason` | Records a decision, and returns the seat's new verdict. See below. |
+| `DECISIONS exam` | Lists every decision ever made, with seats in REPORT's order and each seat's oldest first. |
 
-src/rejection.stet explains each `ERR` word but four, which close the connection, as `unknown` does. They're `denied`, `busy`, `long` (over 2,048 bytes) and `down`. After `down`, a write may or may not have happened, and is safe to repeat.
+src/rejection.stet explains each `ERR` word but four, which close the connection, as `unknown` does. They're `denied`, `busy`, `long` (over 2,048 bytes) and `down`. After `down`, a write may or may not have happened, and any but DECIDE is safe to repeat. A repeated DECIDE is a new decision, which also settles what the first one's minutes brought to light, so look at DECISIONS first.
 
 In a report, `lost` is the seconds that a device showed to be frozen, and `unknown` those that nothing has reported. `offline` is the usable seconds whose reports were over 30 seconds late. `missing_reports` counts the holes in the heartbeats' numbers. Only `lost` earns minutes. A report leaves out the last 30 seconds, and changes as more heartbeats arrive.
 
 | Verdict | Meaning |
 |-|-|
-| `review` | A person has to decide, and `minutes` covers only the loss that's been shown. `why` lists any of `no_evidence`, `gaps`, `conflict` (both usable and frozen), `clock` (a new datagram got `EARLY` once the sitting had begun, or over 50 did at any time), `overflow` (it got `FULL`), `over_cap` and `after_hand_in` (some of the loss came after a hand-in, so ask whether its exam was reopened). |
+| `review` | A person has to decide, and `minutes` covers only the loss that's been shown. `why` lists any of `no_evidence`, `gaps`, `conflict` (both usable and frozen), `clock` (a new datagram got `EARLY` once the sitting had begun, or over 50 did at any time), `overflow` (it got `FULL`), `over_cap` and `after_hand_in` (some of the loss came after a hand-in, so ask whether its exam was reopened). Those are the usual reasons, and `changed` follows them if the seat's decision doesn't hold. |
 | `extra` | It lost time, and earns those minutes. |
 | `minor` | It lost less than the threshold. |
 | `pending` | It has lost nothing so far. |
 | `unaffected` | Its exam is over, and it was usable throughout. |
+| `decided` | A person decided on its minutes, and that holds. |
+| `absent` | A person recorded its candidate as absent, and that holds. It counts in no disruption. |
 
 A room is disrupted while at least half of its seats at work, and at least two, are frozen, silent or offline, for ten seconds or more. A school is disrupted while the same share of its rooms are.
+
+## Decisions
+A decision can be made before, during or after the exam, and replaces the seat's earlier ones for the whole school. Its `reason` is a name, such as `spare-laptop`. A seat may have 20, counting repeats and `none`, and then gets `ERR full`.
+
+| Decision | It's refused | It holds whenever |
+|-|-|-|
+| 0 to 1440, the seat's total extra minutes, which no policy limits | With `no_loss`, if it's over 0 and the seat has lost nothing and has none of the usual reasons for review, settled or not | The lost, unknown and conflicting seconds are each exactly those that showed just before it |
+| `absent` | With `in_use`, if any of the seat's exam time has been reported, however recently | None of the seat's exam time has been reported |
+| `none`, which leaves the seat as if undecided | | |
+
+No decision holds while the seat has a reason `clock`, `overflow` or `after_hand_in` that it didn't have then. Nor does any hold for a seat that got `EARLY` for over 50 datagrams, and NOTES.md says why.
+
+While a decision holds, the seat is out of review under anyone's policy. Otherwise it's in review, as `changed`. Either way, its line gains `decision=15 by=ann` after `missing_reports`, and `minutes` is still the reader's own suggestion for the whole loss.
+
+A seat's sitting ends later than its room's by its extra minutes, whether or not the decision holds. So a freeze in extra time is lost, and silence there is unknown unless a hand-in excuses it. The decision doesn't settle either, so decide again once you've seen them.
+
+A line of DECISIONS has the seat, when, who, the decision, the reason, and the seat's totals just before it:
+
+    hall 1 2026-10-14T23:05:00Z ann 15 outage lost=900 unknown=0
 
 ## What it can't tell
 Neither of these can be told from a late report.
@@ -84,7 +107,7 @@ Neither of these can be told from a late report.
 - **A datagram that someone holds back** until its time has come never gets `EARLY`, so it's saved like any other. That takes no key. If it's from a device whose clock was ahead, it counts for the wrong time, and hides that the clock was wrong. It can cover a gap, and so take a seat out of review, as `unaffected` or with minutes that it didn't lose then.
 
 ## What's proved
-These hold for any schedule, policy and evidence that a seat is assessed on. They take a device's times and hand-ins at its word, and the section above says where that can mislead.
+These hold for any schedule, policy and evidence that a seat is assessed on. They take a device's times and hand-ins at its word, and the section above says where that can mislead. A seat's sitting includes its extra time, and "goes to review" means unless a decision holds.
 - Its loss is the number of seconds, over 30 seconds ago, that were in the sitting, outside every break, reported as frozen and never reported as usable. Each counts once. A seat that was usable throughout gets no minutes.
 - If even one second of exam time, over 30 seconds ago, has no evidence, it goes to review, unless that second follows a hand-in that stands. A hand-in stands only if at least ten minutes of exam time were reported before it, and no more of the sitting after it. If anything later was reported, `missing_reports` has to be 0 as well.
 - It's only called unaffected if every second of the exam, up to a hand-in that stands, was shown to be usable, at least one was, and no second of the exam was reported as frozen. If that isn't the whole exam, it's at least ten minutes of it.
@@ -96,8 +119,16 @@ Of heartbeats:
 - What's passed to the store is what was parsed from the signed text, after the signature check passed with the key for that seat. It can change only that seat's row.
 - Saving a datagram adds exactly its usable and frozen seconds, so order and repeats can't change those. It also keeps its numbers and any hand-in. That a datagram is saved when there's room, and doesn't get `FULL`, is only tested.
 - No change to the store forgets a usable or frozen second, that a report came on time, a heartbeat's number, a hand-in, a refused datagram that it remembered, or the mark of an `EARLY` or a `FULL`. The time of an `EARLY` may be replaced by a later one. This is also checked on every change.
-- Recording again a datagram that got `EARLY` never puts its seat into review, or takes it out. A seat remembers the first 50, and a copy of one gets `EARLY` and changes nothing. Recognizing a copy, by the SHA-256 of its signed text, is only tested.
+- Recording again a datagram that got `EARLY` never puts its seat into review, or takes it out, whatever was decided for it. A seat remembers the first 50, and a copy of one gets `EARLY` and changes nothing. Recognizing a copy, by the SHA-256 of its signed text, is only tested.
 - No receipt is sent until the store has confirmed the change, or the heartbeats or their refusal were found in what it had already saved. Neither a forgery nor a repeat of what's saved, or of a remembered refusal, counts against a seat's pace. Replays of other datagrams are only tested.
+
+Of decisions (mostly in src/cases.stet):
+- A decision of minutes keeps a seat out of review only while its lost, unknown and conflicting seconds are those that showed just before it. An absence does so only while none of its exam time has been reported. Neither does with a new `clock`, `overflow` or `after_hand_in`. That's so for any later schedule, evidence, policy and time.
+- A decision of minutes or an absence that leaves the seat's extra time as it was holds at once, for every reader, unless the seat got a 51st different `EARLY`. That it goes on holding, or holds again, is only tested.
+- The seat's sitting ends later by its latest decision's minutes. Beyond that, a decision changes none of its seconds or suggested minutes.
+- A seat's decision is refused just when the section above says, and then nothing changes. Which `ERR` it gets is only tested.
+- A decision that's accepted is put on its seat's record, with who made it and the totals that showed, and `OK` is returned only once the store has confirmed that. No change to the store loses or alters a decision, or removes its seat. This is also checked on every change. That DECISIONS lists them all is only tested.
+- A decision about one seat never changes another's line in a report.
 
 Of schools (src/commands.stet and src/privacy.stet):
 - No request changes another school's data, or a colleague's policy, and SEAT only picks a seat of the supervisor's own school.
@@ -108,4 +139,4 @@ The proofs trust the store's library, and say nothing of a request that panics.
 
 The rest is only tested. That includes parsing, the signature check itself, looking up the right seat, schedule and policy within a school, the text of replies, quotas, offline time, counting missing reports, and surviving a crash or a power failure. Disruptions and their counts are compared with a plain model on drawn exams.
 
-test/statewide.py runs the built server. With SCHOOLS=500 it has 100,000 seats, which took about 30,000 datagrams a second and 90 MB on a machine with four cores. They need 10,000 a second.
+test/statewide.py runs the built server. With SCHOOLS=500 it has 100,000 seats, which took about 30,000 datagrams a second and 90 MB on a machine with four cores. They need 10,000 a second. A decision holds up other writes for about 0.1 ms, or 2 ms if its seat has all the spans that it may.
