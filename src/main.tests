@@ -332,7 +332,7 @@ fn act(person: Str, action: Action) {
     :freeze(desk, seconds) => enroll("hall", "{desk}", person).report(1, 0, "f{seconds}")
     :run_ahead(desk) => {
       device = enroll("hall", "{desk}", person)
-      expect device.send(device.datagram(1, 9_000, "u10")).starts_with("EARLY")
+      expect device.send(device.datagram(1, 90_000, "u10")).starts_with("EARLY")
     }
   }
 }
@@ -350,12 +350,12 @@ fn all_replies_to(person: Str) -> List<Text> {
   ].map(request => ask(person, request))
 }
 
-// The exam is over, so time alone changes no reply.
+// The exam and the longest extra time that's drawn are over, so time alone changes no reply.
 fn with_two_halls(scene: fn()) {
   with_hall(() => {
     sign_in("cy")
     expect ask("cy", "ROOM maths hall {span(0, 600)}") == "OK"
-    set_clock(700)
+    set_clock(700 + 600 * 60)
     scene()
   })
 }
