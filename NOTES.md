@@ -1,7 +1,8 @@
 # Notes
 
 ## Open questions
-- **Should a decision settle a seat that got `EARLY` for over 50 datagrams?** The ticket on decisions lets one settle any `clock`, but here that would break rule 8. The 51st isn't remembered, so anyone could send it again once its time had come, change the seat's seconds and put it back into review. So such a seat's decision is recorded and its extra time applies, but it never holds, and the seat stays in review with `clock` and `changed`. A device that ignores `EARLY` gets there in under nine minutes. To let these seats be settled, limit rule 8 to the 50 that are remembered.
+- **Should ACCEPT decide a seat that's in review for `gaps`, `over_cap` or `after_hand_in`?** Its ticket says each undecided seat, but an ordinary decision settles a review, and ACCEPT makes it without anyone looking at the seat. Unknown time would go unreviewed (rule 3), a cap would shortchange a candidate unreviewed (rule 5), and time after a hand-in would be granted on the server's word (rule 2). The ticket names none of those rules, so ACCEPT leaves such a seat undecided and in review. DECIDE still settles it, and so does a later ACCEPT once the reason has gone, as when its device fills in the gap. To have ACCEPT take these seats, say that it counts as a person's review in those three rules.
+- **Should it leave a seat that's in review only for `conflict`, `clock` or `overflow` too?** No rule below forbids settling those, so ACCEPT does as its ticket says, and gives such a seat its suggested minutes if they're over 0. Its line in the reply then doesn't show that it was in review.
 
 ## Rules that must always hold
 1. I get no extra time for a second in which my device showed that it was usable, however late it says so.
@@ -11,10 +12,13 @@
 5. The minutes suggested for me follow my supervisor's own policy, and a cap never shortchanges me without a review.
 6. Only my seat's device can report for me, and only my school's supervisors can see or change my exam.
 7. I'm never recorded as unaffected on a hand-in that follows less than ten minutes of reported exam time, unless all of my exam was reported.
-8. Sending again a datagram that got `EARLY` never puts my seat into review, or takes it out.
+8. Sending again one of the 50 datagrams that my seat remembers as `EARLY` never puts it into review, or takes it out. If there was a 51st, it stays in review while it's undecided.
 9. A decision never keeps me out of review for a lost, unknown or conflicting second that didn't show when it was made, unless I'm marked absent and none of my exam was reported.
 10. A decision that got `OK` is never lost or altered, and names who made it.
 11. A decision about another seat never changes my line in a report.
+12. ACCEPT never replaces the minutes or the absence that someone decided for me.
+13. The minutes that ACCEPT records for me are those that its sender's policy suggested just then.
+14. After a crash, either all of an ACCEPT's decisions are on record, or none is.
 
 ## Other rules
 - A heartbeat that's signed with its seat's key counts as proof that the device kept working. That shows who sent it, and not that the exam software told the truth, so the key has to be kept from the candidate.
@@ -23,12 +27,12 @@
 - A new schedule applies to what's already been reported. Time outside a seat's sitting never counts.
 - A seat's sitting ends later than its room's by the minutes of its latest decision, whether or not that holds, and even beyond 24 hours. Every rule here goes by that sitting. Like all times, it stops at the end of the year 9999.
 - A decision settles what showed just before it, under the extra time that the seat had until then. So one that adds or takes away minutes with a lost, unknown or conflicting second in them doesn't hold until it's made again.
-- Rules 1, 2 and 5 are about the minutes that the server suggests. A person may decide on more or fewer, and those stay in force when later evidence sends the seat back to review.
+- Rules 1, 2 and 5 are about the minutes that the server suggests, which ACCEPT records. With DECIDE a person may give more or fewer, and those stay in force when later evidence sends the seat back to review.
 - An absent candidate stays in review, and counts as silent in disruptions, until someone records the absence. A report from a seat's extra time is enough to refuse an absence, and one from a break or outside its sitting isn't.
 - A hand-in stands, and so excuses the silence after it, only if at least 600 seconds of exam time before it were reported, as usable or frozen. Time in a break or outside the sitting isn't exam time.
 - A hand-in doesn't stand if the seat has evidence from later in the sitting, even from a break. Evidence from after the sitting cancels it only while the seat has missing reports. Only the latest hand-in can stand.
 - A seat gets `after_hand_in` if it lost a second at or after any hand-in that's later than the sitting's start, whether or not that hand-in stands.
-- A datagram that gets `EARLY` sends its seat to review if it first arrived at or after the sitting's start, or if it's the seat's 51st different one. Only the first 50 are remembered, so a later one can be saved once its time comes, but the seat stays in review.
+- A datagram that gets `EARLY` sends its seat to review if it first arrived at or after the sitting's start, or if it's the seat's 51st different one. Only the first 50 are remembered, so a later one can be saved once its time comes. It then counts like any late report, and can reopen a decision.
 - Two datagrams are copies if all that's before their signatures is the same. So if this server's clock was behind, a heartbeat that it wrongly refused has to be sent in a different datagram, such as under a new device name.
 - A disruption earns no time by itself. Minutes come only from a seat's own evidence, even if every seat around it froze.
 - After a hand-in that stands, a seat doesn't count in a disruption, and nor do the rooms of another exam. A room counts toward a school's disruption only while it has two or more seats at work. A break splits a disruption in two.
