@@ -46,7 +46,7 @@ A device sends a heartbeat every ten seconds, in a datagram of at most 1,200 byt
 - `device` is a name that it picks. It numbers its heartbeats from 1, and picks a new name if it has to start again.
 - `signature` is the HMAC-SHA-256, in hex, of all that's before the last space. Its key is the text that SEAT returned, and replies are signed in the same way.
 - A device keeps each heartbeat, and sends it again, until it gets `ACK`, which means that it's on disk. `EARLY` in place of `ACK` means that it ends over 30 seconds in the future, and `FULL` that the seat has no room for it. A malformed or wrongly signed datagram gets no reply.
-- A device should send a heartbeat before the exam, and set its clock by the reply. It then has to correct the `start` of each heartbeat that it still holds, which makes a new datagram. An exact copy of a datagram that got `EARLY` gets `EARLY` again, however late, and changes nothing. A seat remembers 50 such datagrams, and a 51st sends it to review, even before the exam.
+- A device should send a heartbeat before the exam, and set its clock by the reply. It then has to correct the `start` of each heartbeat that it still holds, which makes a new datagram. An exact copy of a datagram that got `EARLY` gets `EARLY` again, however late, and changes nothing. A seat remembers 50 such datagrams, and a 51st sends it to review, even before the exam. That one and any later ones can be saved once their time comes, like any late report.
 
 ## Supervisors
 A request is one line. The reply is `OK …` or `ERR word`, and a listing is `OK n` followed by n lines. A name has 1 to 32 lower-case letters, digits and hyphens. A span is two RFC 3339 times in whole seconds, with a slash between them, and doesn't include its end.
@@ -91,7 +91,7 @@ A decision can be made before, during or after the exam, and replaces the seat's
 | `absent` | With `in_use`, if any of the seat's exam time has been reported, however recently | None of the seat's exam time has been reported |
 | `none`, which leaves the seat as if undecided | | |
 
-No decision holds while the seat has a reason `clock`, `overflow` or `after_hand_in` that it didn't have then. Nor does any hold for a seat that got `EARLY` for over 50 datagrams, and NOTES.md says why.
+No decision holds while the seat has a reason `clock`, `overflow` or `after_hand_in` that it didn't have then.
 
 While a decision holds, the seat is out of review under anyone's policy. Otherwise it's in review, as `changed`. Either way, its line gains `decision=15 by=ann` after `missing_reports`, and `minutes` is still the reader's own suggestion for the whole loss.
 
@@ -119,12 +119,12 @@ Of heartbeats:
 - What's passed to the store is what was parsed from the signed text, after the signature check passed with the key for that seat. It can change only that seat's row.
 - Saving a datagram adds exactly its usable and frozen seconds, so order and repeats can't change those. It also keeps its numbers and any hand-in. That a datagram is saved when there's room, and doesn't get `FULL`, is only tested.
 - No change to the store forgets a usable or frozen second, that a report came on time, a heartbeat's number, a hand-in, a refused datagram that it remembered, or the mark of an `EARLY` or a `FULL`. The time of an `EARLY` may be replaced by a later one. This is also checked on every change.
-- Recording again a datagram that got `EARLY` never puts its seat into review, or takes it out, whatever was decided for it. A seat remembers the first 50, and a copy of one gets `EARLY` and changes nothing. Recognizing a copy, by the SHA-256 of its signed text, is only tested.
+- A seat remembers the first 50 datagrams that got `EARLY`. A copy of one gets `EARLY` and changes nothing, so it never puts the seat into review, or takes it out, whatever was decided for it. Nor does a copy of a later one, while the seat is undecided. Recognizing a copy, by the SHA-256 of its signed text, is only tested.
 - No receipt is sent until the store has confirmed the change, or the heartbeats or their refusal were found in what it had already saved. Neither a forgery nor a repeat of what's saved, or of a remembered refusal, counts against a seat's pace. Replays of other datagrams are only tested.
 
 Of decisions (mostly in src/cases.stet):
 - A decision of minutes keeps a seat out of review only while its lost, unknown and conflicting seconds are those that showed just before it. An absence does so only while none of its exam time has been reported. Neither does with a new `clock`, `overflow` or `after_hand_in`. That's so for any later schedule, evidence, policy and time.
-- A decision of minutes or an absence that leaves the seat's extra time as it was holds at once, for every reader, unless the seat got a 51st different `EARLY`. That it goes on holding, or holds again, is only tested.
+- A decision of minutes or an absence that leaves the seat's extra time as it was holds at once, for every reader. That it goes on holding, or holds again, is only tested.
 - The seat's sitting ends later by its latest decision's minutes. Beyond that, a decision changes none of its seconds or suggested minutes.
 - A seat's decision is refused just when the section above says, and then nothing changes. Which `ERR` it gets is only tested.
 - A decision that's accepted is put on its seat's record, with who made it and the totals that showed, and `OK` is returned only once the store has confirmed that. No change to the store loses or alters a decision, or removes its seat. This is also checked on every change. That DECISIONS lists them all is only tested.

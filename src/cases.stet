@@ -57,10 +57,7 @@ pub fn Case.assess(self, policy: Policy, now: Second) -> Assessment {
   }
 
   usual = assess(@schedule(), @evidence, policy, now)
-
-  // Anyone could reopen a decision by resending a refused datagram that the seat has forgotten.
-  // Resending mustn't change a review, so such a seat is never settled.
-  may_hold = @decisions.saw_reasons_of(usual) and not @evidence.has_forgotten_refusal
+  may_hold = @decisions.saw_reasons_of(usual)
   match @decisions.ruling() {
     :undecided => usual
     :minutes(_) if may_hold and @decisions.saw_seconds_of(usual) => usual.settled_as(:decided)
@@ -150,7 +147,7 @@ pub fn decision_settles_only_what_showed(
 
 // A decision that leaves the seat's extra time as it was holds at once, for every reader.
 pub fn decision_settles_what_showed(edit case: Case, decision: Decision, policy: Policy) -> Bool {
-  require decision.ruling is not :undecided, not case.evidence.has_forgotten_refusal
+  require decision.ruling is not :undecided
   claim if succeeds { result }
 
   minutes = case.decisions.extra_minutes()
@@ -174,6 +171,10 @@ pub fn resending_what_got_early_changes_no_review(
   if evidence.record(batch, arrivals.0) is not :early or not later.evidence.includes(evidence) {
     return true
   }
+
+  // One that wasn't remembered can be saved, and then reopens a decision as any late report may.
+  is_decided = later.decisions.ruling() is not :undecided
+  if is_decided and not evidence.refusals.has(batch.digest) { return true }
 
   was_in_review = later.assess(policy, now).verdict is :review
   _ = later.evidence.record(batch, arrivals.1)

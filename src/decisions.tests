@@ -161,19 +161,39 @@ test "absent candidates count in no disruption, until their exam time is reporte
   })
 }
 
-test "resending a 51st refused datagram can't reopen a decision, since the seat stays in review" {
+test "a decision settles a seat that got EARLY for 51 datagrams" {
+  after_the_exam(device => {
+    refused = List.filled_by(51, i => device.datagram(1 + i, 9_000 + 10 * i, "u10"))
+    for datagram in refused { expect device.send(datagram).starts_with("EARLY") }
+    Device { ..device, name: "b" }.report(1, 0, "u3600")
+    undecided = "review minutes=0 lost=0 offline=3600 unknown=0 missing_reports=0 why=clock"
+    expect seat_report() == undecided
+
+    expect ask("ann", "DECIDE maths hall 1 0 clock-checked") == "OK decided"
+    expect device.send(refused[0]).starts_with("EARLY")
+    expect seat_report().starts_with("decided ")
+    expect decide("none") == "OK review"
+    expect seat_report() == undecided
+  })
+}
+
+test "resending a 51st refused datagram can reopen a decision, and the first 50 can't" {
   with_one_seat(device => {
     refused = List.filled_by(51, i => device.datagram(1 + i, 10 * i, "f10"))
     for datagram in refused[..50] { expect device.send(datagram).starts_with("EARLY") }
-    ruling = each("0", "absent")
-    expect decide(ruling) == if ruling == "0" { "OK decided" } else { "OK absent" }
+    (ruling, verdict) = each(("0", "decided"), ("absent", "absent"))
+    expect decide(ruling) == "OK {verdict}"
     expect device.send(refused[50]).starts_with("EARLY")
+    expect seat_report().ends_with(" decision={ruling} by=ann why=clock,changed")
 
     set_clock(7_200)
-    expect decide(ruling) == "OK review"
-    expect seat_report().ends_with(" decision={ruling} by=ann why=no_evidence,clock,changed")
+    expect decide(ruling) == "OK {verdict}"
+    for datagram in refused[..50] { expect device.send(datagram).starts_with("EARLY") }
+    expect seat_report().starts_with("{verdict} ")
+
     expect device.send(refused[50]).starts_with("ACK")
     expect seat_report().starts_with("review minutes=1 lost=10 ")
+    expect seat_report().ends_with(" decision={ruling} by=ann why=gaps,clock,changed")
   })
 }
 
