@@ -1,7 +1,7 @@
 // A seat's case is all that its line in a report depends on, apart from the reader and the time.
 // This applies its latest decision to what the evidence says.
 import ./assessment { assess, Assessment }
-import ./decisions { Decision, Decisions, Findings, Ruling }
+import ./decisions { Decision, Decisions, ExtraMinutes, Findings, Ruling }
 import ./evidence { Evidence }
 import ./heartbeats { Batch }
 import ./names { Name }
@@ -104,6 +104,16 @@ pub fn Case.decide(edit self, person: Name, ruling: Ruling, reason: Name, now: S
   }
 
   @decisions.add(decision, Findings.of(shown))
+}
+
+// Returns the minutes that ACCEPT gives this seat, or none if it leaves the seat alone.
+pub fn Case.minutes_to_accept(self, policy: Policy, now: Second) -> ExtraMinutes? {
+  if @decisions.ruling() is not :undecided or @decisions.list.size >= max_decisions { return none }
+  shown = @assess(policy, now)
+
+  // A decision would settle these, and rules 2, 3 and 5 in NOTES.md promise each a person's review.
+  if shown.concerns.any(concern => concern is :after_hand_in | :gaps | :over_cap) { return none }
+  if shown.minutes > 0 { shown.minutes } else { none }
 }
 
 // ## Proofs

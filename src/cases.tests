@@ -143,3 +143,60 @@ test "a new reason reopens an absence" {
   for device in 0..16 { expect case.receive("{device} 1 0 u1") == "absent" }
   expect case.receive("x 1 1000 u1") == "review no_evidence clock overflow changed"
 }
+
+// ## Accepting the suggested minutes
+
+fn Case.offer(self, now: Second = long_after, policy: Policy = Policy {}) -> ExtraMinutes? {
+  @minutes_to_accept(policy, now)
+}
+
+test "what's accepted is what the policy suggests at that moment, if that's over 0" {
+  case = case_of(["a 1 1000 u600 f120 u2880"])
+  expect case.offer() == 2
+  expect case.offer(policy: Policy { threshold: 120, step: 5 }) == 5
+  expect case.offer(policy: Policy { threshold: 121 }) is none
+  expect case.offer(now: 1_630) is none
+  expect case.offer(now: 1_690) == 1
+}
+
+test "only an undecided seat with room for a decision is given minutes" {
+  var case = case_of(["a 1 1000 u600 f120 u2880"])
+  expect case.rule(:minutes(0)) == "decided"
+  expect case.offer() is none
+  expect case.rule(:minutes(1)) == "review gaps changed"
+  expect case.offer() is none
+
+  for _ in 2..19 { _ = case.rule(:undecided) }
+  expect case.offer() == 2
+  _ = case.rule(:undecided)
+  expect case.offer() is none
+}
+
+test "an absence that no longer holds is left alone too" {
+  var case = case_of([])
+  expect case.rule(:absent) == "absent"
+  expect case.receive("a 1 1000 u600 f120 u2880") == "review changed"
+  expect case.offer() is none
+}
+
+test "a seat with a gap is left for a person, until the gap is filled in" {
+  var case = case_of(["a 1 1000 u600 f120", "a 4 1730 u3000"])
+  expect case.summary() == "review gaps"
+  expect case.offer() is none
+  expect case.receive("a 3 1720 f10") == "extra"
+  expect case.offer() == 3
+}
+
+test "a seat that's over the cap, or lost time after a hand-in, is left for a person" {
+  case = case_of(["a 1 1000 u600 f120 u2880"])
+  expect case.offer(policy: Policy { cap: 2 }) == 2
+  expect case.offer(policy: Policy { cap: 1 }) is none
+  expect case_of(["a 1 1000 u600 END", "a 2 1600 f120 u2880"]).offer() is none
+}
+
+test "no other reason for review keeps a seat from its minutes" {
+  var case = case_of(["a 1 1000 u600 f120 u2880", "a 4 2000 f1"])
+  for device in 0..16 { _ = case.receive("{device} 1 1000 u1") }
+  expect case.receive("a 1 900000 u10") == "review conflict clock overflow"
+  expect case.offer() == 2
+}
