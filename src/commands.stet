@@ -1,12 +1,13 @@
 // The requests that write.
 import ./assessment { Verdict }
 import ./names { Name, SeatCode, Supervisor }
+import ./queries
 import ./requests { Command }
 import ./spans { Second }
 import ./state { State }
 
 // What the supervisor is to be told, after "OK".
-pub type Reply = done | key(SeatCode) | verdict(Verdict)
+pub type Reply = done | key(SeatCode) | verdict(Verdict) | lines(List<Text>)
 
 pub fn apply(edit state: State, supervisor: Supervisor, command: Command, now: Second) -> Reply {
   // No other school's data changes, and nor does a colleague's policy.
@@ -42,6 +43,10 @@ pub fn apply(edit state: State, supervisor: Supervisor, command: Command, now: S
     :decide(exam, room, desk, ruling, reason) => {
       seat = SeatCode { venue: supervisor.venue(exam), room, desk }
       return :verdict(state.decide(supervisor, seat, ruling, reason, now))
+    }
+    :accept(exam, room, reason) => {
+      seats = state.accept(supervisor, exam, room, reason, now)
+      return :lines(queries.report_lines(state, supervisor, seats, now))
     }
   }
 

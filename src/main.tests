@@ -319,6 +319,7 @@ type Action =
   | freeze(Desk, Length)
   | run_ahead(Desk)
   | decide(Desk, Length)
+  | accept
 
 type Actions = List<(Person, Action)> where it.size <= 8
 
@@ -329,6 +330,7 @@ fn act(person: Str, action: Action) {
     :seat(desk) => _ = enroll("hall", "{desk}", person)
     :unseat(desk) => _ = ask(person, "UNSEAT maths hall {desk}")
     :decide(desk, minutes) => _ = ask(person, "DECIDE maths hall {desk} {minutes} outage")
+    :accept => expect ask(person, "ACCEPT maths hall outage").starts_with("OK ")
     :freeze(desk, seconds) => enroll("hall", "{desk}", person).report(1, 0, "f{seconds}")
     :run_ahead(desk) => {
       device = enroll("hall", "{desk}", person)

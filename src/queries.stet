@@ -45,7 +45,7 @@ pub fn answer(state: State, supervisor: Supervisor, query: Query, now: Second) -
   }
 }
 
-fn listing(lines: [Text]) -> Text {
+pub fn listing(lines: [Text]) -> Text {
   var reply = "OK {lines.size}"
   for line in lines { reply.add("\n{line}") }
   reply
@@ -63,6 +63,17 @@ fn report(state: State, supervisor: Supervisor, exam: Name, now: Second) -> List
   policy = state.policy_of(supervisor)
   seats = state.seats_at(supervisor.venue(exam))
   seats.map(seat => entry_of(seat, state.case_of(seat), policy, now))
+}
+
+// Returns the lines that this supervisor's report has for these seats.
+pub fn report_lines(
+  state: State,
+  supervisor: Supervisor,
+  seats: [SeatCode],
+  now: Second,
+) -> List<Text> {
+  policy = state.policy_of(supervisor)
+  seats.map(seat => entry_of(seat, state.case_of(seat), policy, now).line)
 }
 
 fn entry_of(seat: SeatCode, case: Case, policy: Policy, now: Second) -> Entry {

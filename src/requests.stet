@@ -24,6 +24,7 @@ pub type Command =
   | add_seat(exam: Name, room: Name, desk: Name)
   | remove_seat(exam: Name, room: Name, desk: Name)
   | decide(exam: Name, room: Name, desk: Name, ruling: Ruling, reason: Name)
+  | accept(exam: Name, room: Name, reason: Name)
 
 pub fn parse(line: [u8]) -> Request {
   text = line.utf8() else fail Rejection.unknown
@@ -47,6 +48,8 @@ pub fn parse(line: [u8]) -> Request {
         parse_name(reason),
       )
     )
+    ["ACCEPT", exam, room, reason] =>
+      :command(:accept(parse_name(exam), parse_name(room), parse_name(reason)))
     ["REPORT", exam] => :query(:report(parse_name(exam)))
     ["REVIEW", exam] => :query(:review(parse_name(exam)))
     ["DISRUPTIONS", exam] => :query(:disruptions(parse_name(exam)))
@@ -60,7 +63,7 @@ pub fn parse(line: [u8]) -> Request {
 
 fn is_command(word: Str) -> Bool {
   word is "POLICY" | "ROOM" | "ROOMS" | "SEAT" | "UNSEAT" | "REPORT" | "REVIEW" | "DISRUPTIONS"
-    | "TIMELINE" | "DECIDE" | "DECISIONS"
+    | "TIMELINE" | "DECIDE" | "ACCEPT" | "DECISIONS"
 }
 
 fn parse_policy(threshold: Str, step: Str, cap: Str) -> Policy {

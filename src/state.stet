@@ -140,6 +140,13 @@ pub fn State.seats_at(self, venue: Venue) -> List<SeatCode> {
   keys.map(key => SeatCode { venue, room: key.2, desk: key.3 })
 }
 
+// Returns a room's seats, in the order of their desks' names.
+fn State.seats_in(self, venue: Venue, room: Name) -> List<SeatCode> {
+  if not @rooms.has((venue.school, venue.exam, room)) { fail Rejection.missing }
+  keys = @seats.keys_in(:under((venue.school, venue.exam, room)))
+  keys.map(key => SeatCode { venue, room, desk: key.3 })
+}
+
 // A seat that's already there stays as it is.
 pub fn State.add_seat(edit self, seat: SeatCode) {
   Venue { school, exam } = seat.venue
@@ -210,4 +217,27 @@ pub fn State.decide(
   case.decide(supervisor.person, ruling, reason, now)
   @decisions.put(key_of(seat), case.decisions)
   case.assess(@policy_of(supervisor), now).verdict
+}
+
+// Gives a room's seats the minutes that this supervisor's policy suggests. Returns those that got a
+// decision.
+pub fn State.accept(
+  edit self,
+  supervisor: Supervisor,
+  exam: Name,
+  room: Name,
+  reason: Name,
+  now: Second,
+) -> List<SeatCode> {
+  policy = @policy_of(supervisor)
+  var accepted = List<SeatCode>()
+  for seat in @seats_in(supervisor.venue(exam), room) {
+    var case = @case_of(seat)
+    minutes = case.minutes_to_accept(policy, now) else continue
+    case.decide(supervisor.person, :minutes(minutes), reason, now)
+    @decisions.put(key_of(seat), case.decisions)
+    accepted.push(seat)
+  }
+
+  accepted
 }

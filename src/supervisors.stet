@@ -103,5 +103,6 @@ fn carry_out(supervisor: Supervisor, command: Command, secret: Secret) -> Text {
     :done => "OK"
     :key(seat) => "OK {seat} {secret.key_of(seat).digits}"
     :verdict(verdict) => "OK {verdict.name}"
+    :lines(lines) => queries.listing(lines)
   }
 }
