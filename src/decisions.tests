@@ -397,3 +397,47 @@ test "if a seat is removed as it's decided, only one of them succeeds" {
     expect "{decided}, {removed}" is "OK decided, ERR in_use" | "ERR missing, OK"
   })
 }
+
+test "whatever fails, an ACCEPT's decisions are all kept, or none is and it didn't get OK" {
+  after_the_exam(_ => {
+    desks = ["1", "2", "3"]
+    for desk in desks { enroll("hall", desk).report(1, 0, "u600 f120 u3000") }
+    reply = simulate(() => accept("bo"))
+    restart()
+    kept = record()
+    expect kept == desks.map(desk => "hall {desk} bo 2 outage lost=120 unknown=0")
+      or (kept.is_empty() and not reply.starts_with("OK"))
+  })
+}
+
+test "of two supervisors who accept at once, just one decides the room" {
+  after_the_exam(_ => {
+    fill_hall([("1", "u600 f120 u3300"), ("2", "u600 f120 u3300")])
+    expect ask("bo", "POLICY 0 5 1440") == "OK"
+    (to_ann, to_bo) = simulate(only: [], () => tasks.all(() => accept(), () => accept("bo")))
+    (decision, reply) = if to_bo == "OK 0" { ("ann 2", to_ann) } else { ("bo 5", to_bo) }
+    expect [to_ann, to_bo].has("OK 0") and reply.starts_with("OK 2\n")
+    expect record() == ["1", "2"].map(desk => "hall {desk} {decision} outage lost=120 unknown=0")
+  })
+}
+
+test "a decision that arrives with an ACCEPT is the one in force" {
+  after_the_exam(device => {
+    device.report(1, 0, "u600 f120 u3600")
+    _ = simulate(only: [], () => tasks.all(() => accept(), () => decide("9", "bo")))
+    expect seat_report().ends_with(" decision=9 by=bo")
+  })
+}
+
+test "a heartbeat that arrives with an ACCEPT counts toward its minutes, or else reopens it" {
+  after_the_exam(device => {
+    device.report(1, 0, "u600 f240 u3000")
+    spare = Device { ..device, name: "b" }
+    (reply, _) =
+      simulate(only: [], () => tasks.all(() => accept(), () => spare.report(1, 600, "u120")))
+    (minutes, verdict) = if reply.contains(" lost=120 ") { (2, "decided") } else { (4, "review") }
+    expect reply.starts_with("OK 1\nhall 1 decided minutes={minutes} ")
+    expect record() == ["hall 1 ann {minutes} outage lost={60 * minutes} unknown=0"]
+    expect seat_report().starts_with("{verdict} minutes=2 ")
+  })
+}
