@@ -24,6 +24,10 @@ data Options is cli.Cli {
   data: cli.File?,           // the folder that holds the tally (data by default)
 }
 
+// An ACCEPT is one change, which for the largest room is over the store's default size. The quotas
+// on seats and their spans already bound it.
+const store_options = saved_state.Options { max_change_bytes: system.no_limit }
+
 fn read_tokens() -> config.Tokens {
   tokens = config.tokens_from_env("TOKENS")
   for owner in tokens.names() {
@@ -66,7 +70,7 @@ fn main() {
   tokens = read_tokens()
   secret = signing.read_secret()
   data: Path = options.data?.path() else "data"
-  with saved_state.Store = database.open_in(data, saved_state.Options {}) {
+  with saved_state.Store = database.open_in(data, store_options) {
     database.upkeep().run(() => serve(options, tokens, secret))
   }
 }

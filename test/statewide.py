@@ -169,6 +169,28 @@ def check_decisions():
         assert supervisor.listing("DISRUPTIONS largest")[-1].startswith(span(4200, LENGTH + 45 * 60))
 
 
+def accept_largest_room(seat_count):
+    """A room has all the seats that it may, each with a loss. Some have nearly all the spans that they
+    may, as conflicts, which is the most that a decision can have to keep."""
+    supervisor = Supervisor(SCHOOLS[1])
+    seats = supervisor.enroll("accepted", 1, 3000)
+    deliver((seat, 1, 0, "u600 f120 u10200") for seat in seats)
+    with timed(f"filling {seat_count} seats with conflicts"):
+        for part in range(12):
+            deliver((seat, 2 + part, 4200 + 496 * part, "u1f1" * 248) for seat in seats[:seat_count])
+    with timed("accepting the largest room"):
+        accepted = supervisor.listing(f"ACCEPT accepted 0 {'r' * 32}")
+    assert accepted == supervisor.listing("REPORT accepted")
+
+
+def check_accepted():
+    supervisor = Supervisor(SCHOOLS[1])
+    report = supervisor.listing("REPORT accepted")
+    assert sum(" decided minutes=2 lost=120 " in line for line in report) == 3000
+    assert supervisor.listing("ACCEPT accepted 0 again") == []
+    assert len(supervisor.listing("DECISIONS accepted")) == 3000
+
+
 def refuse_all_that_seats_remember(seat_count):
     """Before an exam, each seat gets EARLY for 50 datagrams, twice. Then one gets it for a 51st."""
     supervisor = Supervisor(SCHOOLS[0])
@@ -209,6 +231,7 @@ with running_server():
     sit_statewide_exam()
     sit_largest_exam(int(os.environ.get("STUTTERING", 100)))
     decide_largest_exam()
+    accept_largest_room(int(os.environ.get("STUTTERING", 100)))
     refuse_all_that_seats_remember(int(os.environ.get("REFUSED", 500)))
 
 # The first server was killed, so this one has only what was on disk.
@@ -216,5 +239,6 @@ with timed("restarting, and reading each school's report"), running_server() as 
     check_statewide_exam()
     check_refusals()
     check_decisions()
+    check_accepted()
     server.terminate()
     assert server.wait(10) == 0
