@@ -108,12 +108,54 @@ pub fn Case.decide(edit self, person: Name, ruling: Ruling, reason: Name, now: S
 
 // Returns the minutes that ACCEPT gives this seat, or none if it leaves the seat alone.
 pub fn Case.minutes_to_accept(self, policy: Policy, now: Second) -> ExtraMinutes? {
+  spec report = @assess(policy, now)
+  claim if result is some(minutes) { minutes == report.minutes }
+  claim (result is not none)
+    == (not (@decisions.list.last()?.ruling is some(:minutes(_) | :absent))
+      and @decisions.list.size < 20
+      and report.minutes > 0
+      and not report.concerns.has(:gaps)
+      and not report.concerns.has(:over_cap)
+      and not report.concerns.has(:after_hand_in))
+
+  // Nobody looks at the seat, so its minutes make up for all that it lost, none of that came after
+  // a hand-in, and none of its time is unknown.
+  claim if result is some(minutes) {
+    60 * minutes >= report.lost_seconds and report.tally.unknown.is_empty()
+  }
+
+  claim every second: Int {
+    if result is not none and report.tally.lost.has(second) {
+      not any end: Second {
+        @evidence.has_hand_in(end) and @room_schedule.sitting.start < end <= second
+      }
+    }
+  }
+
   if @decisions.ruling() is not :undecided or @decisions.list.size >= max_decisions { return none }
   shown = @assess(policy, now)
 
   // A decision would settle these, and rules 2, 3 and 5 in NOTES.md promise each a person's review.
   if shown.concerns.any(concern => concern is :after_hand_in | :gaps | :over_cap) { return none }
   if shown.minutes > 0 { shown.minutes } else { none }
+}
+
+// Returns its decisions with one more for those minutes, if there are any.
+pub fn Case.accepted(self, person: Name, policy: Policy, reason: Name, now: Second) -> Decisions? {
+  claim succeeds and match @minutes_to_accept(policy, now) {
+    none => result is none
+    some(minutes) => result is some(later)
+      and later.adds_to(@decisions)
+      and later.list.size == @decisions.list.size + 1
+      and later.list.last() is some(latest)
+      and (latest.at, latest.person, latest.reason) == (now, person, reason)
+      and latest.ruling == :minutes(minutes)
+  }
+
+  minutes = try @minutes_to_accept(policy, now)
+  var case = copy self
+  case.decide(person, :minutes(minutes), reason, now)
+  case.decisions
 }
 
 // ## Proofs

@@ -52,3 +52,39 @@ pub fn apply(edit state: State, supervisor: Supervisor, command: Command, now: S
 
   :done
 }
+
+// ## Proofs
+
+// Carries out an ACCEPT, and compares any one seat with what its sender's report had just before.
+// Nothing calls this.
+pub fn accept_records_only_what_was_suggested(
+  edit state: State,
+  supervisor: Supervisor,
+  exam: Name,
+  room: Name,
+  reason: Name,
+  now: Second,
+  seat: SeatCode,
+) -> Bool {
+  claim if succeeds { result }
+
+  case = state.case_of(seat)
+  policy = state.policy_of(supervisor)
+  suggested = case.assess(policy, now).minutes
+  is_due = seat.venue == supervisor.venue(exam)
+    and seat.room == room
+    and case.minutes_to_accept(policy, now) is not none
+
+  expected = case.accepted(supervisor.person, policy, reason, now)
+  _ = apply(edit state, supervisor, :accept(exam, room, reason), now)
+  (earlier, later) = (case.decisions, state.decisions_of(seat))
+  if not is_due { return later == earlier }
+
+  prove expected == later
+  latest = later.list.last() else return false
+  earlier.ruling() is :undecided
+    and later.adds_to(earlier)
+    and later.list.size == earlier.list.size + 1
+    and (latest.at, latest.person, latest.reason) == (now, supervisor.person, reason)
+    and latest.ruling == :minutes(suggested)
+}

@@ -98,12 +98,40 @@ pub fn command_ignores_other_schools(
   proved require a.agrees_at(b, supervisor.school)
   claim result
 
+  if command is :accept(exam, room, reason) {
+    return accept_ignores_other_schools(edit a, edit b, supervisor, exam, room, reason, now)
+  }
+
   compare_school(a, b, supervisor.school)
   if command is :add_seat(exam, _, _) { compare_exam(a, b, supervisor.venue(exam)) }
   (first, second) = (
     outcome_of_command(edit a, supervisor, command, now),
     outcome_of_command(edit b, supervisor, command, now),
   )
+  proof_only(first == second and a.agrees_at(b, supervisor.school))
+}
+
+// The prover needs this command by itself.
+fn accept_ignores_other_schools(
+  edit a: State,
+  edit b: State,
+  supervisor: Supervisor,
+  exam: Name,
+  room: Name,
+  reason: Name,
+  now: Second,
+) -> ProofOnly<Bool> fails nothing {
+  proved require a.agrees_at(b, supervisor.school)
+  claim result
+
+  compare_accepted(a, b, supervisor, exam, room, reason, now)
+  (first, second) = (
+    outcome_of_command(edit a, supervisor, :accept(exam, room, reason), now),
+    outcome_of_command(edit b, supervisor, :accept(exam, room, reason), now),
+  )
+  prove a.agrees_at(b, supervisor.school)
+  prove (first is :refused(_)) == (second is :refused(_))
+  prove if first is :refused(_) { first == second }
   proof_only(first == second and a.agrees_at(b, supervisor.school))
 }
 
@@ -137,6 +165,52 @@ fn compare_exam(a: State, b: State, venue: Venue) {
   proof same_members_sorted(rooms_in_a, rooms_in_b, (x, y) => x < y)
   (seats_in_a, seats_in_b) = (a.seats.keys_in(:under(prefix)), b.seats.keys_in(:under(prefix)))
   proof same_members_sorted(seats_in_a, seats_in_b, (x, y) => x < y)
+}
+
+fn compare_room(a: State, b: State, venue: Venue, room: Name) {
+  proved require a.agrees_at(b, venue.school)
+  spec place = (venue.school, venue.exam, room)
+  claim identical(a.seats.keys_in(:under(place)), b.seats.keys_in(:under(place)))
+
+  prefix = (venue.school, venue.exam, room)
+  (seats_in_a, seats_in_b) = (a.seats.keys_in(:under(prefix)), b.seats.keys_in(:under(prefix)))
+  proof same_members_sorted(seats_in_a, seats_in_b, (x, y) => x < y)
+}
+
+fn compare_accepted(
+  a: State,
+  b: State,
+  supervisor: Supervisor,
+  exam: Name,
+  room: Name,
+  reason: Name,
+  now: Second,
+) fails nothing {
+  proved require a.agrees_at(b, supervisor.school)
+  claim if a.rooms.row((supervisor.school, exam, room)) is not none {
+    (in_a, in_b) =
+      (a.seats_in(supervisor.venue(exam), room), b.seats_in(supervisor.venue(exam), room))
+    identical(in_a, in_b)
+      and identical(
+        in_a.map(seat => a.accepted(supervisor, seat, reason, now)),
+        in_b.map(seat => b.accepted(supervisor, seat, reason, now)),
+      )
+  }
+
+  compare_room(a, b, supervisor.venue(exam), room)
+  seats_in_a = a.seats_in(supervisor.venue(exam), room) catch _ { return }
+  seats_in_b = b.seats_in(supervisor.venue(exam), room) catch _ { return }
+  prove identical(seats_in_a, seats_in_b)
+  records_in_a = seats_in_a.map(seat => a.accepted(supervisor, seat, reason, now)) catch _ {
+    return
+  }
+
+  records_in_b = seats_in_b.map(seat => b.accepted(supervisor, seat, reason, now)) catch _ {
+    return
+  }
+
+  prove every at in 0..seats_in_a.size { identical(records_in_a[at], records_in_b[at]) }
+  prove identical(records_in_a, records_in_b)
 }
 
 fn compare_school(a: State, b: State, school: Name) {

@@ -142,6 +142,19 @@ pub fn State.seats_at(self, venue: Venue) -> List<SeatCode> {
 
 // Returns a room's seats, in the order of their desks' names.
 fn State.seats_in(self, venue: Venue, room: Name) -> List<SeatCode> {
+  claim fails == (@rooms.row((venue.school, venue.exam, room)) is none)
+  claim if succeeds {
+    result.all_distinct(seat => key_of(seat)) and every seat in result {
+      seat.venue == venue and seat.room == room and @seats.row(key_of(seat)) is not none
+    }
+  }
+
+  claim every desk: Name {
+    if succeeds and @seats.row((venue.school, venue.exam, room, desk)) is not none {
+      result.has(SeatCode { venue, room, desk })
+    }
+  }
+
   if not @rooms.has((venue.school, venue.exam, room)) { fail Rejection.missing }
   keys = @seats.keys_in(:under((venue.school, venue.exam, room)))
   keys.map(key => SeatCode { venue, room, desk: key.3 })
@@ -229,15 +242,96 @@ pub fn State.accept(
   reason: Name,
   now: Second,
 ) -> List<SeatCode> {
-  policy = @policy_of(supervisor)
-  var accepted = List<SeatCode>()
-  for seat in @seats_in(supervisor.venue(exam), room) {
-    var case = @case_of(seat)
-    minutes = case.minutes_to_accept(policy, now) else continue
-    case.decide(supervisor.person, :minutes(minutes), reason, now)
-    @decisions.put(key_of(seat), case.decisions)
-    accepted.push(seat)
+  spec before = old self
+  claim if before.rooms.row((supervisor.school, exam, room)) is none {
+    fails Rejection.missing
+  } else {
+    succeeds
   }
 
-  accepted
+  claim if fails { identical(self, before) }
+
+  // Only the decisions of that room's seats change, and only by being added to.
+  claim identical(self, State { ..before, decisions: @decisions })
+  claim every key: (Name, Name, Name, Name) {
+    identical(@decisions.row(key), before.decisions.row(key))
+      or ((key.0, key.1, key.2) == (supervisor.school, exam, room)
+        and before.seats.row(key) is not none
+        and @decisions.row(key) is some(later)
+        and later.adds_to(before.decisions.row(key) else Decisions()))
+  }
+
+  // Each of those seats is judged on its own.
+  claim every seat: SeatCode {
+    key = key_of(seat)
+    if succeeds
+        and (key.0, key.1, key.2) == (supervisor.school, exam, room)
+        and before.seats.row(key) is not none {
+      identical(
+        @decisions.row(key),
+        before.accepted(supervisor, seat, reason, now) else before.decisions.row(key),
+      )
+    }
+  }
+
+  claim if succeeds {
+    in_room = before.seats_in(supervisor.venue(exam), room)
+    result
+      == seats_with(in_room, in_room.map(seat => before.accepted(supervisor, seat, reason, now)))
+  }
+
+  seats = @seats_in(supervisor.venue(exam), room)
+  records = seats.map(seat => @accepted(supervisor, seat, reason, now))
+  @put_decisions(seats, records)
+  seats_with(seats, records)
+}
+
+// Returns the seats that have new decisions.
+fn seats_with(seats: [SeatCode], records: [Decisions?]) -> List<SeatCode> {
+  require seats.size == records.size
+  claim every seat: SeatCode {
+    result.has(seat) == any at in 0..seats.size { seats[at] == seat and records[at] is not none }
+  }
+
+  var found = List<SeatCode>()
+  for at, seat in seats {
+    if records[at] is not none { found.push(seat) }
+  }
+
+  found
+}
+
+// Returns the seat's decisions with ACCEPT's added, or none if it leaves the seat alone.
+fn State.accepted(
+  self,
+  supervisor: Supervisor,
+  seat: SeatCode,
+  reason: Name,
+  now: Second,
+) -> Decisions? {
+  claim fails
+    == (@rooms.row((seat.venue.school, seat.venue.exam, seat.room)) is none
+      or @seats.row(key_of(seat)) is none)
+  claim if succeeds and result is some(later) {
+    later.adds_to(@decisions.row(key_of(seat)) else Decisions())
+  }
+
+  @case_of(seat).accepted(supervisor.person, @policy_of(supervisor), reason, now)
+}
+
+// Takes new decisions, or none, for each seat.
+fn State.put_decisions(edit self, seats: [SeatCode], records: [Decisions?]) {
+  require seats.size == records.size
+  proved require seats.all_distinct(seat => key_of(seat))
+  claim identical(self, State { ..old self, decisions: @decisions })
+  claim every at in 0..seats.size {
+    if records[at] is not none { identical(@decisions.row(key_of(seats[at])), records[at]) }
+  }
+
+  claim every key: (Name, Name, Name, Name) {
+    identical(@decisions.row(key), (old @decisions).row(key))
+      or any at in 0..seats.size { key_of(seats[at]) == key and records[at] is not none }
+  }
+
+  for at, seat in seats { @decisions.put(key_of(seat), records[at] else continue) }
 }

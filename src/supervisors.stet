@@ -95,6 +95,9 @@ fn answer(supervisor: Supervisor, query: Query) -> Text {
 fn carry_out(supervisor: Supervisor, command: Command, secret: Secret) -> Text {
   claim if succeeds { saved_state.Database.change returned _ }
 
+  // The store saves a change whole or not at all, so a crash can't leave part of a command done.
+  claim saved_state.Database.change.calls.size <= 1
+
   reply = database.change(
     rules.no_caller(),
     (state, tx) => commands.apply(edit state, supervisor, command, wall_clock.second_of(tx.now)),
