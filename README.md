@@ -64,6 +64,7 @@ A request is one line. The reply is `OK …` or `ERR word`, and a listing is `OK
 | `TIMELINE exam room desk` | Lists when a seat was lost, unknown, offline or in conflict. |
 | `DISRUPTIONS exam` | Lists each disruption, as in `span room hall seats=30 frozen=9 silent=1 offline=20` or `span school rooms=4 seats=…`. |
 | `DECIDE exam room desk decision reason` | Records a decision, and returns the seat's new verdict. See below. |
+| `ACCEPT exam room reason` | Records the minutes that your report suggests for a room's undecided seats, and lists their new lines. See below. |
 | `DECISIONS exam` | Lists every decision ever made, with seats in REPORT's order and each seat's oldest first. |
 
 src/rejection.stet explains each `ERR` word but four, which close the connection, as `unknown` does. They're `denied`, `busy`, `long` (over 2,048 bytes) and `down`. After `down`, a write may or may not have happened, and any but DECIDE is safe to repeat. A repeated DECIDE is a new decision, which also settles what the first one's minutes brought to light, so look at DECISIONS first.
@@ -101,6 +102,15 @@ A line of DECISIONS has the seat, when, who, the decision, the reason, and the s
 
     hall 1 2026-10-14T23:05:00Z ann 15 outage lost=900 unknown=0
 
+### Accepting a room's minutes
+ACCEPT gives each undecided seat in the room the `minutes` that your own REPORT has for it at that moment, if that's over 0. Each is an ordinary decision in your name, and they're saved all together or not at all. The reply lists the new report line of each seat that got one, in REPORT's order, and is `OK 0` if none did. Read those lines, since a seat's extra time can send it to review.
+
+It leaves alone:
+- A seat whose latest decision is minutes or an absence, whether or not that holds, and one that has used up its 20.
+- A seat that your report has in review for `gaps`, `over_cap` or `after_hand_in`, which needs a person to look at it (NOTES.md says why). REVIEW still lists it. Use DECIDE, or ACCEPT again once its device has filled in the gap.
+
+A seat that's in review only for `conflict`, `clock` or `overflow` does get its minutes, and the decision settles those reasons. So read REVIEW first.
+
 ## What it can't tell
 Neither of these can be told from a late report.
 - **A clock that's behind** shifts the seat's evidence earlier, and shows only as offline time. What happened early in the exam then seems to be before it. With a clock that's ten minutes behind, a freeze in the first ten minutes isn't counted, and a later hand-in can make the seat `unaffected`. A hand-in in those minutes looks like a practice run's, so time that's frozen after it can earn minutes without a review.
@@ -130,6 +140,12 @@ Of decisions (mostly in src/cases.stet):
 - A decision that's accepted is put on its seat's record, with who made it and the totals that showed, and `OK` is returned only once the store has confirmed that. No change to the store loses or alters a decision, or removes its seat. This is also checked on every change. That DECISIONS lists them all is only tested.
 - A decision about one seat never changes another's line in a report.
 
+Of ACCEPT:
+- It adds one decision to each seat that the section above says, and changes no other seat's decisions. So it never replaces the minutes or the absence that someone decided. It's refused, and changes nothing, just when the school has no such room.
+- That decision is in its sender's name, for the minutes that their policy suggested for the seat just then.
+- It only decides a seat whose minutes make up for all of the loss that shows, with no unknown second, and no lost one after a hand-in that's later than the sitting's start.
+- All of its decisions are one change to the store, and `OK` is returned only once the store has confirmed that. That a crash keeps all of a change or none is only tested, and so are the reply's lines.
+
 Of schools (src/commands.stet and src/privacy.stet):
 - No request changes another school's data, or a colleague's policy, and SEAT only picks a seat of the supervisor's own school.
 - Whatever other schools have saved, and under whatever names, a query gets the same reply, a command the same outcome and a heartbeat the same receipt. That includes refusals.
@@ -139,4 +155,4 @@ The proofs trust the store's library, and say nothing of a request that panics.
 
 The rest is only tested. That includes parsing, the signature check itself, looking up the right seat, schedule and policy within a school, the text of replies, quotas, offline time, counting missing reports, and surviving a crash or a power failure. Disruptions and their counts are compared with a plain model on drawn exams.
 
-test/statewide.py runs the built server. With SCHOOLS=500 it has 100,000 seats, which took about 30,000 datagrams a second and 90 MB on a machine with four cores. They need 10,000 a second. A decision holds up other writes for about 0.1 ms, or 2 ms if its seat has all the spans that it may.
+test/statewide.py runs the built server. With SCHOOLS=500 it has 100,000 seats, which took about 30,000 datagrams a second and 90 MB on a machine with four cores. They need 10,000 a second. A decision holds up other writes for about 0.1 ms, or 2 ms if its seat has all the spans that it may. An ACCEPT holds them up, for every school, until its whole room is done. That took 0.02 s for 3,000 ordinary seats, and 15 to 20 s when they all had all the spans that they may, which slow/fullest.sh runs.
