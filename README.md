@@ -117,42 +117,51 @@ Neither of these can be told from a late report.
 - **A datagram that someone holds back** until its time has come never gets `EARLY`, so it's saved like any other. That takes no key. If it's from a device whose clock was ahead, it counts for the wrong time, and hides that the clock was wrong. It can cover a gap, and so take a seat out of review, as `unaffected` or with minutes that it didn't lose then.
 
 ## What's proved
-These hold for any schedule, policy and evidence that a seat is assessed on. They take a device's times and hand-ins at its word, and the section above says where that can mislead. A seat's sitting includes its extra time, and "goes to review" means unless a decision holds.
+The proofs take a device's times and hand-ins at its word, and "What it can't tell" says where that can mislead. They trust the store's library, and say nothing of a request that panics. They also rely on the jobs under "What's only tested".
+
+A seat's sitting includes its extra time. "Goes to review" means unless a decision holds, and that includes one that ACCEPT made with nobody looking at the seat.
+
+Of a seat, with any schedule, policy and evidence:
 - Its loss is the number of seconds, over 30 seconds ago, that were in the sitting, outside every break, reported as frozen and never reported as usable. Each counts once. A seat that was usable throughout gets no minutes.
 - If even one second of exam time, over 30 seconds ago, has no evidence, it goes to review, unless that second follows a hand-in that stands. A hand-in stands only if at least ten minutes of exam time were reported before it, and no more of the sitting after it. If anything later was reported, `missing_reports` has to be 0 as well.
-- It's only called unaffected if every second of the exam, up to a hand-in that stands, was shown to be usable, at least one was, and no second of the exam was reported as frozen. If that isn't the whole exam, it's at least ten minutes of it.
-- It goes to review if a second of exam time, over 30 seconds ago, was reported as both usable and frozen, or if its evidence has the mark of a `FULL`, of an `EARLY` since the sitting began, or of a 51st different `EARLY`.
+- It's only called unaffected if it was shown to be usable for the whole exam, or for all of it up to a hand-in that stands, which is at least ten minutes. No second of its exam may have been reported as frozen.
+- It goes to review if a second of exam time, over 30 seconds ago, was reported as both usable and frozen, or if it has on record a `FULL`, an `EARLY` since the sitting began, or a 51st different `EARLY`.
 - It goes to review if any of its loss came after any hand-in that's later than the sitting's start.
 - Its minutes are what the policy gives. A loss that reaches the threshold is given back in full, or goes to review.
 
 Of heartbeats:
 - What's passed to the store is what was parsed from the signed text, after the signature check passed with the key for that seat. It can change only that seat's row.
 - Saving a datagram adds exactly its usable and frozen seconds, so order and repeats can't change those. It also keeps its numbers and any hand-in. That a datagram is saved when there's room, and doesn't get `FULL`, is only tested.
-- No change to the store forgets a usable or frozen second, that a report came on time, a heartbeat's number, a hand-in, a refused datagram that it remembered, or the mark of an `EARLY` or a `FULL`. The time of an `EARLY` may be replaced by a later one. This is also checked on every change.
-- A seat remembers the first 50 datagrams that got `EARLY`. A copy of one gets `EARLY` and changes nothing, so it never puts the seat into review, or takes it out, whatever was decided for it. Nor does a copy of a later one, while the seat is undecided. Recognizing a copy, by the SHA-256 of its signed text, is only tested.
+- No change to the store forgets a usable or frozen second, that a report came on time, a heartbeat's number, a hand-in, a refused datagram that it remembered, or an `EARLY` or a `FULL` that's on record. The time of an `EARLY` may be replaced by a later one. This is also checked on every change.
+- The first 50 datagrams that get `EARLY` are noted in the seat's evidence. Once that's stored, a copy of one gets `EARLY` and changes nothing. So it never puts the seat into review, or takes it out, whatever was decided for it. Nor does a copy of a later one, while the seat is undecided. Recognizing a copy, by the SHA-256 of its signed text, is only tested.
 - No receipt is sent until the store has confirmed the change, or the heartbeats or their refusal were found in what it had already saved. Neither a forgery nor a repeat of what's saved, or of a remembered refusal, counts against a seat's pace. Replays of other datagrams are only tested.
 
 Of decisions (mostly in src/cases.stet):
-- A decision of minutes keeps a seat out of review only while its lost, unknown and conflicting seconds are those that showed just before it. An absence does so only while none of its exam time has been reported. Neither does with a new `clock`, `overflow` or `after_hand_in`. That's so for any later schedule, evidence, policy and time.
+- A decision of minutes keeps a seat out of review only while its lost, unknown and conflicting seconds are those that showed just before it. An absence does so only while none of its exam time has been reported. Neither does while the seat has a reason `clock`, `overflow` or `after_hand_in` that it didn't have then. That's so for any later schedule, evidence, policy and time. Another `EARLY` or `FULL` doesn't reopen a decision that already settled that reason.
 - A decision of minutes or an absence that leaves the seat's extra time as it was holds at once, for every reader. That it goes on holding, or holds again, is only tested.
 - The seat's sitting ends later by its latest decision's minutes. Beyond that, a decision changes none of its seconds or suggested minutes.
-- A seat's decision is refused just when the section above says, and then nothing changes. Which `ERR` it gets is only tested.
-- A decision that's accepted is put on its seat's record, with who made it and the totals that showed, and `OK` is returned only once the store has confirmed that. No change to the store loses or alters a decision, or removes its seat. This is also checked on every change. That DECISIONS lists them all is only tested.
+- Given a seat's evidence and record, the rule for deciding refuses just what "Decisions" says, and then changes nothing. Otherwise it notes the totals that showed. That DECIDE refuses nothing else, and which `ERR` it gives, are only tested.
+- A DECIDE that gets `OK` is on its seat's record, with who made it, when and why. The `OK` comes only once the store has confirmed the change.
+- No change to the store loses or alters a decision, or removes its seat. This is also checked on every change.
 - A decision about one seat never changes another's line in a report.
 
 Of ACCEPT:
-- It adds one decision to each seat that the section above says, and changes no other seat's decisions. So it never replaces the minutes or the absence that someone decided. It's refused, and changes nothing, just when the school has no such room.
+- It adds one decision to each seat that's due one under "Accepting a room's minutes", and changes no other seat's decisions. So it never replaces the minutes or the absence that someone decided.
 - That decision is in its sender's name, for the minutes that their policy suggested for the seat just then.
-- It only decides a seat whose minutes make up for all of the loss that shows, with no unknown second, and no lost one after a hand-in that's later than the sitting's start.
-- All of its decisions are one change to the store, and `OK` is returned only once the store has confirmed that. That a crash keeps all of a change or none is only tested, and so are the reply's lines.
+- While the store is working, a well-formed ACCEPT is refused just when the school has no such room, and then changes nothing.
+- The minutes that it gives make up for all of the loss that shows. It never decides a seat that has an unknown second, or that lost time after a hand-in that's later than the sitting's start.
+- All of its decisions are one change to the store, and `OK` is returned only once the store has confirmed that. That a crash keeps all of a change or none is only tested.
 
 Of schools (src/commands.stet and src/privacy.stet):
 - No request changes another school's data, or a colleague's policy, and SEAT only picks a seat of the supervisor's own school.
-- Whatever other schools have saved, and under whatever names, a query gets the same reply, a command the same outcome and a heartbeat the same receipt. That includes refusals.
-- These proofs begin with a parsed request and its supervisor or seat, and end before the reply is sent. Signing in, working out keys, paces and the code that joins these up are only tested. Schools share the machine, so one's load can slow another, or fill the disk.
+- Whatever other schools have saved, and under whatever names, a query gets the same reply, a command the same outcome and a heartbeat the same receipt. That includes refusals. But schools share the machine, so one's load can slow another, or fill the disk.
 
-The proofs trust the store's library, and say nothing of a request that panics.
-
-The rest is only tested. That includes parsing, the signature check itself, looking up the right seat, schedule and policy within a school, the text of replies, quotas, offline time, counting missing reports, and surviving a crash or a power failure. Disruptions and their counts are compared with a plain model on drawn exams.
+## What's only tested
+- **Taking a request in:** parsing, signing in, working out keys, the signature check itself, paces and quotas.
+- **Feeding the proved rules:** that each is given the time, and the right seat's evidence, schedule and policy within a school. That includes the evidence on which a DECIDE is judged.
+- **Storing:** that a schedule, a policy, an `EARLY` and a `FULL` are put on record, and that what's stored survives a crash or a power failure.
+- **Replying:** that a device is sent the right one of `ACK`, `EARLY` and `FULL`, that REPORT, REVIEW, DECISIONS and ACCEPT list all that they should, and the text of each line.
+- **The 30 seconds** that a report leaves out. The proofs use whatever figure the code has.
+- **Other counts:** offline time and missing reports. Disruptions and their counts are compared with a plain model on drawn exams.
 
 test/statewide.py runs the built server. With SCHOOLS=500 it has 100,000 seats, which took about 30,000 datagrams a second and 90 MB on a machine with four cores. They need 10,000 a second. A decision holds up other writes for about 0.1 ms, or 2 ms if its seat has all the spans that it may. An ACCEPT holds them up, for every school, until its whole room is done. That took 0.02 s for 3,000 ordinary seats, and 15 to 20 s when they all had all the spans that they may, which slow/fullest.sh runs.
