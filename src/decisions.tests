@@ -333,6 +333,31 @@ test "accepting takes no seat out of review for a gap, a cap or a loss after a h
   })
 }
 
+test "accepting takes no seat out of review for a conflict, a clock or an overflow" {
+  after_the_exam(first => {
+    first.report(1, 0, "u600 f1800 u1500")
+    Device { ..first, name: "spare" }.report(1, 660, "u1740")
+    (second, third, fourth) = (enroll("hall", "2"), enroll("hall", "3"), enroll("hall", "4"))
+    for device in [second, third, fourth] { device.report(1, 0, "u600 f120 u3000") }
+    expect second.send(second.datagram(4, 9_000, "u10")).starts_with("EARLY")
+    for name in 1..=16 {
+      reply = third.send(Device { ..third, name: "{name}" }.datagram(1, 0, "u10"))
+      expect reply.starts_with(if name < 16 { "ACK" } else { "FULL" })
+    }
+
+    expect accept() == """
+      OK 1
+      hall 4 decided minutes=2 lost=120 offline=3600 unknown=0 missing_reports=0 decision=2 by=ann
+      """
+    expect ask("ann", "REVIEW maths") == """
+      OK 3
+      hall 1 review minutes=1 lost=60 offline=3540 unknown=0 missing_reports=0 why=conflict
+      hall 2 review minutes=2 lost=120 offline=3480 unknown=0 missing_reports=0 why=clock
+      hall 3 review minutes=2 lost=120 offline=3480 unknown=0 missing_reports=0 why=overflow
+      """
+  })
+}
+
 test "an ACCEPT that's refused records nothing" {
   after_the_exam(device => {
     device.report(1, 0, "u600 f120 u3000")
