@@ -54,9 +54,27 @@ pub fn apply(edit state: State, supervisor: Supervisor, command: Command, now: S
 }
 
 // ## Proofs
+// Nothing calls this code.
+
+// Carries out any other command, and compares any one seat with what its sender's report had just
+// before.
+pub fn only_decide_settles_what_needs_a_person(
+  edit state: State,
+  supervisor: Supervisor,
+  command: Command,
+  now: Second,
+  seat: SeatCode,
+) -> Bool {
+  require command is not :decide(_, _, _, _, _)
+  claim if succeeds { result }
+
+  case = state.case_of(seat)
+  is_in_review = case.assess(state.policy_of(supervisor), now).verdict is :review
+  _ = apply(edit state, supervisor, command, now)
+  not is_in_review or state.decisions_of(seat) == case.decisions
+}
 
 // Carries out an ACCEPT, and compares any one seat with what its sender's report had just before.
-// Nothing calls this.
 pub fn accept_records_only_what_was_suggested(
   edit state: State,
   supervisor: Supervisor,
