@@ -1,9 +1,5 @@
 # Notes
 
-## Open questions
-- **Should ACCEPT decide a seat that's in review for `gaps`, `over_cap` or `after_hand_in`?** Its ticket says each undecided seat, but an ordinary decision settles a review, and ACCEPT makes it without anyone looking at the seat. Unknown time would go unreviewed (rule 3), a cap would shortchange a candidate unreviewed (rule 5), and time after a hand-in would be granted on the server's word (rule 2). The ticket names none of those rules, so ACCEPT leaves such a seat undecided and in review. DECIDE still settles it, and so does a later ACCEPT once the reason has gone, as when its device fills in the gap. To have ACCEPT take these seats, say that it counts as a person's review in those three rules.
-- **Should it leave a seat that's in review only for `conflict`, `clock` or `overflow` too?** No rule below forbids settling those, so ACCEPT does as its ticket says, and gives such a seat its suggested minutes if they're over 0. Its line in the reply then doesn't show that it was in review.
-
 ## Rules that must always hold
 1. I get no extra time for a second in which my device showed that it was usable, however late it says so.
 2. Every second that I lost counts once, and none counts twice, in a break, or outside my exam. Only a person can grant time for after any hand-in during my sitting.
@@ -19,6 +15,7 @@
 12. ACCEPT never replaces the minutes or the absence that someone decided for me.
 13. The minutes that ACCEPT records for me are those that its sender's policy suggested just then.
 14. After a crash, either all of an ACCEPT's decisions are on record, or none is.
+15. ACCEPT never decides my case while its sender's report has me in review.
 
 ## Other rules
 - A heartbeat that's signed with its seat's key counts as proof that the device kept working. That shows who sent it, and not that the exam software told the truth, so the key has to be kept from the candidate.

@@ -107,9 +107,7 @@ ACCEPT gives each undecided seat in the room the `minutes` that your own REPORT 
 
 It leaves alone:
 - A seat whose latest decision is minutes or an absence, whether or not that holds, and one that has used up its 20.
-- A seat that your report has in review for `gaps`, `over_cap` or `after_hand_in`, which needs a person to look at it (NOTES.md says why). REVIEW still lists it. Use DECIDE, or ACCEPT again once its device has filled in the gap.
-
-A seat that's in review only for `conflict`, `clock` or `overflow` does get its minutes, and the decision settles those reasons. So read REVIEW first.
+- A seat that your report has in review, for any reason. REVIEW still lists it. Use DECIDE, or ACCEPT again once the reason has gone, as when its device fills in a gap.
 
 ## What it can't tell
 Neither of these can be told from a late report.
@@ -119,7 +117,7 @@ Neither of these can be told from a late report.
 ## What's proved
 The proofs take a device's times and hand-ins at its word, and "What it can't tell" says where that can mislead. They trust the store's library, and say nothing of a request that panics. They also rely on the jobs under "What's only tested".
 
-A seat's sitting includes its extra time. "Goes to review" means unless a decision holds, and that includes one that ACCEPT made with nobody looking at the seat.
+A seat's sitting includes its extra time. "Goes to review" means unless a decision holds.
 
 Of a seat, with any schedule, policy and evidence:
 - Its loss is the number of seconds, over 30 seconds ago, that were in the sitting, outside every break, reported as frozen and never reported as usable. Each counts once. A seat that was usable throughout gets no minutes.
@@ -147,7 +145,8 @@ Of decisions (mostly in src/cases.stet):
 
 Of ACCEPT:
 - It adds one decision to each seat that's due one under "Accepting a room's minutes", and changes no other seat's decisions. So it never replaces the minutes or the absence that someone decided.
-- That decision is in its sender's name, for the minutes that their policy suggested for the seat just then.
+- It never decides a seat that its sender's report has in review. No request but DECIDE does.
+- Each decision is in its sender's name, for the minutes that their policy suggested for the seat just then.
 - While the store is working, a well-formed ACCEPT is refused just when the school has no such room, and then changes nothing.
 - The minutes that it gives make up for all of the loss that shows. It never decides a seat that has an unknown second, or that lost time after a hand-in that's later than the sitting's start.
 - All of its decisions are one change to the store, and `OK` is returned only once the store has confirmed that. That a crash keeps all of a change or none is only tested.

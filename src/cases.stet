@@ -114,9 +114,7 @@ pub fn Case.minutes_to_accept(self, policy: Policy, now: Second) -> ExtraMinutes
     == (not (@decisions.list.last()?.ruling is some(:minutes(_) | :absent))
       and @decisions.list.size < 20
       and report.minutes > 0
-      and not report.concerns.has(:gaps)
-      and not report.concerns.has(:over_cap)
-      and not report.concerns.has(:after_hand_in))
+      and report.verdict is not :review)
 
   // Nobody looks at the seat, so its minutes make up for all that it lost, none of that came after
   // a hand-in, and none of its time is unknown.
@@ -134,10 +132,7 @@ pub fn Case.minutes_to_accept(self, policy: Policy, now: Second) -> ExtraMinutes
 
   if @decisions.ruling() is not :undecided or @decisions.list.size >= max_decisions { return none }
   shown = @assess(policy, now)
-
-  // A decision would settle these, and rules 2, 3 and 5 in NOTES.md promise each a person's review.
-  if shown.concerns.any(concern => concern is :after_hand_in | :gaps | :over_cap) { return none }
-  if shown.minutes > 0 { shown.minutes } else { none }
+  if shown.verdict is :extra { shown.minutes } else { none }
 }
 
 // Returns its decisions with one more for those minutes, if there are any.

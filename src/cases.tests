@@ -194,9 +194,9 @@ test "a seat that's over the cap, or lost time after a hand-in, is left for a pe
   expect case_of(["a 1 1000 u600 END", "a 2 1600 f120 u2880"]).offer() is none
 }
 
-test "no other reason for review keeps a seat from its minutes" {
+test "so is a seat that's in review for any other reason" {
   var case = case_of(["a 1 1000 u600 f120 u2880", "a 4 2000 f1"])
   for device in 0..16 { _ = case.receive("{device} 1 1000 u1") }
   expect case.receive("a 1 900000 u10") == "review conflict clock overflow"
-  expect case.offer() == 2
+  expect case.offer() is none
 }

@@ -454,15 +454,19 @@ test "a decision that arrives with an ACCEPT is the one in force" {
   })
 }
 
-test "a heartbeat that arrives with an ACCEPT counts toward its minutes, or else reopens it" {
+test "a conflict that arrives with an ACCEPT keeps its seat undecided, or else reopens it" {
   after_the_exam(device => {
     device.report(1, 0, "u600 f240 u3000")
     spare = Device { ..device, name: "b" }
     (reply, _) =
       simulate(only: [], () => tasks.all(() => accept(), () => spare.report(1, 600, "u120")))
-    (minutes, verdict) = if reply.contains(" lost=120 ") { (2, "decided") } else { (4, "review") }
-    expect reply.starts_with("OK 1\nhall 1 decided minutes={minutes} ")
-    expect record() == ["hall 1 ann {minutes} outage lost={60 * minutes} unknown=0"]
-    expect seat_report().starts_with("{verdict} minutes=2 ")
+    if reply == "OK 0" {
+      expect record().is_empty()
+    } else {
+      expect reply.starts_with("OK 1\nhall 1 decided minutes=4 ")
+      expect record() == ["hall 1 ann 4 outage lost=240 unknown=0"]
+    }
+
+    expect seat_report().starts_with("review minutes=2 ")
   })
 }

@@ -15,6 +15,7 @@ ADDRESS = ("127.0.0.1", int(os.environ["PORT"]))
 SCHOOLS = [f"school-{n}" for n in range(int(os.environ.get("SCHOOLS", 25)))]
 START = int(time.time()) - 4 * 3600  # The exams last three hours, and are over.
 LENGTH = 3 * 3600
+STUTTERING = int(os.environ.get("STUTTERING", 100))  # How many seats of an exam are filled with spans.
 
 
 def token_of(school):
@@ -171,22 +172,24 @@ def check_decisions():
 
 def accept_largest_room(seat_count):
     """A room has all the seats that it may, each with a loss. Some have nearly all the spans that they
-    may, as conflicts, which is the most that a decision can have to keep."""
+    may, as freezes, which is the most that ACCEPT can have to keep."""
     supervisor = Supervisor(SCHOOLS[1])
     seats = supervisor.enroll("accepted", 1, 3000)
-    deliver((seat, 1, 0, "u600 f120 u10200") for seat in seats)
-    with timed(f"filling {seat_count} seats with conflicts"):
-        for part in range(12):
-            deliver((seat, 2 + part, 4200 + 496 * part, "u1f1" * 248) for seat in seats[:seat_count])
+    deliver((seat, 1, 0, "u600 f120 u10200") for seat in seats[seat_count:])
+    with timed(f"filling {seat_count} seats with freezes"):
+        parts = [(4200 + 496 * part, "u1f1" * 248) for part in range(6)]
+        for number, part in enumerate([(0, "u600f120u3480"), *parts, (7176, "u6000")], 1):
+            deliver((seat, number, *part) for seat in seats[:seat_count])
     with timed("accepting the largest room"):
         accepted = supervisor.listing(f"ACCEPT accepted 0 {'r' * 32}")
     assert accepted == supervisor.listing("REPORT accepted")
 
 
-def check_accepted():
+def check_accepted(seat_count):
     supervisor = Supervisor(SCHOOLS[1])
     report = supervisor.listing("REPORT accepted")
-    assert sum(" decided minutes=2 lost=120 " in line for line in report) == 3000
+    assert sum(" decided minutes=2 lost=120 " in line for line in report) == 3000 - seat_count
+    assert sum(" decided minutes=27 lost=1608 " in line for line in report) == seat_count
     assert supervisor.listing("ACCEPT accepted 0 again") == []
     assert len(supervisor.listing("DECISIONS accepted")) == 3000
 
@@ -229,9 +232,9 @@ with running_server():
     with timed("40 heartbeats beside a replayer"):
         report_beside_a_replayer()
     sit_statewide_exam()
-    sit_largest_exam(int(os.environ.get("STUTTERING", 100)))
+    sit_largest_exam(STUTTERING)
     decide_largest_exam()
-    accept_largest_room(int(os.environ.get("STUTTERING", 100)))
+    accept_largest_room(STUTTERING)
     refuse_all_that_seats_remember(int(os.environ.get("REFUSED", 500)))
 
 # The first server was killed, so this one has only what was on disk.
@@ -239,6 +242,6 @@ with timed("restarting, and reading each school's report"), running_server() as 
     check_statewide_exam()
     check_refusals()
     check_decisions()
-    check_accepted()
+    check_accepted(STUTTERING)
     server.terminate()
     assert server.wait(10) == 0
