@@ -197,6 +197,63 @@ test "resending a 51st refused datagram can reopen a decision, and the first 50 
   })
 }
 
+// ## Naming the loss
+
+test "a freeze that arrived after the report was read isn't settled until it's named" {
+  after_the_exam(device => {
+    device.report(1, 0, "u600")
+    device.report(3, 2_400, "u1200")
+    device.report(2, 600, "f1800")
+    request = "DECIDE maths hall 1 0 kept-working"
+    for ending in ["", " lost=0", " lost=1801", " lost={"9".repeat(30)}"] {
+      expect ask("ann", request + ending) == "ERR unseen"
+    }
+
+    for ending in ["lost=x", "lost=", "lost=+1800", "LOST=1800", "1800", "lost=1800 lost=1800"] {
+      expect ask("ann", "{request} {ending}") == "ERR args"
+    }
+
+    expect ask("ann", "DECISIONS maths") == "OK 0"
+    expect ask("ann", "{request} lost={each("1800", "01800")}") == "OK decided"
+    expect seat_report()
+      == "decided minutes=30 lost=1800 offline=1800 unknown=0 missing_reports=0 decision=0 by=ann"
+  })
+}
+
+test "a loss has to be named if the minutes fall short of it, and is checked whenever it's named" {
+  after_the_exam(_ => {
+    fill_hall([("1", "u600 f120 u3000"), ("2", "u600 f121 u3000"), ("3", "u3600")])
+    for (request, reply) in [
+      ("1 2 outage lost=60", "ERR unseen"),
+      ("1 2 outage", "OK decided"),
+      ("2 2 outage", "ERR unseen"),
+      ("2 2 outage lost=121", "OK decided"),
+      ("2 none undo", "OK extra"),
+      ("2 none undo lost=120", "ERR unseen"),
+      ("2 none undo lost=121", "OK extra"),
+
+      // Every other refusal comes first.
+      ("3 2 outage lost=120", "ERR no_loss"),
+      ("2 absent away lost=1", "ERR in_use"),
+      ("4 2 outage lost=1", "ERR missing"),
+      ("2 maybe outage lost=1", "ERR bad"),
+      ("2 maybe outage lost=x", "ERR args"),
+      ("2 2 lost=121", "ERR bad"),
+    ] {
+      expect ask("ann", "DECIDE maths hall {request}") == reply
+    }
+  })
+}
+
+test "the loss to name includes any in the extra time that the seat has had until then" {
+  after_the_exam(device => {
+    device.report(1, 0, "u600 f900 u2300 f300 u700 END")
+    expect decide("15") == "OK review"
+    expect ask("ann", "DECIDE maths hall 1 15 outage{each("", " lost=900")}") == "ERR unseen"
+    expect ask("ann", "DECIDE maths hall 1 15 outage lost=1200") == "OK decided"
+  })
+}
+
 // ## The record
 
 test "a refusal records nothing, and a seat has room for 20 decisions" {
