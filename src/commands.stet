@@ -23,7 +23,7 @@ pub fn apply(edit state: State, supervisor: Supervisor, command: Command, now: S
   claim if succeeds and result is :key(seat) { seat.venue.school == supervisor.school }
 
   // A decision is put on its seat's record, and names who made it.
-  claim if succeeds and command is :decide(exam, room, desk, ruling, reason) {
+  claim if succeeds and command is :decide(exam, room, desk, ruling, reason, _) {
     state.decisions_of(SeatCode { venue: supervisor.venue(exam), room, desk }).list.last()
         is some(latest)
       and (latest.at, latest.person, latest.ruling, latest.reason)
@@ -40,7 +40,7 @@ pub fn apply(edit state: State, supervisor: Supervisor, command: Command, now: S
     }
     :remove_seat(exam, room, desk) =>
       state.remove_seat(SeatCode { venue: supervisor.venue(exam), room, desk })
-    :decide(exam, room, desk, ruling, reason) => {
+    :decide(exam, room, desk, ruling, reason, _) => {
       seat = SeatCode { venue: supervisor.venue(exam), room, desk }
       return :verdict(state.decide(supervisor, seat, ruling, reason, now))
     }
@@ -65,13 +65,33 @@ pub fn only_decide_settles_what_needs_a_person(
   now: Second,
   seat: SeatCode,
 ) -> Bool {
-  require command is not :decide(_, _, _, _, _)
+  require command is not :decide(_, _, _, _, _, _)
   claim if succeeds { result }
 
   case = state.case_of(seat)
   is_in_review = case.assess(state.policy_of(supervisor), now).verdict is :review
   _ = apply(edit state, supervisor, command, now)
   not is_in_review or state.decisions_of(seat) == case.decisions
+}
+
+// Carries out any command. If that decides on less time than a seat had lost, it named that loss.
+pub fn no_loss_is_shortchanged_unseen(
+  edit state: State,
+  supervisor: Supervisor,
+  command: Command,
+  now: Second,
+  seat: SeatCode,
+) -> Bool {
+  claim if succeeds { result }
+
+  case = state.case_of(seat)
+  lost = case.assess(state.policy_of(supervisor), now).lost_seconds
+  _ = apply(edit state, supervisor, command, now)
+  later = state.decisions_of(seat)
+  later == case.decisions
+    or later.ruling() is :undecided
+    or 60 * later.extra_minutes() >= lost
+    or (command is :decide(_, _, _, _, _, some(named_loss)) and named_loss == lost)
 }
 
 // Carries out an ACCEPT, and compares any one seat with what its sender's report had just before.

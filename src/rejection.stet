@@ -1,7 +1,7 @@
 // Why a supervisor's request was rejected. The reply is "ERR" and the case's name.
 pub type Rejection =
   | unknown  // There's no such command.
-  | args     // It has the wrong number of arguments.
+  | args     // It has the wrong number of arguments, or DECIDE's extra one isn't `lost=N`.
   | bad      // An argument is malformed or out of range.
   | missing  // The school has no such exam, room or seat.
   | full     // The school or the seat has used up a quota.

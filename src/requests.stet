@@ -23,7 +23,7 @@ pub type Command =
   | set_room(exam: Name, room: Name, schedule: Schedule)
   | add_seat(exam: Name, room: Name, desk: Name)
   | remove_seat(exam: Name, room: Name, desk: Name)
-  | decide(exam: Name, room: Name, desk: Name, ruling: Ruling, reason: Name)
+  | decide(exam: Name, room: Name, desk: Name, ruling: Ruling, reason: Name, named_loss: Size?)
   | accept(exam: Name, room: Name, reason: Name)
 
 pub fn parse(line: [u8]) -> Request {
@@ -39,15 +39,19 @@ pub fn parse(line: [u8]) -> Request {
       :command(:add_seat(parse_name(exam), parse_name(room), parse_name(desk)))
     ["UNSEAT", exam, room, desk] =>
       :command(:remove_seat(parse_name(exam), parse_name(room), parse_name(desk)))
-    ["DECIDE", exam, room, desk, ruling, reason] => :command(
-      :decide(
-        parse_name(exam),
-        parse_name(room),
-        parse_name(desk),
-        parse_ruling(ruling),
-        parse_name(reason),
+    ["DECIDE", exam, room, desk, ruling, reason, ..] => {
+      named_loss = parse_named_loss(words[6..])  // `args` comes before `bad`.
+      :command(
+        :decide(
+          parse_name(exam),
+          parse_name(room),
+          parse_name(desk),
+          parse_ruling(ruling),
+          parse_name(reason),
+          named_loss,
+        )
       )
-    )
+    }
     ["ACCEPT", exam, room, reason] =>
       :command(:accept(parse_name(exam), parse_name(room), parse_name(reason)))
     ["REPORT", exam] => :query(:report(parse_name(exam)))
@@ -80,6 +84,14 @@ fn parse_ruling(word: Str) -> Ruling {
     "none" => :undecided
     else => :minutes(ExtraMinutes.of(parse_number(word)) else fail Rejection.bad)
   }
+}
+
+// Reads what follows a decision's reason. A number that's too large to hold is just a wrong one.
+fn parse_named_loss(words: [Str]) -> Size? {
+  if words.is_empty() { return none }
+  [word] = words else fail Rejection.args
+  digits = word.strip_prefix("lost=") else fail Rejection.args
+  some(digits.parse_size_clamped() else fail Rejection.args)
 }
 
 fn parse_schedule(sitting: Str, breaks: [Str]) -> Schedule {
