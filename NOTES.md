@@ -16,6 +16,7 @@
 13. The minutes that ACCEPT records for me are those that its sender's policy suggested just then.
 14. After a crash, either all of an ACCEPT's decisions are on record, or none is.
 15. ACCEPT never decides my case while its sender's report has me in review.
+16. No new decision gives me less time than I had lost, unless its sender named that exact loss. `none` needn't name it, since it leaves me undecided.
 
 ## Other rules
 - A heartbeat that's signed with its seat's key counts as proof that the device kept working. That shows who sent it, and not that the exam software told the truth, so the key has to be kept from the candidate.

@@ -63,7 +63,7 @@ A request is one line. The reply is `OK …` or `ERR word`, and a listing is `OK
 | `REVIEW exam` | Lists just the seats that need review. |
 | `TIMELINE exam room desk` | Lists when a seat was lost, unknown, offline or in conflict. |
 | `DISRUPTIONS exam` | Lists each disruption, as in `span room hall seats=30 frozen=9 silent=1 offline=20` or `span school rooms=4 seats=…`. |
-| `DECIDE exam room desk decision reason` | Records a decision, and returns the seat's new verdict. See below. |
+| `DECIDE exam room desk decision reason [lost=N]` | Records a decision, and returns the seat's new verdict. See below. |
 | `ACCEPT exam room reason` | Records the minutes that your report suggests for a room's undecided seats, and lists their new lines. See below. |
 | `DECISIONS exam` | Lists every decision ever made, with seats in REPORT's order and each seat's oldest first. |
 
@@ -91,6 +91,8 @@ A decision can be made before, during or after the exam, and replaces the seat's
 | 0 to 1440, the seat's total extra minutes, which no policy limits | With `no_loss`, if it's over 0 and the seat has lost nothing and has none of the usual reasons for review, settled or not | The lost, unknown and conflicting seconds are each exactly those that showed just before it |
 | `absent` | With `in_use`, if any of the seat's exam time has been reported, however recently | None of the seat's exam time has been reported |
 | `none`, which leaves the seat as if undecided | | |
+
+A loss can arrive after you've read the report. So any DECIDE may end with `lost=N`, where N is the `lost` that you read, in digits. It has to if its minutes, times 60, are less than the seat's `lost`. An absence counts as 0 minutes, and `none` never needs it. If it's needed and missing, or N isn't the seat's `lost` just before the decision, the reply is `ERR unseen` and nothing is recorded, so read the report again. Every other refusal comes first, and any other extra word gets `ERR args`.
 
 No decision holds while the seat has a reason `clock`, `overflow` or `after_hand_in` that it didn't have then.
 
@@ -139,6 +141,7 @@ Of decisions (mostly in src/cases.stet):
 - A decision of minutes or an absence that leaves the seat's extra time as it was holds at once, for every reader. That it goes on holding, or holds again, is only tested.
 - The seat's sitting ends later by its latest decision's minutes. Beyond that, a decision changes none of its seconds or suggested minutes.
 - Given a seat's evidence and record, the rule for deciding refuses just what "Decisions" says, and then changes nothing. Otherwise it notes the totals that showed. That DECIDE refuses nothing else, and which `ERR` it gives, are only tested.
+- No request records an absence, or minutes, that give a seat less time than its report had as lost just before, unless it's a DECIDE that names exactly that loss.
 - A DECIDE that gets `OK` is on its seat's record, with who made it, when and why. The `OK` comes only once the store has confirmed the change.
 - No change to the store loses or alters a decision, or removes its seat. This is also checked on every change.
 - A decision about one seat never changes another's line in a report.

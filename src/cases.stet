@@ -66,7 +66,15 @@ pub fn Case.assess(self, policy: Policy, now: Second) -> Assessment {
   }
 }
 
-pub fn Case.decide(edit self, person: Name, ruling: Ruling, reason: Name, now: Second) {
+// `named_loss` is the lost seconds that the person says they saw.
+pub fn Case.decide(
+  edit self,
+  person: Name,
+  ruling: Ruling,
+  reason: Name,
+  named_loss: Size?,
+  now: Second,
+) {
   // It adds just one decision, which has the totals that a report showed, or else changes nothing.
   spec earlier = (old @decisions).list
   spec tally = (old self).tally(now)
@@ -79,8 +87,11 @@ pub fn Case.decide(edit self, person: Name, ruling: Ruling, reason: Name, now: S
       and latest.unknown_seconds == tally.unknown.seconds()
   }
 
+  spec given = if ruling is :minutes(minutes) { 60 * minutes } else { 0 }
   claim fails
     == (earlier.size >= 20
+      or (named_loss is some(named) and named != tally.lost.seconds())
+      or (named_loss is none and ruling is not :undecided and given < tally.lost.seconds())
       or (ruling is :absent and (old self).has_reported_exam_time())
       or (ruling is :minutes(1..=1_440)
         and assess((old self).schedule(), @evidence, Policy {}, now).verdict is :pending
@@ -93,6 +104,10 @@ pub fn Case.decide(edit self, person: Name, ruling: Ruling, reason: Name, now: S
   shown = assess(@schedule(), @evidence, Policy {}, now)
   is_untroubled = shown.lost_seconds == 0 and shown.concerns.is_empty()
   if ruling is :minutes(minutes) and minutes > 0 and is_untroubled { fail Rejection.no_loss }
+
+  is_short = ruling is not :undecided and 60 * ruling.extra_minutes() < shown.lost_seconds
+  must_match = is_short or named_loss is not none
+  if must_match and named_loss != shown.lost_seconds { fail Rejection.unseen }
 
   decision = Decision {
     at: now,
@@ -149,7 +164,7 @@ pub fn Case.accepted(self, person: Name, policy: Policy, reason: Name, now: Seco
 
   minutes = try @minutes_to_accept(policy, now)
   var case = copy self
-  case.decide(person, :minutes(minutes), reason, now)
+  case.decide(person, :minutes(minutes), reason, named_loss: none, now)
   case.decisions
 }
 
@@ -160,6 +175,7 @@ pub fn Case.accepted(self, person: Name, policy: Policy, reason: Name, now: Seco
 pub fn decision_settles_only_what_showed(
   edit case: Case,
   decision: Decision,
+  named_loss: Size?,
   room_schedule: Schedule,
   evidence: Evidence,
   policy: Policy,
@@ -187,18 +203,23 @@ pub fn decision_settles_only_what_showed(
     }
   }
 
-  case.decide(decision.person, decision.ruling, decision.reason, decision.at)
+  case.decide(decision.person, decision.ruling, decision.reason, named_loss, decision.at)
   case = Case { ..case, room_schedule, evidence }
   case.assess(policy, now)
 }
 
 // A decision that leaves the seat's extra time as it was holds at once, for every reader.
-pub fn decision_settles_what_showed(edit case: Case, decision: Decision, policy: Policy) -> Bool {
+pub fn decision_settles_what_showed(
+  edit case: Case,
+  decision: Decision,
+  named_loss: Size?,
+  policy: Policy,
+) -> Bool {
   require decision.ruling is not :undecided
   claim if succeeds { result }
 
   minutes = case.decisions.extra_minutes()
-  case.decide(decision.person, decision.ruling, decision.reason, decision.at)
+  case.decide(decision.person, decision.ruling, decision.reason, named_loss, decision.at)
   case.decisions.extra_minutes() != minutes
     or case.assess(policy, decision.at).verdict is :decided | :absent
 }

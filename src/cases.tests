@@ -24,9 +24,9 @@ fn Case.summary(self, now: Second = long_after, policy: Policy = Policy {}) -> T
   text
 }
 
-// These two return the new summary.
+// These two return the new summary. Ann has just read the report, and names its loss.
 fn Case.rule(edit self, ruling: Ruling, now: Second = long_after) -> Text {
-  @decide("ann", ruling, "outage", now)
+  @decide("ann", ruling, "outage", @tally(now).lost.seconds(), now)
   @summary(now)
 }
 

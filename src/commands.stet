@@ -40,9 +40,9 @@ pub fn apply(edit state: State, supervisor: Supervisor, command: Command, now: S
     }
     :remove_seat(exam, room, desk) =>
       state.remove_seat(SeatCode { venue: supervisor.venue(exam), room, desk })
-    :decide(exam, room, desk, ruling, reason, _) => {
+    :decide(exam, room, desk, ruling, reason, named_loss) => {
       seat = SeatCode { venue: supervisor.venue(exam), room, desk }
-      return :verdict(state.decide(supervisor, seat, ruling, reason, now))
+      return :verdict(state.decide(supervisor, seat, ruling, reason, named_loss, now))
     }
     :accept(exam, room, reason) => {
       seats = state.accept(supervisor, exam, room, reason, now)

@@ -20,6 +20,10 @@ pub Ruling is Shown {
   }
 }
 
+pub fn Ruling.extra_minutes(self) -> ExtraMinutes {
+  if self is :minutes(minutes) { minutes } else { 0 }
+}
+
 pub data Decision {
   at: Second,
   person: Name,
@@ -72,9 +76,7 @@ pub fn Decisions.adds_to(self, earlier: Decisions) -> Bool {
 
 pub fn Decisions.ruling(self) -> Ruling { @list.last()?.ruling else :undecided }
 
-pub fn Decisions.extra_minutes(self) -> ExtraMinutes {
-  if @ruling() is :minutes(minutes) { minutes } else { 0 }
-}
+pub fn Decisions.extra_minutes(self) -> ExtraMinutes { @ruling().extra_minutes() }
 
 // Whether `later` shows exactly the seconds that the latest decision saw.
 pub fn Decisions.saw_seconds_of(self, later: Assessment) -> Bool {

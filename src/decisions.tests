@@ -16,8 +16,9 @@ fn after_the_exam(scene: fn(Device)) {
   })
 }
 
-fn decide(ruling: Str, person: Str = "ann", desk: Str = "1") -> Text {
-  ask(person, "DECIDE maths hall {desk} {ruling} outage")
+fn decide(ruling: Str, person: Str = "ann", desk: Str = "1", lost: Int? = none) -> Text {
+  ending: Text = if lost is some(seconds) { " lost={seconds}" } else { "" }
+  ask(person, "DECIDE maths hall {desk} {ruling} outage{ending}")
 }
 
 // Returns the lines of DECISIONS, without their times.
@@ -249,8 +250,8 @@ test "the loss to name includes any in the extra time that the seat has had unti
   after_the_exam(device => {
     device.report(1, 0, "u600 f900 u2300 f300 u700 END")
     expect decide("15") == "OK review"
-    expect ask("ann", "DECIDE maths hall 1 15 outage{each("", " lost=900")}") == "ERR unseen"
-    expect ask("ann", "DECIDE maths hall 1 15 outage lost=1200") == "OK decided"
+    expect decide("15", lost: each(none, some(900))) == "ERR unseen"
+    expect decide("15", lost: 1_200) == "OK decided"
   })
 }
 
@@ -280,6 +281,7 @@ test "deciding none uses up that room too, and a full seat is told so before any
     device.report(1, 0, "u3600")
     for _ in 0..20 { expect decide("none") == "OK unaffected" }
     for ruling in ["5", "absent", "none"] { expect decide(ruling) == "ERR full" }
+    expect decide("0", lost: 1) == "ERR full"
   })
 }
 
@@ -361,8 +363,11 @@ test "accepting leaves alone a decided seat, a full one and another room" {
       enroll(room, desk).report(1, 0, "u600 f120 u3000")
     }
 
-    expect decide("0", "bo") == "OK decided"
-    for ruling in ["1", "none"] { expect decide(ruling, "bo", "2").starts_with("OK ") }
+    expect decide("0", "bo", lost: 120) == "OK decided"
+    for ruling in ["1", "none"] {
+      expect decide(ruling, "bo", "2", lost: 120).starts_with("OK ")
+    }
+
     for _ in 0..20 { expect decide("none", "bo", "3") == "OK extra" }
 
     before = ask("ann", "REPORT maths").lines().map(line => "{line}")
@@ -386,7 +391,7 @@ test "accepting takes no seat out of review for a gap, a cap or a loss after a h
 
     device.report(3, 720, "f180")
     expect accept().starts_with("OK 1\nhall 1 decided minutes=5 lost=300 ")
-    expect decide("5", desk: "2") == "OK decided"
+    expect decide("5", desk: "2", lost: 301) == "OK decided"
   })
 }
 
@@ -463,11 +468,14 @@ test "two supervisors who decide at once are both on record, and the later one's
   })
 }
 
-test "a freeze that arrives with a decision is settled only if the record shows it" {
+test "a freeze that arrives with a decision is settled only if it's named and on record" {
   after_the_exam(device => {
-    ruling = each("0", "absent")
-    _ = simulate(only: [], () => tasks.all(() => device.report(1, 0, "f60"), () => decide(ruling)))
-    was_seen = record() == ["hall 1 ann 0 outage lost=60 unknown=3540"]
+    (ruling, lost) = (each("0", "absent"), each(none, some(0), some(60)))
+    _ = simulate(
+      only: [],
+      () => tasks.all(() => device.report(1, 0, "f60"), () => decide(ruling, lost: lost)),
+    )
+    was_seen = lost == 60 and record() == ["hall 1 ann 0 outage lost=60 unknown=3540"]
     expect seat_report().starts_with(if was_seen { "decided " } else { "review " })
   })
 }

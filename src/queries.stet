@@ -160,6 +160,7 @@ pub fn decision_changes_no_other_line(
   supervisor: Supervisor,
   decided: SeatCode,
   decision: Decision,
+  named_loss: Size?,
   reader: Supervisor,
   seat: SeatCode,
   now: Second,
@@ -168,7 +169,7 @@ pub fn decision_changes_no_other_line(
   claim if succeeds { result }
 
   before = entry_of(seat, state.case_of(seat), state.policy_of(reader), now)
-  _ = state.decide(supervisor, decided, decision.ruling, decision.reason, decision.at)
+  _ = state.decide(supervisor, decided, decision.ruling, decision.reason, named_loss, decision.at)
   before
     == entry_of(seat, state.case_of(seat) catch _ { return false }, state.policy_of(reader), now)
 }

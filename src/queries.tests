@@ -76,7 +76,7 @@ fn state_of(rooms: [DrawnRoom]) -> State {
       state.add_seat(code)
       if seat.status is not :undecided {
         ruling: Ruling = if seat.status is :extra_minute { :minutes(1) } else { :absent }
-        _ = state.decide(ann, code, ruling, "outage", now: 1_000)
+        _ = state.decide(ann, code, ruling, "outage", named_loss: none, now: 1_000)
       }
 
       if not room.starts_late and seat.status is not :absent { report_lead_in(edit state, code) }

@@ -7,3 +7,4 @@ pub type Rejection =
   | full     // The school or the seat has used up a quota.
   | in_use   // UNSEAT found a report or a decision, or an absence found reported exam time.
   | no_loss  // The seat can't be given minutes, since it has no loss and no reason for review.
+  | unseen   // DECIDE named the wrong loss, or gave less time than was lost without naming it.

@@ -224,10 +224,11 @@ pub fn State.decide(
   seat: SeatCode,
   ruling: Ruling,
   reason: Name,
+  named_loss: Size?,
   now: Second,
 ) -> Verdict {
   var case = @case_of(seat)
-  case.decide(supervisor.person, ruling, reason, now)
+  case.decide(supervisor.person, ruling, reason, named_loss, now)
   @decisions.put(key_of(seat), case.decisions)
   case.assess(@policy_of(supervisor), now).verdict
 }

@@ -96,7 +96,14 @@ test "the store refuses a change that forgets any one thing, and allows one that
 }
 
 fn State.decide_as(edit self, person: Name) {
-  _ = @decide(Supervisor { person, school: "ryde" }, first_seat, :minutes(0), "outage", now: 100)
+  _ = @decide(
+    Supervisor { person, school: "ryde" },
+    first_seat,
+    :minutes(0),
+    "outage",
+    none,
+    now: 100,
+  )
 }
 
 test "the store allows another decision, but not losing one, altering it or removing its seat" {

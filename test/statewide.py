@@ -150,7 +150,9 @@ def decide_largest_exam():
     def decide_room(room):
         supervisor = Supervisor(SCHOOLS[0])
         for desk in range(30):
-            verdicts = [supervisor.ask(f"DECIDE largest {room} {desk} 45 {'r' * 32}") for _ in range(20)]
+            lost = 2988 if 30 * room + desk < STUTTERING else 0
+            request = f"DECIDE largest {room} {desk} 45 {'r' * 32} lost={lost}"
+            verdicts = [supervisor.ask(request) for _ in range(20)]
             assert verdicts == [["review"]] + 19 * [["decided"]]
 
     with timed("60000 decisions"), ThreadPoolExecutor(50) as pool:
