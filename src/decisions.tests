@@ -255,6 +255,49 @@ test "the loss to name includes any in the extra time that the seat has had unti
   })
 }
 
+// ## Absences
+
+test "a laptop that was off all day earns nothing by itself, and its candidate can be marked absent" {
+  after_the_exam(device => {
+    set_clock(200_000)
+    device.report(1, -86_400, "u60 END")
+    device.report(2, -86_340, "f100000")
+    numbers = "minutes=60 lost=3600 offline=0 unknown=0 missing_reports=0"
+    expect seat_report() == "review {numbers} why=never_usable"
+    expect accept() == "OK 0"
+
+    expect decide("absent") == "ERR unseen"
+    expect decide("absent", lost: 3_600) == "OK absent"
+    if each(false, true) { restart() }
+    expect seat_report() == "absent {numbers} decision=absent by=ann"
+
+    Device { ..device, name: "b" }.report(1, 3_599, "u1")
+    expect seat_report()
+      == "review minutes=60 lost=3599 offline=1 unknown=0 missing_reports=0 decision=absent by=ann"
+        + " why=conflict,changed"
+    expect decide("absent") == "ERR in_use"
+  })
+}
+
+test "a freeze that an absence didn't see reopens it, until it's recorded again" {
+  after_the_exam(device => {
+    expect decide("absent") == "OK absent"
+    device.report(1, 0, "f1800")
+    expect seat_report()
+      == "review minutes=30 lost=1800 offline=0 unknown=1800 missing_reports=0 decision=absent by=ann"
+        + " why=gaps,never_usable,changed"
+    expect decide("absent", lost: 1_800) == "OK absent"
+  })
+}
+
+test "a laptop that's shut after some usable exam time earns minutes, as if it froze" {
+  after_the_exam(device => {
+    set_clock(200_000)
+    device.report(1, 0, "u1200 f7200")
+    expect seat_report() == "extra minutes=40 lost=2400 offline=1200 unknown=0 missing_reports=0"
+  })
+}
+
 // ## The record
 
 test "a refusal records nothing, and a seat has room for 20 decisions" {
