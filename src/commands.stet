@@ -5,6 +5,7 @@ import ./queries
 import ./requests { Command }
 import ./spans { Second }
 import ./state { State }
+import ./tally { is_scheduled }
 
 // What the supervisor is to be told, after "OK".
 pub type Reply = done | key(SeatCode) | verdict(Verdict) | lines(List<Text>)
@@ -72,6 +73,27 @@ pub fn only_decide_settles_what_needs_a_person(
   is_in_review = case.assess(state.policy_of(supervisor), now).verdict is :review
   _ = apply(edit state, supervisor, command, now)
   not is_in_review or state.decisions_of(seat) == case.decisions
+}
+
+// Carries out any other command, and returns whether a seat's extra time changed.
+pub fn only_decide_gives_time_to_a_seat_that_was_never_usable(
+  edit state: State,
+  supervisor: Supervisor,
+  command: Command,
+  now: Second,
+  seat: SeatCode,
+) -> Bool {
+  require command is not :decide(_, _, _, _, _, _)
+  claim if succeeds and result {
+    before = (old state).case_of(seat)
+    any second: Int {
+      is_scheduled(before.room_schedule, second) and before.evidence.usable.has(second)
+    }
+  }
+
+  case = state.case_of(seat)
+  _ = apply(edit state, supervisor, command, now)
+  state.decisions_of(seat).extra_minutes() != case.decisions.extra_minutes()
 }
 
 // Carries out any command. If that decides on less time than a seat had lost, it named that loss.
