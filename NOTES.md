@@ -17,6 +17,7 @@
 14. After a crash, either all of an ACCEPT's decisions are on record, or none is.
 15. ACCEPT never decides my case while its sender's report has me in review.
 16. No new decision gives me less time than I had lost, unless its sender named that exact loss. `none` needn't name it, since it leaves me undecided.
+17. If none of my exam was shown to be usable, only a person can give me extra time.
 
 ## Other rules
 - A heartbeat that's signed with its seat's key counts as proof that the device kept working. That shows who sent it, and not that the exam software told the truth, so the key has to be kept from the candidate.
@@ -26,7 +27,8 @@
 - A seat's sitting ends later than its room's by the minutes of its latest decision, whether or not that holds, and even beyond 24 hours. Every rule here goes by that sitting. Like all times, it stops at the end of the year 9999.
 - A decision settles what showed just before it, under the extra time that the seat had until then. So one that adds or takes away minutes with a lost, unknown or conflicting second in them doesn't hold until it's made again.
 - Rules 1, 2 and 5 are about the minutes that the server suggests, which ACCEPT records. With DECIDE a person may give more or fewer, and those stay in force when later evidence sends the seat back to review.
-- An absent candidate stays in review, and counts as silent in disruptions, until someone records the absence. A report from a seat's extra time is enough to refuse an absence, and one from a break or outside its sitting isn't.
+- An absent candidate stays in review, and counts as silent or frozen in disruptions, until someone records the absence. A usable second in a seat's extra time is enough to refuse an absence, and one in a break or outside its sitting isn't.
+- Exam time that's reported as frozen limits an absence to the seconds that it saw, even if it's in the last 30 seconds. So during the exam, such a seat returns to review as each new second falls due.
 - A hand-in stands, and so excuses the silence after it, only if at least 600 seconds of exam time before it were reported, as usable or frozen. Time in a break or outside the sitting isn't exam time.
 - A hand-in doesn't stand if the seat has evidence from later in the sitting, even from a break. Evidence from after the sitting cancels it only while the seat has missing reports. Only the latest hand-in can stand.
 - A seat gets `after_hand_in` if it lost a second at or after any hand-in that's later than the sitting's start, whether or not that hand-in stands.

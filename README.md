@@ -73,7 +73,7 @@ In a report, `lost` is the seconds that a device showed to be frozen, and `unkno
 
 | Verdict | Meaning |
 |-|-|
-| `review` | A person has to decide, and `minutes` covers only the loss that's been shown. `why` lists any of `no_evidence`, `gaps`, `conflict` (both usable and frozen), `clock` (a new datagram got `EARLY` once the sitting had begun, or over 50 did at any time), `overflow` (it got `FULL`), `over_cap` and `after_hand_in` (some of the loss came after a hand-in, so ask whether its exam was reopened). Those are the usual reasons, and `changed` follows them if the seat's decision doesn't hold. |
+| `review` | A person has to decide, and `minutes` covers only the loss that's been shown. `why` lists any of `no_evidence`, `gaps`, `conflict` (both usable and frozen), `clock` (a new datagram got `EARLY` once the sitting had begun, or over 50 did at any time), `overflow` (it got `FULL`), `over_cap`, `after_hand_in` (some of the loss came after a hand-in, so ask whether its exam was reopened) and `never_usable` (the report has lost time and no usable exam time, so ask whether anyone was there). Those are the usual reasons, and `changed` follows them if the seat's decision doesn't hold. |
 | `extra` | It lost time, and earns those minutes. |
 | `minor` | It lost less than the threshold. |
 | `pending` | It has lost nothing so far. |
@@ -89,7 +89,7 @@ A decision can be made before, during or after the exam, and replaces the seat's
 | Decision | It's refused | It holds whenever |
 |-|-|-|
 | 0 to 1440, the seat's total extra minutes, which no policy limits | With `no_loss`, if it's over 0 and the seat has lost nothing and has none of the usual reasons for review, settled or not | The lost, unknown and conflicting seconds are each exactly those that showed just before it |
-| `absent` | With `in_use`, if any of the seat's exam time has been reported, however recently | None of the seat's exam time has been reported |
+| `absent` | With `in_use`, if any of the seat's exam time has been reported as usable, however recently | None of the seat's exam time has been reported as usable. If some has been reported as frozen, the lost, unknown and conflicting seconds also have to be those that showed just before it |
 | `none`, which leaves the seat as if undecided | | |
 
 A loss can arrive after you've read the report. So any DECIDE may end with `lost=N`, where N is the `lost` that you read, in digits. It has to if its minutes, times 60, are less than the seat's `lost`. An absence counts as 0 minutes, and `none` never needs it. If it's needed and missing, or N isn't the seat's `lost` just before the decision, the reply is `ERR unseen` and nothing is recorded, so read the report again. Every other refusal comes first, and any other extra word gets `ERR args`.
@@ -112,7 +112,9 @@ It leaves alone:
 - A seat that your report has in review, for any reason. REVIEW still lists it. Use DECIDE, or ACCEPT again once the reason has gone, as when its device fills in a gap.
 
 ## What it can't tell
-Neither of these can be told from a late report.
+A laptop that's shut after some usable exam time can't be told from one that froze. Unless its candidate had handed in, it earns minutes for the rest of the sitting with no review, and ACCEPT records them.
+
+Neither of these can be told from a late report:
 - **A clock that's behind** shifts the seat's evidence earlier, and shows only as offline time. What happened early in the exam then seems to be before it. With a clock that's ten minutes behind, a freeze in the first ten minutes isn't counted, and a later hand-in can make the seat `unaffected`. A hand-in in those minutes looks like a practice run's, so time that's frozen after it can earn minutes without a review.
 - **A datagram that someone holds back** until its time has come never gets `EARLY`, so it's saved like any other. That takes no key. If it's from a device whose clock was ahead, it counts for the wrong time, and hides that the clock was wrong. It can cover a gap, and so take a seat out of review, as `unaffected` or with minutes that it didn't lose then.
 
@@ -127,6 +129,7 @@ Of a seat, with any schedule, policy and evidence:
 - It's only called unaffected if it was shown to be usable for the whole exam, or for all of it up to a hand-in that stands, which is at least ten minutes. No second of its exam may have been reported as frozen.
 - It goes to review if a second of exam time, over 30 seconds ago, was reported as both usable and frozen, or if it has on record a `FULL`, an `EARLY` since the sitting began, or a 51st different `EARLY`.
 - It goes to review if any of its loss came after any hand-in that's later than the sitting's start.
+- It goes to review if it has a loss, and no second of exam time, over 30 seconds ago, was reported as usable.
 - Its minutes are what the policy gives. A loss that reaches the threshold is given back in full, or goes to review.
 
 Of heartbeats:
@@ -137,7 +140,7 @@ Of heartbeats:
 - No receipt is sent until the store has confirmed the change, or the heartbeats or their refusal were found in what it had already saved. Neither a forgery nor a repeat of what's saved, or of a remembered refusal, counts against a seat's pace. Replays of other datagrams are only tested.
 
 Of decisions (mostly in src/cases.stet):
-- A decision of minutes keeps a seat out of review only while its lost, unknown and conflicting seconds are those that showed just before it. An absence does so only while none of its exam time has been reported. Neither does while the seat has a reason `clock`, `overflow` or `after_hand_in` that it didn't have then. That's so for any later schedule, evidence, policy and time. Another `EARLY` or `FULL` doesn't reopen a decision that already settled that reason.
+- A decision of minutes keeps a seat out of review only while its lost, unknown and conflicting seconds are those that showed just before it. So does an absence, unless none of the seat's exam time has been reported, and it never does once any is reported as usable. Neither does while the seat has a reason `clock`, `overflow` or `after_hand_in` that it didn't have then. That's so for any later schedule, evidence, policy and time. Another `EARLY` or `FULL` doesn't reopen a decision that already settled that reason.
 - A decision of minutes or an absence that leaves the seat's extra time as it was holds at once, for every reader. That it goes on holding, or holds again, is only tested.
 - The seat's sitting ends later by its latest decision's minutes. Beyond that, a decision changes none of its seconds or suggested minutes.
 - Given a seat's evidence and record, the rule for deciding refuses just what "Decisions" says, and then changes nothing. Otherwise it notes the totals that showed. That DECIDE refuses nothing else, and which `ERR` it gives, are only tested.
@@ -149,6 +152,7 @@ Of decisions (mostly in src/cases.stet):
 Of ACCEPT:
 - It adds one decision to each seat that's due one under "Accepting a room's minutes", and changes no other seat's decisions. So it never replaces the minutes or the absence that someone decided.
 - It never decides a seat that its sender's report has in review. No request but DECIDE does.
+- Nor does any request but DECIDE give extra time to a seat if none of its exam was reported as usable.
 - Each decision is in its sender's name, for the minutes that their policy suggested for the seat just then.
 - While the store is working, a well-formed ACCEPT is refused just when the school has no such room, and then changes nothing.
 - The minutes that it gives make up for all of the loss that shows. It never decides a seat that has an unknown second, or that lost time after a hand-in that's later than the sitting's start.

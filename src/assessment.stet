@@ -24,6 +24,7 @@ pub type Concern =
   | overflow       // A heartbeat was refused for lack of room.
   | over_cap       // It earned more than the policy's cap.
   | after_hand_in  // It lost time after handing in, which only matters if its exam was reopened.
+  | never_usable   // It lost time and was never usable, so nobody may have been there.
   | changed        // Its latest decision doesn't hold.
 
 pub type Assessment {
@@ -114,11 +115,19 @@ pub fn assess(schedule: Schedule, evidence: Evidence, policy: Policy, now: Secon
   }
 
   // **Finishing.** Only a person can grant time for a second after a hand-in in the sitting.
-  claim result.concerns.has(:after_hand_in) == any second: Int {
+  spec lost_after_hand_in = any second: Int {
     was_lost(schedule, evidence, now, second) and any end: Second {
       evidence.has_hand_in(end) and schedule.sitting.start < end <= second
     }
   }
+
+  claim result.concerns.has(:after_hand_in) == lost_after_hand_in
+
+  // **An empty seat.** A laptop that was off reports that time as frozen, even if nobody came.
+  claim result.concerns.has(:never_usable)
+    == (result.lost_seconds > 0 and not any second: Int {
+      is_scheduled(schedule, second) and second < now - grace and evidence.usable.has(second)
+    })
 
   // **Refusals.** A heartbeat that couldn't be kept may have shown a loss.
   claim result.concerns.has(:overflow) == evidence.has_overflowed
@@ -156,6 +165,7 @@ pub fn assess(schedule: Schedule, evidence: Evidence, policy: Policy, now: Secon
 
   spec last_lost = tally.lost.end() - 1
   prove if not tally.lost.is_empty() { was_lost(schedule, evidence, now, last_lost) }
+  prove evidence.has_hand_in_between(schedule.sitting.start, tally.lost.end()) == lost_after_hand_in
 
   spec last_unknown = tally.unknown.end() - 1
   spec last_disputed = tally.disputed.end() - 1
@@ -190,6 +200,8 @@ pub fn assess(schedule: Schedule, evidence: Evidence, policy: Policy, now: Secon
   if evidence.has_hand_in_between(schedule.sitting.start, tally.lost.end()) {
     concerns.push(:after_hand_in)
   }
+
+  if lost_seconds > 0 and tally.usable.is_empty() { concerns.push(:never_usable) }
 
   verdict = decide(not concerns.is_empty(), earned > 0, lost_seconds > 0, tally.is_over)
   Assessment { tally, lost_seconds, minutes: min(earned, policy.cap), concerns, verdict }

@@ -56,6 +56,18 @@ test "a laptop that sleeps after its candidate hands in earns nothing without a 
   expect summary(evidence_of(["a 1 90 u10 END", "a 2 100 f10 u90"])) == "extra 1"
 }
 
+test "a loss goes to review until some usable exam time shows, under any policy" {
+  evidence = evidence_of(["a 1 90 u10 f40 u20 f40 u10"])
+  expect summary(evidence) == "review 2 never_usable"
+  expect summary(evidence, Policy { threshold: 81 }) == "review 0 never_usable"
+  expect summary(evidence_of(["a 1 100 f10 END", "a 2 110 f90"]), Policy { cap: 1 })
+    == "review 1 over_cap after_hand_in never_usable"
+
+  slow_to_start = evidence_of(["a 1 100 f10 u30"])
+  expect summary(slow_to_start, now: 140) == "review 1 never_usable"
+  expect summary(slow_to_start, now: 141) == "extra 1"
+}
+
 test "the policy turns a loss into minutes" {
   evidence = evidence_of(["a 1 100 f81u19"])
   expect summary(evidence) == "extra 2"
@@ -114,7 +126,7 @@ fn check_against_model(runs: [Run], pause: Time, threshold: Time) {
   last_seen = runs.filter(run => run.start < 20).map(run => run.start + run.slots - 1).max()
   hand_ins = runs.filter(run => run.is_final).map(run => run.start + run.slots)
 
-  var lost = 0, is_in_doubt = false, lost_after_hand_in = false
+  var lost = 0, was_usable = false, is_in_doubt = false, lost_after_hand_in = false
   for slot in exam {
     if seen_enough
         and last_seen is some(seen)
@@ -125,6 +137,7 @@ fn check_against_model(runs: [Run], pause: Time, threshold: Time) {
 
     covering = runs.filter(run => run.covers(slot))
     (usable, frozen) = (covering.any(run => run.is_usable), covering.any(run => not run.is_usable))
+    if usable { was_usable = true }
     if usable == frozen { is_in_doubt = true } else if frozen { lost += 1 }
     if frozen and not usable and hand_ins.any(end => 4 < end <= slot) { lost_after_hand_in = true }
   }
@@ -134,7 +147,9 @@ fn check_against_model(runs: [Run], pause: Time, threshold: Time) {
   expect assessment.lost_seconds == slot_seconds * lost
   expect assessment.minutes == if lost >= threshold { 5 * lost } else { 0 }
   expect assessment.concerns.has(:after_hand_in) == lost_after_hand_in
-  expect (assessment.verdict is :review) == (is_in_doubt or lost_after_hand_in)
+  never_usable = lost > 0 and not was_usable
+  expect assessment.concerns.has(:never_usable) == never_usable
+  expect (assessment.verdict is :review) == (is_in_doubt or lost_after_hand_in or never_usable)
   expect (assessment.verdict is :unaffected) == (not is_in_doubt and lost == 0)
 }
 

@@ -8,7 +8,7 @@ import ./names { Name }
 import ./policy { Policy }
 import ./rejection { Rejection }
 import ./schedule { Schedule }
-import ./spans { end_of_time, Second }
+import ./spans { end_of_time, Second, Spans }
 import ./tally { is_reported, is_scheduled, Tally }
 
 const max_decisions = 20
@@ -32,13 +32,16 @@ fn Case.schedule(self) -> Schedule {
 pub fn Case.tally(self, now: Second) -> Tally { Tally.of(@schedule(), @evidence, now) }
 
 // Unlike a tally, this counts the last 30 seconds.
-fn Case.has_reported_exam_time(self) -> Bool {
-  claim result == any second: Int {
-    is_scheduled(@schedule(), second) and is_reported(@evidence, second)
-  }
+fn Case.has_exam_time_in(self, seconds: Spans) -> Bool {
+  claim result == any second: Int { is_scheduled(@schedule(), second) and seconds.has(second) }
 
-  reported = @evidence.usable.union(@evidence.frozen)
-  not @schedule().working_time().intersection(reported).is_empty()
+  not @schedule().working_time().intersection(seconds).is_empty()
+}
+
+// Takes the seat's assessment as if it were undecided.
+fn Case.absence_holds(self, usual: Assessment) -> Bool {
+  if @has_exam_time_in(@evidence.usable) { return false }
+  not @has_exam_time_in(@evidence.frozen) or @decisions.saw_seconds_of(usual)
 }
 
 pub fn Case.assess(self, policy: Policy, now: Second) -> Assessment {
@@ -61,7 +64,7 @@ pub fn Case.assess(self, policy: Policy, now: Second) -> Assessment {
   match @decisions.ruling() {
     :undecided => usual
     :minutes(_) if may_hold and @decisions.saw_seconds_of(usual) => usual.settled_as(:decided)
-    :absent if may_hold and not @has_reported_exam_time() => usual.settled_as(:absent)
+    :absent if may_hold and @absence_holds(usual) => usual.settled_as(:absent)
     :minutes(_) | :absent => usual.reopened()
   }
 }
@@ -92,13 +95,13 @@ pub fn Case.decide(
     == (earlier.size >= 20
       or (named_loss is some(named) and named != tally.lost.seconds())
       or (named_loss is none and ruling is not :undecided and given < tally.lost.seconds())
-      or (ruling is :absent and (old self).has_reported_exam_time())
+      or (ruling is :absent and (old self).has_exam_time_in(@evidence.usable))
       or (ruling is :minutes(1..=1_440)
         and assess((old self).schedule(), @evidence, Policy {}, now).verdict is :pending
           | :unaffected))
 
   if @decisions.list.size >= max_decisions { fail Rejection.full }
-  if ruling is :absent and @has_reported_exam_time() { fail Rejection.in_use }
+  if ruling is :absent and @has_exam_time_in(@evidence.usable) { fail Rejection.in_use }
 
   // Any policy would do, since only a seat with a loss can be over a cap.
   shown = assess(@schedule(), @evidence, Policy {}, now)
@@ -184,15 +187,23 @@ pub fn decision_settles_only_what_showed(
   require decision.ruling is not :undecided
 
   spec shown = (old case).assess(policy, decision.at).tally
-  claim if succeeds and result.verdict is not :review {
+  spec has_report = any second: Int {
+    is_scheduled(room_schedule, second) and is_reported(evidence, second)
+  }
+
+  claim if succeeds
+      and result.verdict is not :review
+      and (decision.ruling is not :absent or has_report) {
     every second: Int {
-      if decision.ruling is :absent {
-        not (is_scheduled(room_schedule, second) and is_reported(evidence, second))
-      } else {
-        result.tally.lost.has(second) == shown.lost.has(second)
-          and result.tally.unknown.has(second) == shown.unknown.has(second)
-          and result.tally.disputed.has(second) == shown.disputed.has(second)
-      }
+      result.tally.lost.has(second) == shown.lost.has(second)
+        and result.tally.unknown.has(second) == shown.unknown.has(second)
+        and result.tally.disputed.has(second) == shown.disputed.has(second)
+    }
+  }
+
+  claim if succeeds and result.verdict is not :review and decision.ruling is :absent {
+    every second: Int {
+      not (is_scheduled(room_schedule, second) and evidence.usable.has(second))
     }
   }
 

@@ -114,8 +114,8 @@ test "extra time follows the room's schedule, beyond 24 hours and up to the end 
 
 // ## Absences
 
-test "exam time that was only just reported refuses an absence, or reopens one" {
-  datagram = "a 1 1000 {each("u1", "f1")}"
+test "exam time that was only just reported as usable refuses an absence, or reopens one" {
+  datagram = "a 1 1000 u1"
   var present = case_of([datagram])
   expect present.rule(:absent, now: 990) fails Rejection.in_use
 
@@ -123,6 +123,19 @@ test "exam time that was only just reported refuses an absence, or reopens one" 
   expect case.rule(:absent, now: 0) == "absent"
   expect case.summary() == "absent"
   expect case.receive(datagram, now: 990) == "review changed"
+}
+
+test "once any exam time is reported as frozen, an absence holds only for the seconds that it saw" {
+  var case = case_of([])
+  expect case.rule(:absent, now: 1_100) == "absent"
+  expect case.receive("a 1 1090 f10", now: 1_100) == "absent"
+  expect case.summary(now: 1_101) == "review no_evidence changed"
+  expect case.rule(:absent, now: 1_101) == "absent"
+  expect case.summary() == "review gaps never_usable changed"
+
+  expect case.rule(:absent) == "absent"
+  expect case.receive("a 2 4600 f10") == "absent"
+  expect case.receive("b 1 4599 f1") == "review gaps never_usable changed"
 }
 
 test "a break isn't exam time, but extra time is" {

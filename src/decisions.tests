@@ -194,7 +194,7 @@ test "resending a 51st refused datagram can reopen a decision, and the first 50 
 
     expect device.send(refused[50]).starts_with("ACK")
     expect seat_report().starts_with("review minutes=1 lost=10 ")
-    expect seat_report().ends_with(" decision={ruling} by=ann why=gaps,clock,changed")
+    expect seat_report().ends_with(" decision={ruling} by=ann why=gaps,clock,never_usable,changed")
   })
 }
 
@@ -513,13 +513,14 @@ test "two supervisors who decide at once are both on record, and the later one's
 
 test "a freeze that arrives with a decision is settled only if it's named and on record" {
   after_the_exam(device => {
-    (ruling, lost) = (each("0", "absent"), each(none, some(0), some(60)))
+    (ruling, verdict) = each(("0", "decided"), ("absent", "absent"))
+    lost = each(none, some(0), some(60))
     _ = simulate(
       only: [],
       () => tasks.all(() => device.report(1, 0, "f60"), () => decide(ruling, lost: lost)),
     )
-    was_seen = lost == 60 and record() == ["hall 1 ann 0 outage lost=60 unknown=3540"]
-    expect seat_report().starts_with(if was_seen { "decided " } else { "review " })
+    was_seen = lost == 60 and record() == ["hall 1 ann {ruling} outage lost=60 unknown=3540"]
+    expect seat_report().starts_with(if was_seen { verdict } else { "review" })
   })
 }
 

@@ -225,7 +225,8 @@ test "a second hand-in doesn't earn time for after the first, in whatever order 
     expect seat_report() == in_review
 
     expect ask("ann", "ROOM maths hall {span(600, 3_600)}") == "OK"
-    expect seat_report() == "extra minutes=45 lost=2700 offline=0 unknown=0 missing_reports=0"
+    expect seat_report()
+      == "review minutes=45 lost=2700 offline=0 unknown=0 missing_reports=0 why=never_usable"
   })
 }
 
@@ -317,6 +318,7 @@ type Action =
   | seat(Desk)
   | unseat(Desk)
   | freeze(Desk, Length)
+  | recover(Desk, Length)
   | run_ahead(Desk)
   | decide(Desk, Length)
   | accept
@@ -332,6 +334,7 @@ fn act(person: Str, action: Action) {
     :decide(desk, minutes) => _ = ask(person, "DECIDE maths hall {desk} {minutes} outage")
     :accept => expect ask(person, "ACCEPT maths hall outage").starts_with("OK ")
     :freeze(desk, seconds) => enroll("hall", "{desk}", person).report(1, 0, "f{seconds}")
+    :recover(desk, start) => enroll("hall", "{desk}", person).report(1, 0, "f{start} u600")
     :run_ahead(desk) => {
       device = enroll("hall", "{desk}", person)
       expect device.send(device.datagram(1, 90_000, "u10")).starts_with("EARLY")
@@ -384,7 +387,7 @@ test "a seat's key and pace aren't shared with its namesake at another school" {
     })
 
     at_dubbo.report(1, 0, "u600")
-    expect ask("ann", "REPORT maths").contains("hall 1 extra minutes=9 ")
+    expect ask("ann", "REPORT maths").contains("hall 1 review minutes=9 ")
     expect ask("cy", "REPORT maths").contains("hall 1 unaffected ")
   })
 }

@@ -5,6 +5,6 @@ pub type Rejection =
   | bad      // An argument is malformed or out of range.
   | missing  // The school has no such exam, room or seat.
   | full     // The school or the seat has used up a quota.
-  | in_use   // UNSEAT found a report or a decision, or an absence found reported exam time.
+  | in_use   // UNSEAT found a report or a decision, or an absence found usable exam time.
   | no_loss  // The seat can't be given minutes, since it has no loss and no reason for review.
   | unseen   // DECIDE named the wrong loss, or gave less time than was lost without naming it.
