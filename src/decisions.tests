@@ -298,6 +298,25 @@ test "a laptop that's shut after some usable exam time earns minutes, as if it f
   })
 }
 
+test "a candidate whose whole exam gets EARLY doesn't stay absent" {
+  after_the_exam(device => {
+    ahead = 7_200 + 11 * 3_600
+    first = device.datagram(1, ahead, "u10")
+    expect device.send(first).starts_with("EARLY")
+    expect decide("absent") == "OK absent"
+
+    scenarios.move_clock(2s)
+    expect device.send(first).starts_with("EARLY")
+    numbers = "minutes=0 lost=0 offline=0 unknown=3600 missing_reports=0 decision=absent by=ann"
+    expect seat_report() == "absent {numbers}"
+
+    expect device.send(device.datagram(2, ahead + 10, "u600 f900 u2090 END")).starts_with("EARLY")
+    if each(false, true) { restart() }
+    expect seat_report() == "review {numbers} why=no_evidence,clock,changed"
+    expect decide("absent") == "OK absent"
+  })
+}
+
 // ## The record
 
 test "a refusal records nothing, and a seat has room for 20 decisions" {
