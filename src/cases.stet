@@ -235,6 +235,29 @@ pub fn decision_settles_what_showed(
     or case.assess(policy, decision.at).verdict is :decided | :absent
 }
 
+// A device whose clock is ahead can show that someone is there only by being refused. `later` is
+// the seat's evidence at any time after that.
+pub fn later_refusal_ends_an_absence(
+  edit case: Case,
+  batch: Batch,
+  arrival: Second,
+  later: Evidence,
+  policy: Policy,
+  now: Second,
+) -> Bool {
+  require case.decisions.list.last() is some(latest)
+    and latest.ruling is :absent
+    and latest.at < arrival
+  require arrival >= case.room_schedule.sitting.start, not case.evidence.refusals.has(batch.digest)
+  claim result
+
+  if case.evidence.record(batch, arrival) is not :early or not later.includes(case.evidence) {
+    return true
+  }
+
+  Case { ..case, evidence: later }.assess(policy, now).verdict is :review
+}
+
 // `later` is the seat at any time after the refusal, since the store only
 // allows changes that include the earlier evidence.
 pub fn resending_what_got_early_changes_no_review(
