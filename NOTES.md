@@ -33,6 +33,7 @@
 - A hand-in doesn't stand if the seat has evidence from later in the sitting, even from a break. Evidence from after the sitting cancels it only while the seat has missing reports. Only the latest hand-in can stand.
 - A seat gets `after_hand_in` if it lost a second at or after any hand-in that's later than the sitting's start, whether or not that hand-in stands.
 - A datagram that gets `EARLY` sends its seat to review if it first arrived at or after the sitting's start, or if it's the seat's 51st different one. Only the first 50 are remembered, so a later one can be saved once its time comes. It then counts like any late report, and can reopen a decision.
+- A copy of a 51st or later `EARLY` counts as new, so it can end an absence again. If this server's clock is set back to before an `EARLY` in or after the sitting, an absence doesn't hold until it's recorded in that second or later.
 - Two datagrams are copies if all that's before their signatures is the same. So if this server's clock was behind, a heartbeat that it wrongly refused has to be sent in a different datagram, such as under a new device name.
 - A disruption earns no time by itself. Minutes come only from a seat's own evidence, even if every seat around it froze.
 - After a hand-in that stands, a seat doesn't count in a disruption, and nor do the rooms of another exam. A room counts toward a school's disruption only while it has two or more seats at work. A break splits a disruption in two.

@@ -96,6 +96,8 @@ A loss can arrive after you've read the report. So any DECIDE may end with `lost
 
 No decision holds while the seat has a reason `clock`, `overflow` or `after_hand_in` that it didn't have then.
 
+An absence also stops holding when a datagram gets `EARLY` in any later second, at or after the sitting's start, unless it's a copy of one of the 50 that the seat remembers. The absence can be recorded again.
+
 While a decision holds, the seat is out of review under anyone's policy. Otherwise it's in review, as `changed`. Either way, its line gains `decision=15 by=ann` after `missing_reports`, and `minutes` is still the reader's own suggestion for the whole loss.
 
 A seat's sitting ends later than its room's by its extra minutes, whether or not the decision holds. So a freeze in extra time is lost, and silence there is unknown unless a hand-in excuses it. The decision doesn't settle either, so decide again once you've seen them.
@@ -140,7 +142,8 @@ Of heartbeats:
 - No receipt is sent until the store has confirmed the change, or the heartbeats or their refusal were found in what it had already saved. Neither a forgery nor a repeat of what's saved, or of a remembered refusal, counts against a seat's pace. Replays of other datagrams are only tested.
 
 Of decisions (mostly in src/cases.stet):
-- A decision of minutes keeps a seat out of review only while its lost, unknown and conflicting seconds are those that showed just before it. So does an absence, unless none of the seat's exam time has been reported, and it never does once any is reported as usable. Neither does while the seat has a reason `clock`, `overflow` or `after_hand_in` that it didn't have then. That's so for any later schedule, evidence, policy and time. Another `EARLY` or `FULL` doesn't reopen a decision that already settled that reason.
+- A decision of minutes keeps a seat out of review only while its lost, unknown and conflicting seconds are those that showed just before it. So does an absence, unless none of the seat's exam time has been reported, and it never does once any is reported as usable. Neither does while the seat has a reason `clock`, `overflow` or `after_hand_in` that it didn't have then. That's so for any later schedule, evidence, policy and time. Another `FULL` doesn't reopen a decision that already settled that reason, and nor does another `EARLY` reopen one of minutes.
+- An absent seat goes back to review if a datagram that it doesn't remember gets `EARLY` in a later second than the absence, at or after the sitting's start. No later evidence takes it out.
 - A decision of minutes or an absence that leaves the seat's extra time as it was holds at once, for every reader. That it goes on holding, or holds again, is only tested.
 - The seat's sitting ends later by its latest decision's minutes. Beyond that, a decision changes none of its seconds or suggested minutes.
 - Given a seat's evidence and record, the rule for deciding refuses just what "Decisions" says, and then changes nothing. Otherwise it notes the totals that showed. That DECIDE refuses nothing else, and which `ERR` it gives, are only tested.

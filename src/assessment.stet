@@ -193,7 +193,7 @@ pub fn assess(schedule: Schedule, evidence: Evidence, policy: Policy, now: Secon
 
   // A device that set its clock right before the exam has done no harm, unless a datagram that it
   // sent then was forgotten, and so could yet be saved.
-  was_early = evidence.last_early is some(at) and at >= schedule.sitting.start
+  was_early = evidence.was_early_since(schedule.sitting.start)
   if was_early or evidence.has_forgotten_refusal { concerns.push(:clock) }
   if evidence.has_overflowed { concerns.push(:overflow) }
   if earned > policy.cap { concerns.push(:over_cap) }

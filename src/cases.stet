@@ -40,6 +40,8 @@ fn Case.has_exam_time_in(self, seconds: Spans) -> Bool {
 
 // Takes the seat's assessment as if it were undecided.
 fn Case.absence_holds(self, usual: Assessment) -> Bool {
+  absence = @decisions.list.last() else return false
+  if @evidence.was_early_since(max(absence.at + 1, @room_schedule.sitting.start)) { return false }
   if @has_exam_time_in(@evidence.usable) { return false }
   not @has_exam_time_in(@evidence.frozen) or @decisions.saw_seconds_of(usual)
 }
@@ -219,7 +221,8 @@ pub fn decision_settles_only_what_showed(
   case.assess(policy, now)
 }
 
-// A decision that leaves the seat's extra time as it was holds at once, for every reader.
+// A decision that leaves the seat's extra time as it was holds at once, for every reader. For an
+// absence, no EARLY may be on record for a later second, as it can be if the clock was set back.
 pub fn decision_settles_what_showed(
   edit case: Case,
   decision: Decision,
@@ -227,6 +230,7 @@ pub fn decision_settles_what_showed(
   policy: Policy,
 ) -> Bool {
   require decision.ruling is not :undecided
+  require decision.ruling is not :absent or (case.evidence.last_early else 0) <= decision.at
   claim if succeeds { result }
 
   minutes = case.decisions.extra_minutes()

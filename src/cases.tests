@@ -157,6 +157,23 @@ test "a new reason reopens an absence" {
   expect case.receive("x 1 1000 u1") == "review no_evidence clock overflow changed"
 }
 
+test "another EARLY ends an absence only in a later second, and once the sitting has begun" {
+  var case = case_of([])
+  for number in 1..=51 { _ = case.receive("a {number} 900000 u10", now: 0) }
+  expect case.rule(:absent, now: 0) == "absent"
+  expect case.receive("a 52 900000 u10", now: 999) == "absent"
+  expect case.receive("a 53 900000 u10", now: 1_000) == "review clock changed"
+
+  expect case.rule(:absent, now: 1_001) == "absent"
+  expect case.receive("a 54 900000 u10", now: 1_001) == "absent"
+  expect case.receive("a 50 900000 u10", now: 1_002) == "absent"
+  expect case.receive("a 51 900000 u10", now: 1_002) == "review clock changed"
+
+  // This server's clock is set back.
+  expect case.rule(:absent, now: 1_001) == "review clock changed"
+  expect case.rule(:absent, now: 1_002) == "absent"
+}
+
 // ## Accepting the suggested minutes
 
 fn Case.offer(self, now: Second = long_after, policy: Policy = Policy {}) -> ExtraMinutes? {

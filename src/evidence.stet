@@ -103,6 +103,11 @@ pub fn Evidence.record(edit self, batch: Batch, now: Second) -> Receipt {
 
 pub fn is_early(batch: Batch, now: Second) -> Bool { batch.end > now + grace }
 
+// Whether a new datagram got EARLY in that second or a later one.
+pub fn Evidence.was_early_since(self, second: Int) -> Bool {
+  @last_early is some(at) and at >= second
+}
+
 fn Evidence.merged_with(self, batch: Batch, now: Second) -> Evidence {
   var merged = copy self
   merged.usable = @usable.union(batch.usable)
