@@ -317,6 +317,26 @@ test "a candidate whose whole exam gets EARLY doesn't stay absent" {
   })
 }
 
+test "an absence doesn't cover a sitting that shares no second with the one it was for" {
+  after_the_exam(_ => {
+    set_clock(200_000)
+    expect decide("absent") == "OK absent"
+    numbers = "minutes=0 lost=0 offline=0 unknown=3600 missing_reports=0 decision=absent by=ann"
+    for start in [3_599, -3_599] {
+      expect ask("ann", "ROOM maths hall {span(start, start + 3_600)}") == "OK"
+      expect seat_report() == "absent {numbers}"
+    }
+
+    resit = each(3_600, 86_400, -3_600)
+    expect ask("ann", "ROOM maths hall {span(resit, resit + 3_600)}") == "OK"
+    if each(false, true) { restart() }
+    expect seat_report() == "review {numbers} why=no_evidence,changed"
+
+    expect ask("ann", "ROOM maths hall {span(0, 3_600)}") == "OK"
+    expect seat_report() == "absent {numbers}"
+  })
+}
+
 // ## The record
 
 test "a refusal records nothing, and a seat has room for 20 decisions" {
