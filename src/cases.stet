@@ -239,6 +239,25 @@ pub fn decision_settles_what_showed(
     or case.assess(policy, decision.at).verdict is :decided | :absent
 }
 
+// Records an absence, and then reads it at any time, with any schedule, evidence and policy.
+pub fn absence_covers_no_other_sitting(
+  edit case: Case,
+  decision: Decision,
+  named_loss: Size?,
+  room_schedule: Schedule,
+  evidence: Evidence,
+  policy: Policy,
+  now: Second,
+) -> Assessment {
+  spec missed = (old case).room_schedule.sitting
+  claim if succeeds and result.verdict is not :review {
+    any second: Int { missed.has(second) and room_schedule.sitting.has(second) }
+  }
+
+  case.decide(decision.person, :absent, decision.reason, named_loss, decision.at)
+  Case { ..case, room_schedule, evidence }.assess(policy, now)
+}
+
 // A device whose clock is ahead can show that someone is there only by being refused. `later` is
 // the seat's evidence at any time after that.
 pub fn later_refusal_ends_an_absence(
