@@ -45,5 +45,5 @@
 - Replaying 50 or more different datagrams that got `FULL` uses up a seat's pace, so its device gets nothing saved until that stops. The seat is already in review.
 - Nobody reads the whole state. Each supervisor sees one school, and nothing is grouped across schools.
 - Evidence is kept for good. Nothing deletes an exam, so start a new data folder when the quotas fill.
-- Data that was saved before seats kept every hand-in and refusal opens with each seat's latest hand-in, and no remembered refusals. Data from before decisions opens with none.
+- Data that was saved before seats kept every hand-in and refusal opens with each seat's latest hand-in, and no remembered refusals. Data from before decisions opens with none. An absence that was saved before decisions kept their room's sitting needn't share a second with it, and follows every other rule.
 - A supervisor's connection is closed after an hour of silence.

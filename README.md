@@ -96,7 +96,7 @@ A loss can arrive after you've read the report. So any DECIDE may end with `lost
 
 No decision holds while the seat has a reason `clock`, `overflow` or `after_hand_in` that it didn't have then.
 
-An absence also stops holding when a datagram gets `EARLY` in any later second, at or after the sitting's start, unless it's a copy of one of the 50 that the seat remembers. The absence can be recorded again.
+An absence also stops holding when a datagram gets `EARLY` in any later second, at or after the sitting's start, unless it's a copy of one of the 50 that the seat remembers. And it holds only while its room's sitting shares at least one second with the sitting that the room had when it was recorded. In either case, the absence can be recorded again.
 
 While a decision holds, the seat is out of review under anyone's policy. Otherwise it's in review, as `changed`. Either way, its line gains `decision=15 by=ann` after `missing_reports`, and `minutes` is still the reader's own suggestion for the whole loss.
 
@@ -144,6 +144,7 @@ Of heartbeats:
 Of decisions (mostly in src/cases.stet):
 - A decision of minutes keeps a seat out of review only while its lost, unknown and conflicting seconds are those that showed just before it. So does an absence, unless none of the seat's exam time has been reported, and it never does once any is reported as usable. Neither does while the seat has a reason `clock`, `overflow` or `after_hand_in` that it didn't have then. That's so for any later schedule, evidence, policy and time. Another `FULL` doesn't reopen a decision that already settled that reason, and nor does another `EARLY` reopen one of minutes.
 - An absent seat goes back to review if a datagram that it doesn't remember gets `EARLY` in a later second than the absence, at or after the sitting's start. No later evidence takes it out.
+- A new absence keeps a seat out of review only while its room's sitting shares a second with the one that it was recorded under.
 - A decision of minutes or an absence that leaves the seat's extra time as it was holds at once, for every reader. That it goes on holding, or holds again, is only tested.
 - The seat's sitting ends later by its latest decision's minutes. Beyond that, a decision changes none of its seconds or suggested minutes.
 - Given a seat's evidence and record, the rule for deciding refuses just what "Decisions" says, and then changes nothing. Otherwise it notes the totals that showed. That DECIDE refuses nothing else, and which `ERR` it gives, are only tested.

@@ -165,6 +165,10 @@ pub fn assess(schedule: Schedule, evidence: Evidence, policy: Policy, now: Secon
 
   spec last_lost = tally.lost.end() - 1
   prove if not tally.lost.is_empty() { was_lost(schedule, evidence, now, last_lost) }
+  prove evidence.has_hand_in_between(schedule.sitting.start, tally.lost.end()) == any end: Second {
+    evidence.has_hand_in(end) and schedule.sitting.start < end <= last_lost
+  }
+
   prove evidence.has_hand_in_between(schedule.sitting.start, tally.lost.end()) == lost_after_hand_in
 
   spec last_unknown = tally.unknown.end() - 1

@@ -41,7 +41,9 @@ fn Case.has_exam_time_in(self, seconds: Spans) -> Bool {
 // Takes the seat's assessment as if it were undecided.
 fn Case.absence_holds(self, usual: Assessment) -> Bool {
   absence = @decisions.list.last() else return false
-  if @evidence.was_early_since(max(absence.at + 1, @room_schedule.sitting.start)) { return false }
+  sitting = @room_schedule.sitting
+  if @decisions.saw_sitting_apart_from(sitting) { return false }
+  if @evidence.was_early_since(max(absence.at + 1, sitting.start)) { return false }
   if @has_exam_time_in(@evidence.usable) { return false }
   not @has_exam_time_in(@evidence.frozen) or @decisions.saw_seconds_of(usual)
 }
@@ -123,7 +125,7 @@ pub fn Case.decide(
     unknown_seconds: shown.tally.unknown.seconds(),
   }
 
-  @decisions.add(decision, Findings.of(shown))
+  @decisions.add(decision, Findings.of(shown, @room_schedule.sitting))
 }
 
 // Returns the minutes that ACCEPT gives this seat, or none if it leaves the seat alone.
@@ -217,7 +219,16 @@ pub fn decision_settles_only_what_showed(
   }
 
   case.decide(decision.person, decision.ruling, decision.reason, named_loss, decision.at)
+  prove case.decisions.findings is some(seen)
+    and seen.lost == shown.lost
+    and seen.unknown == shown.unknown
+    and seen.disputed == shown.disputed
+
   case = Case { ..case, room_schedule, evidence }
+  prove if has_report {
+    case.has_exam_time_in(evidence.usable) or case.has_exam_time_in(evidence.frozen)
+  }
+
   case.assess(policy, now)
 }
 
@@ -253,6 +264,10 @@ pub fn absence_covers_no_other_sitting(
   claim if succeeds and result.verdict is not :review {
     any second: Int { missed.has(second) and room_schedule.sitting.has(second) }
   }
+
+  spec first = max(missed.start, room_schedule.sitting.start)
+  prove missed.overlaps(room_schedule.sitting)
+    == (missed.has(first) and room_schedule.sitting.has(first))
 
   case.decide(decision.person, :absent, decision.reason, named_loss, decision.at)
   Case { ..case, room_schedule, evidence }.assess(policy, now)

@@ -1,3 +1,5 @@
+import bytes
+import codec
 import ./evidence { batch_of }
 import ./spans { end_of_time, Span }
 import ./tally { evidence_of }
@@ -172,6 +174,36 @@ test "another EARLY ends an absence only in a later second, and once the sitting
   // This server's clock is set back.
   expect case.rule(:absent, now: 1_001) == "review clock changed"
   expect case.rule(:absent, now: 1_002) == "absent"
+}
+
+test "an absence goes by its room's sitting, without extra time, and can be recorded again" {
+  var case = case_of([])
+  _ = case.rule(:minutes(10))
+  expect case.rule(:absent) == "absent"
+  case.room_schedule = sitting(4_600, 8_200)
+  expect case.summary() == "review no_evidence changed"
+
+  expect case.rule(:absent) == "absent"
+  case.room_schedule = sitting(1_000, 4_600)
+  expect case.summary() == "review no_evidence changed"
+}
+
+test "an absence that was saved without its sitting holds for any, but follows the other rules" {
+  // Ann recorded it at 5,000, when the seat had `clock`.
+  saved = "82244b7a5486cc046d2159290f912ef1a2fb817a54a102241ff46119f81119e8030100817a5460817a546000"
+    + "a106f22fad42d24a1761baa61ccb19100e1988130043616e6e4461776179c02ee7"
+  encoded = codec.from_hex(saved) else panic("it's hex")
+  var case = case_of([])
+  case.decisions = bytes.try_decode<Decisions>(encoded) else panic("it doesn't open")
+  case.room_schedule = sitting(90_000, 93_600)
+  expect case.summary() == "absent"
+
+  (datagram, summary) = each(
+    ("a 1 90000 u1", "review gaps changed"),
+    ("a 1 90000 f1", "review gaps never_usable changed"),
+    ("a 1 900000 u1", "review no_evidence clock changed"),
+  )
+  expect case.receive(datagram) == summary
 }
 
 // ## Accepting the suggested minutes

@@ -2,7 +2,7 @@
 import bytes { Bytes }
 import ./assessment { Assessment }
 import ./names { Name }
-import ./spans { Second, Spans }
+import ./spans { Second, Span, Spans }
 
 pub type ExtraMinutes = Int where 0 <= it <= 1_440
 
@@ -41,9 +41,10 @@ pub data Findings {
   has_bad_clock: Bool,
   has_overflowed: Bool,
   has_lost_after_hand_in: Bool,
+  room_sitting: Span? = none,  // Decisions that were saved before this was kept have none.
 }
 
-pub fn Findings.of(assessment: Assessment) -> Findings {
+pub fn Findings.of(assessment: Assessment, room_sitting: Span) -> Findings {
   Findings {
     lost: assessment.tally.lost,
     unknown: assessment.tally.unknown,
@@ -51,6 +52,7 @@ pub fn Findings.of(assessment: Assessment) -> Findings {
     has_bad_clock: assessment.concerns.has(:clock),
     has_overflowed: assessment.concerns.has(:overflow),
     has_lost_after_hand_in: assessment.concerns.has(:after_hand_in),
+    room_sitting,
   }
 }
 
@@ -92,4 +94,9 @@ pub fn Decisions.saw_reasons_of(self, later: Assessment) -> Bool {
   (seen.has_bad_clock or not later.concerns.has(:clock))
     and (seen.has_overflowed or not later.concerns.has(:overflow))
     and (seen.has_lost_after_hand_in or not later.concerns.has(:after_hand_in))
+}
+
+// Whether the latest decision is known to be for a sitting that shares no second with this one.
+pub fn Decisions.saw_sitting_apart_from(self, room_sitting: Span) -> Bool {
+  @findings?.room_sitting is some(seen) and not seen.overlaps(room_sitting)
 }

@@ -18,6 +18,8 @@ pub fn Span.between(start: Int, end: Int) -> Span? {
 
 pub fn Span.seconds(self) -> Int { @end - @start }
 
+pub fn Span.overlaps(self, other: Span) -> Bool { @start < other.end and other.start < @end }
+
 pub spec fn Span.has(self, second: Int) -> Bool { @start <= second < @end }
 
 pub type Spans { pub readonly list: List<Span> = [] }
