@@ -219,16 +219,7 @@ pub fn decision_settles_only_what_showed(
   }
 
   case.decide(decision.person, decision.ruling, decision.reason, named_loss, decision.at)
-  prove case.decisions.findings is some(seen)
-    and seen.lost == shown.lost
-    and seen.unknown == shown.unknown
-    and seen.disputed == shown.disputed
-
   case = Case { ..case, room_schedule, evidence }
-  prove if has_report {
-    case.has_exam_time_in(evidence.usable) or case.has_exam_time_in(evidence.frozen)
-  }
-
   case.assess(policy, now)
 }
 

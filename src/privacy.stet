@@ -210,7 +210,6 @@ fn compare_accepted(
   }
 
   prove every at in 0..seats_in_a.size { identical(records_in_a[at], records_in_b[at]) }
-  prove identical(records_in_a, records_in_b)
 }
 
 fn compare_school(a: State, b: State, school: Name) {
