@@ -1,5 +1,8 @@
 # Notes
 
+## Open questions
+- **Should a later `FULL` end an absence, as a later `EARLY` does?** A seat that has used up its device names, and is marked absent while it shows `overflow`, stays `absent` if a new device's whole exam then gets `FULL`. The owner asked only for `EARLY`. A seat doesn't keep when it got `FULL`, or for which datagrams, so it would have to, or a replay could end the absence.
+
 ## Rules that must always hold
 1. I get no extra time for a second in which my device showed that it was usable, however late it says so.
 2. Every second that I lost counts once, and none counts twice, in a break, or outside my exam. Only a person can grant time for after any hand-in during my sitting.
@@ -45,5 +48,5 @@
 - Replaying 50 or more different datagrams that got `FULL` uses up a seat's pace, so its device gets nothing saved until that stops. The seat is already in review.
 - Nobody reads the whole state. Each supervisor sees one school, and nothing is grouped across schools.
 - Evidence is kept for good. Nothing deletes an exam, so start a new data folder when the quotas fill.
-- Data that was saved before seats kept every hand-in and refusal opens with each seat's latest hand-in, and no remembered refusals. Data from before decisions opens with none. An absence that was saved before decisions kept their room's sitting needn't share a second with it, and follows every other rule.
+- Data that was saved before seats kept every hand-in and refusal opens with each seat's latest hand-in, and no remembered refusals. Data from before decisions opens with none. An absence that was saved before decisions kept their room's sitting needn't share a second with it, and follows every other rule. A build from before then refuses data that has a newer decision.
 - A supervisor's connection is closed after an hour of silence.

@@ -94,7 +94,7 @@ A decision can be made before, during or after the exam, and replaces the seat's
 
 A loss can arrive after you've read the report. So any DECIDE may end with `lost=N`, where N is the `lost` that you read, in digits. It has to if its minutes, times 60, are less than the seat's `lost`. An absence counts as 0 minutes, and `none` never needs it. If it's needed and missing, or N isn't the seat's `lost` just before the decision, the reply is `ERR unseen` and nothing is recorded, so read the report again. Every other refusal comes first, and any other extra word gets `ERR args`.
 
-No decision holds while the seat has a reason `clock`, `overflow` or `after_hand_in` that it didn't have then.
+No decision holds while the seat has a reason `clock`, `overflow` or `after_hand_in` that it didn't have then. Once a decision has settled the reason, another `FULL` doesn't reopen it, and nor does another `EARLY` reopen one of minutes.
 
 An absence also stops holding when a datagram gets `EARLY` in any later second, at or after the sitting's start, unless it's a copy of one of the 50 that the seat remembers. And it holds only while its room's sitting shares at least one second with the sitting that the room had when it was recorded. In either case, the absence can be recorded again.
 
@@ -142,10 +142,10 @@ Of heartbeats:
 - No receipt is sent until the store has confirmed the change, or the heartbeats or their refusal were found in what it had already saved. Neither a forgery nor a repeat of what's saved, or of a remembered refusal, counts against a seat's pace. Replays of other datagrams are only tested.
 
 Of decisions (mostly in src/cases.stet):
-- A decision of minutes keeps a seat out of review only while its lost, unknown and conflicting seconds are those that showed just before it. So does an absence, unless none of the seat's exam time has been reported, and it never does once any is reported as usable. Neither does while the seat has a reason `clock`, `overflow` or `after_hand_in` that it didn't have then. That's so for any later schedule, evidence, policy and time. Another `FULL` doesn't reopen a decision that already settled that reason, and nor does another `EARLY` reopen one of minutes.
+- A decision of minutes keeps a seat out of review only while its lost, unknown and conflicting seconds are those that showed just before it. So does an absence, unless none of the seat's exam time has been reported, and it never does once any is reported as usable. Neither does while the seat has a reason `clock`, `overflow` or `after_hand_in` that it didn't have then. That's so for any later schedule, evidence, policy and time.
 - An absent seat goes back to review if a datagram that it doesn't remember gets `EARLY` in a later second than the absence, at or after the sitting's start. No later evidence takes it out.
 - A new absence keeps a seat out of review only while its room's sitting shares a second with the one that it was recorded under.
-- A decision of minutes or an absence that leaves the seat's extra time as it was holds at once, for every reader. That it goes on holding, or holds again, is only tested.
+- A decision of minutes or an absence that leaves the seat's extra time as it was holds at once, for every reader, unless it's an absence and the seat already has an `EARLY` for a later second, as when this server's clock was set back. That it goes on holding, or holds again, is only tested.
 - The seat's sitting ends later by its latest decision's minutes. Beyond that, a decision changes none of its seconds or suggested minutes.
 - Given a seat's evidence and record, the rule for deciding refuses just what "Decisions" says, and then changes nothing. Otherwise it notes the totals that showed. That DECIDE refuses nothing else, and which `ERR` it gives, are only tested.
 - No request records an absence, or minutes, that give a seat less time than its report had as lost just before, unless it's a DECIDE that names exactly that loss.
@@ -174,4 +174,4 @@ Of schools (src/commands.stet and src/privacy.stet):
 - **The 30 seconds** that a report leaves out. The proofs use whatever figure the code has.
 - **Other counts:** offline time and missing reports. Disruptions and their counts are compared with a plain model on drawn exams.
 
-test/statewide.py runs the built server. With SCHOOLS=500 it has 100,000 seats, which took about 30,000 datagrams a second and 90 MB on a machine with four cores. They need 10,000 a second. A decision holds up other writes for about 0.1 ms, or 2 ms if its seat has all the spans that it may. An ACCEPT holds them up, for every school, until its whole room is done. That took 0.02 s for 3,000 ordinary seats, and 15 to 20 s when they all had all the spans that they may, which slow/fullest.sh runs.
+test/statewide.py runs the built server. With SCHOOLS=500 it has 100,000 seats, which took about 30,000 datagrams a second and 90 MB on a machine with four cores. They need 10,000 a second. A decision holds up other writes for about 0.1 ms, or 2 ms if its seat has all the spans that it may. An ACCEPT holds them up, for every school, until its whole room is done. That took 0.02 s for 3,000 ordinary seats, and about 11 s when they all had all the spans that they may, which slow/fullest.sh runs.

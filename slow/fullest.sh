@@ -1,6 +1,6 @@
 #!/bin/sh
 # Runs test/statewide.py with every seat of its largest exam and its largest room full of spans, so
-# that one ACCEPT writes about 70 MB. It takes several minutes. Run it from the project's top.
+# that one ACCEPT writes tens of MB. It takes several minutes. Run it from the project's top.
 set -e
 stet build
 project=$PWD

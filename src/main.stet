@@ -24,8 +24,8 @@ data Options is cli.Cli {
   data: cli.File?,           // the folder that holds the tally (data by default)
 }
 
-// An ACCEPT is one change, which for the largest room is over the store's default size. The quotas
-// on seats and their spans already bound it.
+// An ACCEPT is one change, which for the largest room is tens of megabytes. The quotas on seats and
+// their spans already bound it.
 const store_options = saved_state.Options { max_change_bytes: system.no_limit }
 
 fn read_tokens() -> config.Tokens {
