@@ -237,6 +237,17 @@ pub fn decision_settles_what_showed(
 
   minutes = case.decisions.extra_minutes()
   case.decide(decision.person, decision.ruling, decision.reason, named_loss, decision.at)
+
+  // With the same extra time, the seat is judged on the schedule that the decision saw.
+  prove if case.decisions.extra_minutes() == minutes {
+    identical(case.schedule(), (old case).schedule())
+  }
+
+  spec usual = assess(case.schedule(), case.evidence, policy, decision.at)
+  prove if case.decisions.extra_minutes() == minutes {
+    case.decisions.saw_seconds_of(usual) and case.decisions.saw_reasons_of(usual)
+  }
+
   case.decisions.extra_minutes() != minutes
     or case.assess(policy, decision.at).verdict is :decided | :absent
 }
