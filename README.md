@@ -42,7 +42,7 @@ A device sends a heartbeat every ten seconds, in a datagram of at most 1,200 byt
     ACK device number count server-time signature
 
 - A heartbeat is runs of usable and frozen seconds, so `u4f6` is four usable and then six frozen. A device that was itself hung or off reports that time as frozen when it's back.
-- The first heartbeat has that `number`, and begins at `start`, in Unix seconds. Any others follow on from it, which is how a device fills in its buffer. `END` says that the candidate then handed in, which excuses the silence after it only if ten minutes of exam time were reported before it.
+- The first heartbeat has that `number`, and begins at `start`, in Unix seconds. Any others follow on from it, which is how a device fills in its buffer. `END` says that the candidate then handed in, which excuses the silence after it only if ten minutes of exam time were reported before it, as usable or frozen. Exam time is the seat's sitting, with its extra time and without its breaks. Only the latest hand-in can stand, and any later report from the sitting cancels it, even from a break.
 - `device` is a name that it picks. It numbers its heartbeats from 1, and picks a new name if it has to start again.
 - `signature` is the HMAC-SHA-256, in hex, of all that's before the last space. Its key is the text that SEAT returned, and replies are signed in the same way.
 - A device keeps each heartbeat, and sends it again, until it gets `ACK`, which means that it's on disk. `EARLY` in place of `ACK` means that it ends over 30 seconds in the future, and `FULL` that the seat has no room for it. A malformed or wrongly signed datagram gets no reply.
@@ -96,7 +96,9 @@ A loss can arrive after you've read the report. So any DECIDE may end with `lost
 
 No decision holds while the seat has a reason `clock`, `overflow` or `after_hand_in` that it didn't have then. Once a decision has settled the reason, another `FULL` doesn't reopen it, and nor does another `EARLY` reopen one of minutes.
 
-An absence also stops holding when a datagram gets `EARLY` in any later second, at or after the sitting's start, unless it's a copy of one of the 50 that the seat remembers. And it holds only while its room's sitting shares at least one second with the sitting that the room had when it was recorded. In either case, the absence can be recorded again.
+An absence also stops holding when a datagram gets `EARLY` in any later second, at or after the sitting's start, unless it's a copy of one of the 50 that the seat remembers. And it holds only while its room's sitting shares at least one second with the sitting that the room had when it was recorded. In either case, the absence can be recorded again. If this server's clock is set back to before such an `EARLY`, an absence doesn't hold until it's recorded in that second or later.
+
+A later `FULL` doesn't end an absence that saw `overflow`, even if a device's whole exam gets it.
 
 While a decision holds, the seat is out of review under anyone's policy. Otherwise it's in review, as `changed`. Either way, its line gains `decision=15 by=ann` after `missing_reports`, and `minutes` is still the reader's own suggestion for the whole loss.
 
