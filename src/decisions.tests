@@ -255,6 +255,18 @@ test "the loss to name includes any in the extra time that the seat has had unti
   })
 }
 
+test "a loss that's under the policy's threshold still has to be named" {
+  after_the_exam(device => {
+    set_clock(200_000)
+    device.report(1, 0, "u600 f59 u2941")
+    expect ask("ann", "POLICY 60 1 1440") == "OK"
+    expect seat_report() == "minor minutes=0 lost=59 offline=3541 unknown=0 missing_reports=0"
+    expect ask("ann", "DECIDE maths hall 1 0 too-short") == "ERR unseen"
+    expect ask("ann", "DECIDE maths hall 1 0 too-short lost=59") == "OK decided"
+    expect ask("ann", "DECIDE maths hall 1 none undo") == "OK minor"
+  })
+}
+
 // ## Absences
 
 test "a laptop that was off all day earns nothing by itself, and its candidate can be marked absent" {
@@ -334,6 +346,33 @@ test "an absence doesn't cover a sitting that shares no second with the one it w
 
     expect ask("ann", "ROOM maths hall {span(0, 3_600)}") == "OK"
     expect seat_report() == "absent {numbers}"
+  })
+}
+
+test "a frozen seat stops counting in a disruption once it's marked absent" {
+  after_the_exam(_ => {
+    set_clock(200_000)
+    fill_hall([("1", "f3600"), ("2", "f3600")])
+    expect ask("ann", "DISRUPTIONS maths")
+      == "OK 1\n{span(0, 3_600)} room hall seats=2 frozen=2 silent=0 offline=0"
+    expect ask("ann", "DECIDE maths hall 2 absent away lost=3600") == "OK absent"
+    expect ask("ann", "DISRUPTIONS maths") == "OK 0"
+  })
+}
+
+test "a later FULL doesn't end an absence that saw an overflow" {
+  after_the_exam(device => {
+    set_clock(200_000)
+    for name in 1..=16 { Device { ..device, name: "{name}" }.report(1, -600, "u10") }
+    expect device.send(device.datagram(1, 0, "u10")).starts_with("FULL")
+    expect decide("absent") == "OK absent"
+
+    scenarios.move_clock(2s)
+    expect device.send(device.datagram(2, 10, "u3590")).starts_with("FULL")
+    numbers = "minutes=0 lost=0 offline=0 unknown=3600 missing_reports=0"
+    expect seat_report() == "absent {numbers} decision=absent by=ann"
+    expect decide("none") == "OK review"
+    expect seat_report() == "review {numbers} why=no_evidence,overflow"
   })
 }
 
@@ -435,6 +474,20 @@ test "accepting again doesn't settle the silence in a seat's extra time" {
     expect accept() == "OK 1\nhall 1 {line}"
     expect accept() == "OK 0"
     expect seat_report() == line
+  })
+}
+
+test "a freeze that outlasts the sitting shows a piece at a time, as extra time is given" {
+  after_the_exam(device => {
+    set_clock(200_000)
+    device.report(1, 0, "u3300 f1800 u300 END")
+    expect accept()
+      == "OK 1\nhall 1 review minutes=10 lost=600 offline=3300 unknown=0 missing_reports=0"
+        + " decision=5 by=ann why=changed"
+    expect decide("30") == "OK review"
+    expect decide("30") == "OK decided"
+    expect seat_report()
+      == "decided minutes=30 lost=1800 offline=3600 unknown=0 missing_reports=0 decision=30 by=ann"
   })
 }
 

@@ -170,6 +170,31 @@ test "whatever fails, a heartbeat is kept if it or its copy was acknowledged" {
   })
 }
 
+test "a timeline lists its spans as they began, with a conflict after the offline time that it's in" {
+  with_one_seat(device => {
+    set_clock(200_000)
+    device.report(1, 0, "u600 f300")
+    Device { ..device, name: "b" }.report(1, 840, "u2700")
+    expect ask("ann", "TIMELINE maths hall 1") == """
+      OK 5
+      {span(0, 600)} offline seconds=600
+      {span(600, 840)} lost seconds=240
+      {span(840, 3_540)} offline seconds=2700
+      {span(840, 900)} conflict seconds=60
+      {span(3_540, 3_600)} unknown seconds=60
+      """
+  })
+}
+
+test "a room's breaks are listed as one if they overlap or touch, in whatever order they're given" {
+  with_one_seat(_ => {
+    set_clock(200_000)
+    breaks = "{span(900, 1_200)} {span(600, 1_000)} {span(1_200, 1_260)}"
+    expect ask("ann", "ROOM maths hall {span(0, 3_600)} {breaks}") == "OK"
+    expect ask("ann", "ROOMS maths") == "OK 1\nhall {span(0, 3_600)} {span(600, 1_260)}"
+  })
+}
+
 // ## Hand-ins
 
 test "a practice run that's handed in just after the start doesn't clear the exam" {
