@@ -207,7 +207,7 @@ pub fn assess(schedule: Schedule, evidence: Evidence, policy: Policy, now: Secon
 
   if lost_seconds > 0 and tally.usable.is_empty() { concerns.push(:never_usable) }
 
-  verdict = decide(not concerns.is_empty(), earned > 0, lost_seconds > 0, tally.is_over)
+  verdict = usual_verdict(not concerns.is_empty(), earned > 0, lost_seconds > 0, tally.is_over)
   Assessment { tally, lost_seconds, minutes: min(earned, policy.cap), concerns, verdict }
 }
 
@@ -233,7 +233,12 @@ pub proof fn only_a_person_grants_time_after_any_hand_in(
   claim assess(schedule, evidence, policy, now).verdict is :review
 }
 
-table decide(has_concerns: Bool, has_earned: Bool, has_lost: Bool, is_over: Bool) -> Verdict {
+table usual_verdict(
+  has_concerns: Bool,
+  has_earned: Bool,
+  has_lost: Bool,
+  is_over: Bool,
+) -> Verdict {
   true | _    | _    | _     => :review
   _    | true | _    | _     => :extra
   _    | _    | true | _     => :minor

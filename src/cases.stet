@@ -1,7 +1,7 @@
 // A seat's case is all that its line in a report depends on, apart from the reader and the time.
 // This applies its latest decision to what the evidence says.
 import ./assessment { assess, Assessment }
-import ./decisions { Decision, Decisions, ExtraMinutes, Findings, Ruling }
+import ./decisions { Decision, Decisions, ExtraMinutes, Basis, Ruling }
 import ./evidence { Evidence }
 import ./heartbeats { Batch }
 import ./names { Name }
@@ -38,38 +38,70 @@ fn Case.has_exam_time_in(self, seconds: Spans) -> Bool {
   not @schedule().working_time().intersection(seconds).is_empty()
 }
 
-// Takes the seat's assessment as if it were undecided.
-fn Case.absence_holds(self, usual: Assessment) -> Bool {
-  absence = @decisions.list.last() else return false
-  sitting = @room_schedule.sitting
-  if @decisions.saw_sitting_apart_from(sitting) { return false }
-  if @evidence.was_early_since(max(absence.at + 1, sitting.start)) { return false }
-  if @has_exam_time_in(@evidence.usable) { return false }
-  not @has_exam_time_in(@evidence.frozen) or @decisions.saw_seconds_of(usual)
+// Returns what the evidence alone says of the seat's own sitting, whatever was decided.
+fn Case.usual_assessment(self, policy: Policy, now: Second) -> Assessment {
+  claim result == assess(@schedule(), @evidence, policy, now)
+
+  assess(@schedule(), @evidence, policy, now)
+}
+
+// Whether the latest decision keeps the seat out of review. Every rule on that is here.
+fn Case.decision_holds(self, usual: Assessment) -> Bool {
+  decision = @decisions.list.last() else return false
+  basis = @decisions.basis else return false
+
+  has_no_new_reason = (basis.has_bad_clock or not usual.concerns.has(:clock))
+    and (basis.has_overflowed or not usual.concerns.has(:overflow))
+    and (basis.has_lost_after_hand_in or not usual.concerns.has(:after_hand_in))
+  has_same_seconds = usual.tally.lost == basis.lost
+    and usual.tally.unknown == basis.unknown
+    and usual.tally.disputed == basis.disputed
+
+  match decision.ruling {
+    :undecided => false
+    :minutes(_) => has_no_new_reason and has_same_seconds
+    :absent => {
+      sitting = @room_schedule.sitting
+      is_for_this_sitting = (basis.room_sitting else sitting).overlaps(sitting)
+
+      // A device whose clock is ahead can show that someone is there only by getting EARLY.
+      has_no_new_reason
+        and is_for_this_sitting
+        and not @evidence.was_early_since(max(decision.at + 1, sitting.start))
+        and not @has_exam_time_in(@evidence.usable)
+        and (has_same_seconds or not @has_exam_time_in(@evidence.frozen))
+    }
+  }
 }
 
 pub fn Case.assess(self, policy: Policy, now: Second) -> Assessment {
   // Apart from its extra time, a decision changes only the verdict and its reasons.
-  spec undecided = assess(@schedule(), @evidence, policy, now)
-  spec ruling = @decisions.ruling()
-  claim result.tally == undecided.tally and result.tally == @tally(now)
-  claim result.lost_seconds == undecided.lost_seconds and result.minutes == undecided.minutes
-  claim if ruling is :undecided {
-    result == undecided and not (result.verdict is :decided | :absent)
-  } else if result.verdict is :review {
-    result.concerns == undecided.concerns + [:changed]
-  } else {
-    result.concerns.is_empty()
-      and result.verdict == if ruling is :absent { :absent } else { :decided }
+  claim {
+    usual = @usual_assessment(policy, now)
+    result.tally == usual.tally
+      and result.tally == @tally(now)
+      and result.lost_seconds == usual.lost_seconds
+      and result.minutes == usual.minutes
   }
 
-  usual = assess(@schedule(), @evidence, policy, now)
-  may_hold = @decisions.saw_reasons_of(usual)
+  claim {
+    (usual, ruling) = (@usual_assessment(policy, now), @decisions.ruling())
+    if ruling is :undecided {
+      result == usual and not (result.verdict is :decided | :absent)
+    } else if result.verdict is :review {
+      result.concerns == usual.concerns + [:changed]
+    } else {
+      result.concerns.is_empty()
+        and result.verdict == if ruling is :absent { :absent } else { :decided }
+    }
+  }
+
+  usual = @usual_assessment(policy, now)
   match @decisions.ruling() {
     :undecided => usual
-    :minutes(_) if may_hold and @decisions.saw_seconds_of(usual) => usual.settled_as(:decided)
-    :absent if may_hold and @absence_holds(usual) => usual.settled_as(:absent)
-    :minutes(_) | :absent => usual.reopened()
+    :minutes(_) | :absent if not @decision_holds(usual) => usual.reopened()
+    :minutes(_) => usual.settled_as(:decided)
+    :absent => usual.settled_as(:absent)
   }
 }
 
@@ -108,24 +140,24 @@ pub fn Case.decide(
   if ruling is :absent and @has_exam_time_in(@evidence.usable) { fail Rejection.in_use }
 
   // Any policy would do, since only a seat with a loss can be over a cap.
-  shown = assess(@schedule(), @evidence, Policy {}, now)
-  is_untroubled = shown.lost_seconds == 0 and shown.concerns.is_empty()
+  usual = @usual_assessment(Policy {}, now)
+  is_untroubled = usual.lost_seconds == 0 and usual.concerns.is_empty()
   if ruling is :minutes(minutes) and minutes > 0 and is_untroubled { fail Rejection.no_loss }
 
-  is_short = ruling is not :undecided and 60 * ruling.extra_minutes() < shown.lost_seconds
+  is_short = ruling is not :undecided and 60 * ruling.extra_minutes() < usual.lost_seconds
   must_match = is_short or named_loss is not none
-  if must_match and named_loss != shown.lost_seconds { fail Rejection.unseen }
+  if must_match and named_loss != usual.lost_seconds { fail Rejection.unseen }
 
   decision = Decision {
     at: now,
     person,
     ruling,
     reason,
-    lost_seconds: shown.lost_seconds,
-    unknown_seconds: shown.tally.unknown.seconds(),
+    lost_seconds: usual.lost_seconds,
+    unknown_seconds: usual.tally.unknown.seconds(),
   }
 
-  @decisions.add(decision, Findings.of(shown, @room_schedule.sitting))
+  @decisions.add(decision, Basis.of(usual, @room_schedule.sitting))
 }
 
 // Returns the minutes that ACCEPT gives this seat, or none if it leaves the seat alone.
@@ -153,8 +185,8 @@ pub fn Case.minutes_to_accept(self, policy: Policy, now: Second) -> ExtraMinutes
   }
 
   if @decisions.ruling() is not :undecided or @decisions.list.size >= max_decisions { return none }
-  shown = @assess(policy, now)
-  if shown.verdict is :extra { shown.minutes } else { none }
+  usual = @usual_assessment(policy, now)
+  if usual.verdict is :extra { usual.minutes } else { none }
 }
 
 // Returns its decisions with one more for those minutes, if there are any.
@@ -244,9 +276,7 @@ pub fn decision_settles_what_showed(
   }
 
   spec usual = assess(case.schedule(), case.evidence, policy, decision.at)
-  prove if case.decisions.extra_minutes() == minutes {
-    case.decisions.saw_seconds_of(usual) and case.decisions.saw_reasons_of(usual)
-  }
+  prove if case.decisions.extra_minutes() == minutes { case.decision_holds(usual) }
 
   case.decisions.extra_minutes() != minutes
     or case.assess(policy, decision.at).verdict is :decided | :absent

@@ -1,4 +1,4 @@
-// What supervisors have decided about one seat.
+// What supervisors have decided about one seat. Whether that holds is `Case.decision_holds`.
 import bytes { Bytes }
 import ./assessment { Assessment }
 import ./names { Name }
@@ -33,8 +33,9 @@ pub data Decision {
   unknown_seconds: Int,
 }
 
-// The part of an assessment that a decision settles. None of it depends on a policy.
-pub data Findings {
+// What a decision was made on: the seconds and the reasons that showed just before it, and its
+// room's sitting then. None of it depends on a policy.
+pub data Basis {
   lost: Spans,
   unknown: Spans,
   disputed: Spans,
@@ -44,31 +45,31 @@ pub data Findings {
   room_sitting: Span? = none,  // Decisions that were saved before this was kept have none.
 }
 
-pub fn Findings.of(assessment: Assessment, room_sitting: Span) -> Findings {
-  Findings {
-    lost: assessment.tally.lost,
-    unknown: assessment.tally.unknown,
-    disputed: assessment.tally.disputed,
-    has_bad_clock: assessment.concerns.has(:clock),
-    has_overflowed: assessment.concerns.has(:overflow),
-    has_lost_after_hand_in: assessment.concerns.has(:after_hand_in),
+pub fn Basis.of(usual: Assessment, room_sitting: Span) -> Basis {
+  Basis {
+    lost: usual.tally.lost,
+    unknown: usual.tally.unknown,
+    disputed: usual.tally.disputed,
+    has_bad_clock: usual.concerns.has(:clock),
+    has_overflowed: usual.concerns.has(:overflow),
+    has_lost_after_hand_in: usual.concerns.has(:after_hand_in),
     room_sitting,
   }
 }
 
-// Findings can have thousands of spans, so only the latest decision's are kept.
+// A basis can have thousands of spans, so only the latest decision's are kept.
 pub type Decisions {
   pub readonly list: List<Decision> = [],  // The oldest is first.
-  pub readonly findings: Findings? = none,
+  pub readonly basis: Basis? = none,
 }
 
-pub Decisions is Bytes
+pub Decisions is Bytes { basis as "findings" }
 
 pub fn Decisions.new() -> Decisions { Decisions {} }
 
-pub fn Decisions.add(edit self, take decision: Decision, take findings: Findings) {
+pub fn Decisions.add(edit self, take decision: Decision, take basis: Basis) {
   @list.push(decision)
-  @findings = findings
+  @basis = basis
 }
 
 // Whether these are `earlier`'s decisions, unaltered, and then more.
@@ -79,24 +80,3 @@ pub fn Decisions.adds_to(self, earlier: Decisions) -> Bool {
 pub fn Decisions.ruling(self) -> Ruling { @list.last()?.ruling else :undecided }
 
 pub fn Decisions.extra_minutes(self) -> ExtraMinutes { @ruling().extra_minutes() }
-
-// Whether `later` shows exactly the seconds that the latest decision saw.
-pub fn Decisions.saw_seconds_of(self, later: Assessment) -> Bool {
-  seen = @findings else return false
-  later.tally.lost == seen.lost
-    and later.tally.unknown == seen.unknown
-    and later.tally.disputed == seen.disputed
-}
-
-// Whether `later` has none of these three reasons but those that the latest decision saw.
-pub fn Decisions.saw_reasons_of(self, later: Assessment) -> Bool {
-  seen = @findings else return false
-  (seen.has_bad_clock or not later.concerns.has(:clock))
-    and (seen.has_overflowed or not later.concerns.has(:overflow))
-    and (seen.has_lost_after_hand_in or not later.concerns.has(:after_hand_in))
-}
-
-// Whether the latest decision is known to be for a sitting that shares no second with this one.
-pub fn Decisions.saw_sitting_apart_from(self, room_sitting: Span) -> Bool {
-  @findings?.room_sitting is some(seen) and not seen.overlaps(room_sitting)
-}
