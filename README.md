@@ -143,7 +143,7 @@ Of heartbeats:
 - The first 50 datagrams that get `EARLY` are noted in the seat's evidence. Once that's stored, a copy of one gets `EARLY` and changes nothing. So it never puts the seat into review, or takes it out, whatever was decided for it. Nor does a copy of a later one, while the seat is undecided. Recognizing a copy, by the SHA-256 of its signed text, is only tested.
 - No receipt is sent until the store has confirmed the change, or the heartbeats or their refusal were found in what it had already saved. Neither a forgery nor a repeat of what's saved, or of a remembered refusal, counts against a seat's pace. Replays of other datagrams are only tested.
 
-Of decisions (mostly in src/cases.stet):
+Of decisions (mostly in src/cases.stet and src/proofs/cases.stet):
 - A decision of minutes keeps a seat out of review only while its lost, unknown and conflicting seconds are those that showed just before it. So does an absence, unless none of the seat's exam time has been reported, and it never does once any is reported as usable. Neither does while the seat has a reason `clock`, `overflow` or `after_hand_in` that it didn't have then. That's so for any later schedule, evidence, policy and time.
 - An absent seat goes back to review if a datagram that it doesn't remember gets `EARLY` in a later second than the absence, at or after the sitting's start. No later evidence takes it out.
 - A new absence keeps a seat out of review only while its room's sitting shares a second with the one that it was recorded under.
@@ -164,7 +164,7 @@ Of ACCEPT:
 - The minutes that it gives make up for all of the loss that shows. It never decides a seat that has an unknown second, or that lost time after a hand-in that's later than the sitting's start.
 - All of its decisions are one change to the store, and `OK` is returned only once the store has confirmed that. That a crash keeps all of a change or none is only tested.
 
-Of schools (src/commands.stet and src/privacy.stet):
+Of schools (src/commands.stet and src/proofs/privacy.stet):
 - No request changes another school's data, or a colleague's policy, and SEAT only picks a seat of the supervisor's own school.
 - Whatever other schools have saved, and under whatever names, a query gets the same reply, a command the same outcome and a heartbeat the same receipt. That includes refusals. But schools share the machine, so one's load can slow another, or fill the disk.
 

@@ -1,6 +1,7 @@
 // Decides what to tell a supervisor about one seat.
+part proofs/assessment
+
 import ./evidence { Evidence, grace }
-import ./heartbeats { Batch }
 import ./policy { Policy }
 import ./schedule { Schedule }
 import ./spans { count_before, end_of_time, Second }
@@ -217,20 +218,6 @@ pub fn Assessment.settled_as(take self, verdict: Verdict) -> Assessment {
 
 pub fn Assessment.reopened(take self) -> Assessment {
   Assessment { ..self, concerns: @concerns + [:changed], verdict: :review }
-}
-
-// This speaks of any hand-in that got a receipt, so it can't be met by forgetting one.
-pub proof fn only_a_person_grants_time_after_any_hand_in(
-  schedule: Schedule,
-  evidence: Evidence,
-  policy: Policy,
-  now: Second,
-  hand_in: Batch,
-  second: Int,
-) {
-  require hand_in.is_final, evidence.has_saved(hand_in)
-  require schedule.sitting.start < hand_in.end <= second, was_lost(schedule, evidence, now, second)
-  claim assess(schedule, evidence, policy, now).verdict is :review
 }
 
 table usual_verdict(

@@ -1,5 +1,7 @@
 // All that a seat's devices have reported. It's kept by the clock and not by the schedule, so it
 // stays right when a supervisor moves a sitting or a break.
+part proofs/evidence
+
 import bytes { Bytes }
 import ./heartbeats { Batch, Digest }
 import ./names { Name }
@@ -157,18 +159,6 @@ pub fn Evidence.has_saved(self, batch: Batch) -> Bool {
     and @usable.includes(batch.usable)
     and @frozen.includes(batch.frozen)
     and (not batch.is_final or @has_hand_in(batch.end))
-}
-
-// The store only allows changes that include the earlier evidence, so none can lose a heartbeat.
-pub proof fn saved_heartbeats_stay_saved(earlier: Evidence, later: Evidence, batch: Batch) {
-  require earlier.has_saved(batch), later.includes(earlier)
-  claim later.has_saved(batch)
-  claim every second: Int {
-    (later.usable.has(second) or not batch.usable.has(second))
-      and (later.frozen.has(second) or not batch.frozen.has(second))
-  }
-
-  claim if batch.is_final { later.handed_in is some(end) and end >= batch.end }
 }
 
 // Whether it still has all that `earlier` had. `last_early` may have moved later.

@@ -331,7 +331,7 @@ test "a seat remembers 50 refused datagrams, and a 51st sends it to review" {
 }
 
 // ## Two schools with the same names
-// privacy.stet proves this of the state. These also cover signing in, keys and paces.
+// proofs/privacy.stet proves this of the state. These also cover signing in, keys and paces.
 
 type Person = ann | cy
 type Desk = Int where 1 <= it <= 2

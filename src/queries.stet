@@ -1,5 +1,7 @@
 // The requests that only read. Rows are fetched in a list's `map` and never in a loop, since that's
-// what privacy.stet's proof can follow.
+// what proofs/privacy.stet can follow.
+part proofs/queries
+
 import time
 import ./assessment { Assessment, Verdict }
 import ./cases { Case }
@@ -151,25 +153,3 @@ fn timeline(tally: Tally) -> List<Text> {
 fn span_text(span: Span) -> Text { "{timestamp(span.start)}/{timestamp(span.end)}" }
 
 fn timestamp(second: Second) -> time.Timestamp { time.Timestamp.of(Moment.from_seconds(second)) }
-
-// ## Proofs
-
-// Nothing calls this.
-pub fn decision_changes_no_other_line(
-  edit state: State,
-  supervisor: Supervisor,
-  decided: SeatCode,
-  decision: Decision,
-  named_loss: Size?,
-  reader: Supervisor,
-  seat: SeatCode,
-  now: Second,
-) -> Bool {
-  require seat != decided
-  claim if succeeds { result }
-
-  before = entry_of(seat, state.case_of(seat), state.policy_of(reader), now)
-  _ = state.decide(supervisor, decided, decision.ruling, decision.reason, named_loss, decision.at)
-  before
-    == entry_of(seat, state.case_of(seat) catch _ { return false }, state.policy_of(reader), now)
-}

@@ -1,5 +1,5 @@
 // The stored data, and the rules that every change to it has to follow.
-part privacy
+part proofs/privacy
 
 import server/saved_state
 import server/store

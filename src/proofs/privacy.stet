@@ -5,9 +5,9 @@
 // Nothing calls this code.
 part of state
 
-import ./commands { Reply }
-import ./queries
-import ./requests { Command, Query }
+import ../commands { Reply }
+import ../queries
+import ../requests { Command, Query }
 
 // A refusal can give data away too, so it's compared like any other reply.
 type Outcome<T> = replied(T) | refused(Rejection)
