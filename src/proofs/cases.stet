@@ -5,82 +5,101 @@ import ../heartbeats { Batch }
 import ../tally { is_reported }
 
 // Makes a decision, and then reads it at any time, with any schedule, evidence and policy.
-pub fn decision_settles_only_what_showed(
+pub fn anything_new_reopens_a_decision(
   edit case: Case,
-  decision: Decision,
+  person: Name,
+  ruling: Ruling,
+  reason: Name,
   named_loss: Size?,
+  decided_at: Second,
   room_schedule: Schedule,
   evidence: Evidence,
   policy: Policy,
   now: Second,
 ) -> Assessment {
-  require decision.ruling is not :undecided
+  require ruling is not :undecided
 
-  spec shown = (old case).assess(policy, decision.at).tally
+  spec earlier = (old case).assess(policy, decided_at).tally
   spec has_report = any second: Int {
     is_scheduled(room_schedule, second) and is_reported(evidence, second)
   }
 
-  claim if succeeds
-      and result.verdict is not :review
-      and (decision.ruling is not :absent or has_report) {
+  claim if succeeds and result.verdict is not :review and (ruling is not :absent or has_report) {
     every second: Int {
-      result.tally.lost.has(second) == shown.lost.has(second)
-        and result.tally.unknown.has(second) == shown.unknown.has(second)
-        and result.tally.disputed.has(second) == shown.disputed.has(second)
+      result.tally.lost.has(second) == earlier.lost.has(second)
+        and result.tally.unknown.has(second) == earlier.unknown.has(second)
+        and result.tally.disputed.has(second) == earlier.disputed.has(second)
     }
   }
 
-  claim if succeeds and result.verdict is not :review and decision.ruling is :absent {
+  claim if succeeds and result.verdict is not :review and ruling is :absent {
     every second: Int {
       not (is_scheduled(room_schedule, second) and evidence.usable.has(second))
     }
   }
 
-  spec known = assess((old case).schedule(), (old case).evidence, policy, decision.at).concerns
+  spec known = assess((old case).schedule(), (old case).evidence, policy, decided_at).concerns
   claim if succeeds and result.verdict is not :review {
     every concern in assess(case.schedule(), evidence, policy, now).concerns {
       if concern is :clock | :overflow | :after_hand_in { known.has(concern) }
     }
   }
 
-  case.decide(decision.person, decision.ruling, decision.reason, named_loss, decision.at)
+  case.decide(person, ruling, reason, named_loss, decided_at)
+
+  // The basis has the seconds that showed, whatever the reader's policy.
+  prove case.decisions.basis is some(basis)
+    and identical(basis.lost, earlier.lost)
+    and identical(basis.unknown, earlier.unknown)
+    and identical(basis.disputed, earlier.disputed)
+
   case = Case { ..case, room_schedule, evidence }
+
+  // So an absence with any report is either refuted or limited to those seconds.
+  prove if has_report {
+    case.has_exam_time_in(evidence.usable) or case.has_exam_time_in(evidence.frozen)
+  }
+
   case.assess(policy, now)
 }
 
 // A decision that leaves the seat's extra time as it was holds at once, for every reader. For an
 // absence, no EARLY may be on record for a later second, as it can be if the clock was set back.
-pub fn decision_settles_what_showed(
+pub fn decision_holds_at_once(
   edit case: Case,
-  decision: Decision,
+  person: Name,
+  ruling: Ruling,
+  reason: Name,
   named_loss: Size?,
+  decided_at: Second,
   policy: Policy,
 ) -> Bool {
-  require decision.ruling is not :undecided
-  require decision.ruling is not :absent or (case.evidence.last_early else 0) <= decision.at
+  require ruling is not :undecided
+  require ruling is not :absent or (case.evidence.last_early else 0) <= decided_at
   claim if succeeds { result }
 
   minutes = case.decisions.extra_minutes()
-  case.decide(decision.person, decision.ruling, decision.reason, named_loss, decision.at)
+  case.decide(person, ruling, reason, named_loss, decided_at)
 
   // With the same extra time, the seat is judged on the schedule that the decision saw.
   prove if case.decisions.extra_minutes() == minutes {
     identical(case.schedule(), (old case).schedule())
   }
 
-  spec usual = assess(case.schedule(), case.evidence, policy, decision.at)
+  spec usual = assess(case.schedule(), case.evidence, policy, decided_at)
   prove if case.decisions.extra_minutes() == minutes { case.decision_holds(usual) }
 
   case.decisions.extra_minutes() != minutes
-    or case.assess(policy, decision.at).verdict is :decided | :absent
+    or case.assess(policy, decided_at).verdict is :decided | :absent
 }
 
 // Records an absence, and then reads it at any time, with any schedule, evidence and policy.
 pub fn absence_covers_no_other_sitting(
   edit case: Case,
-  decision: Decision,
+  person: Name,
+  reason: Name,
   named_loss: Size?,
+  decided_at: Second,
   room_schedule: Schedule,
   evidence: Evidence,
   policy: Policy,
@@ -95,7 +114,7 @@ pub fn absence_covers_no_other_sitting(
   prove missed.overlaps(room_schedule.sitting)
     == (missed.has(first) and room_schedule.sitting.has(first))
 
-  case.decide(decision.person, :absent, decision.reason, named_loss, decision.at)
+  case.decide(person, :absent, reason, named_loss, decided_at)
   Case { ..case, room_schedule, evidence }.assess(policy, now)
 }
 

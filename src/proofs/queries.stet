@@ -1,12 +1,16 @@
 // Proves what a seat's line in a report can't depend on. Nothing calls this code.
 part of queries
 
+import ../decisions { Ruling }
+
 pub fn decision_changes_no_other_line(
   edit state: State,
   supervisor: Supervisor,
   decided: SeatCode,
-  decision: Decision,
+  ruling: Ruling,
+  reason: Name,
   named_loss: Size?,
+  decided_at: Second,
   reader: Supervisor,
   seat: SeatCode,
   now: Second,
@@ -15,7 +19,7 @@ pub fn decision_changes_no_other_line(
   claim if succeeds { result }
 
   before = entry_of(seat, state.case_of(seat), state.policy_of(reader), now)
-  _ = state.decide(supervisor, decided, decision.ruling, decision.reason, named_loss, decision.at)
+  _ = state.decide(supervisor, decided, ruling, reason, named_loss, decided_at)
   before
     == entry_of(seat, state.case_of(seat) catch _ { return false }, state.policy_of(reader), now)
 }
