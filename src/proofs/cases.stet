@@ -47,11 +47,14 @@ pub fn anything_new_reopens_a_decision(
 
   case.decide(person, ruling, reason, named_loss, decided_at)
 
-  // The basis has the seconds that showed, whatever the reader's policy.
+  // The basis has the seconds and the reasons that showed, whatever the reader's policy.
   prove case.decisions.basis is some(basis)
     and identical(basis.lost, earlier.lost)
     and identical(basis.unknown, earlier.unknown)
     and identical(basis.disputed, earlier.disputed)
+    and basis.has_bad_clock == known.has(:clock)
+    and basis.has_overflowed == known.has(:overflow)
+    and basis.has_lost_after_hand_in == known.has(:after_hand_in)
 
   case = Case { ..case, room_schedule, evidence }
 

@@ -38,6 +38,12 @@ pub fn only_decide_gives_time_to_a_seat_that_was_never_usable(
   }
 
   case = state.case_of(seat)
+  proof assessment.loss_with_no_usable_time_needs_review(
+    case.room_schedule,
+    case.evidence,
+    state.policy_of(supervisor),
+    now,
+  )
   _ = apply(edit state, supervisor, command, now)
   state.decisions_of(seat).extra_minutes() != case.decisions.extra_minutes()
 }
