@@ -26,9 +26,13 @@ pub fn answer(state: State, supervisor: Supervisor, query: Query, now: Second) -
       venue = supervisor.venue(exam)
       listing(state.rooms_at(venue).map(room => room_line(room, state.schedule_of(venue, room))))
     }
-    :report(exam) => listing(report(state, supervisor, exam, now).map(entry => entry.line))
+    :report(exam) => {
+      seats = state.seats_at(supervisor.venue(exam))
+      listing(report_lines(state, supervisor, seats, now))
+    }
     :review(exam) => {
-      entries = report(state, supervisor, exam, now).filter(entry => entry.verdict is :review)
+      seats = state.seats_at(supervisor.venue(exam))
+      entries = report(state, supervisor, seats, now).filter(entry => entry.verdict is :review)
       listing(entries.map(entry => entry.line))
     }
     :disruptions(exam) => {
@@ -61,21 +65,19 @@ fn room_line(room: Name, schedule: Schedule) -> Text {
 
 data Entry { verdict: Verdict, line: Text }
 
-fn report(state: State, supervisor: Supervisor, exam: Name, now: Second) -> List<Entry> {
+// Returns what this supervisor's report has for these seats.
+fn report(state: State, supervisor: Supervisor, seats: [SeatCode], now: Second) -> List<Entry> {
   policy = state.policy_of(supervisor)
-  seats = state.seats_at(supervisor.venue(exam))
   seats.map(seat => entry_of(seat, state.case_of(seat), policy, now))
 }
 
-// Returns the lines that this supervisor's report has for these seats.
 pub fn report_lines(
   state: State,
   supervisor: Supervisor,
   seats: [SeatCode],
   now: Second,
 ) -> List<Text> {
-  policy = state.policy_of(supervisor)
-  seats.map(seat => entry_of(seat, state.case_of(seat), policy, now).line)
+  report(state, supervisor, seats, now).map(entry => entry.line)
 }
 
 fn entry_of(seat: SeatCode, case: Case, policy: Policy, now: Second) -> Entry {

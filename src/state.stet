@@ -21,14 +21,17 @@ const max_seats_per_venue = 3_000
 data Room { schedule: Schedule }
 data Seat { evidence: Evidence = Evidence() }
 
+// A seat's school, exam, room and desk.
+type SeatRowKey = (Name, Name, Name, Name)
+
 // Every key begins with the school.
 pub type State {
-  policies: store.Table<(Name, Name), Policy> = store.Table(),  // Then the person.
+  policies: store.Table<(Name, Name), Policy> = store.Table(),   // Then the person.
   rooms: store.Table<(Name, Name, Name), Room> = store.Table(),  // Then the exam and the room.
-  seats: store.Table<(Name, Name, Name, Name), Seat> = store.Table(),  // Those, and the desk.
+  seats: store.Table<SeatRowKey, Seat> = store.Table(),
 
   // These are apart from the seats, so that a heartbeat doesn't write them again.
-  decisions: store.Table<(Name, Name, Name, Name), Decisions> = store.Table(),
+  decisions: store.Table<SeatRowKey, Decisions> = store.Table(),
 }
 
 pub State is store.Tables
@@ -74,10 +77,10 @@ pub spec fn State.agrees_at(self, other: State, school: Name) -> Bool {
     and every key: (Name, Name, Name) {
       key.0 != school or identical(@rooms.row(key), rooms.row(key))
     }
-    and every key: (Name, Name, Name, Name) {
+    and every key: SeatRowKey {
       key.0 != school or identical(@seats.row(key), seats.row(key))
     }
-    and every key: (Name, Name, Name, Name) {
+    and every key: SeatRowKey {
       key.0 != school or identical(@decisions.row(key), decisions.row(key))
     }
 }
@@ -117,7 +120,7 @@ pub fn State.rooms_at(self, venue: Venue) -> List<Name> {
 
 // ## Seats
 
-fn key_of(seat: SeatCode) -> (Name, Name, Name, Name) {
+fn key_of(seat: SeatCode) -> SeatRowKey {
   (seat.venue.school, seat.venue.exam, seat.room, seat.desk)
 }
 
@@ -197,7 +200,7 @@ pub fn State.record(edit self, batch: Batch, now: Second) -> Receipt? {
 
   // Only that seat's row can change.
   claim identical(self, State { ..old self, seats: @seats })
-  claim every key: (Name, Name, Name, Name) {
+  claim every key: SeatRowKey {
     key == (batch.seat.venue.school, batch.seat.venue.exam, batch.seat.room, batch.seat.desk)
       or identical(@seats.row(key), (old @seats).row(key))
   }
@@ -254,7 +257,7 @@ pub fn State.accept(
 
   // Only the decisions of that room's seats change, and only by being added to.
   claim identical(self, State { ..before, decisions: @decisions })
-  claim every key: (Name, Name, Name, Name) {
+  claim every key: SeatRowKey {
     identical(@decisions.row(key), before.decisions.row(key))
       or ((key.0, key.1, key.2) == (supervisor.school, exam, room)
         and before.seats.row(key) is not none
@@ -329,7 +332,7 @@ fn State.put_decisions(edit self, seats: [SeatCode], records: [Decisions?]) {
     if records[at] is not none { identical(@decisions.row(key_of(seats[at])), records[at]) }
   }
 
-  claim every key: (Name, Name, Name, Name) {
+  claim every key: SeatRowKey {
     identical(@decisions.row(key), (old @decisions).row(key))
       or any at in 0..seats.size { key_of(seats[at]) == key and records[at] is not none }
   }
