@@ -190,8 +190,14 @@ pub fn Case.minutes_to_accept(self, policy: Policy, now: Second) -> ExtraMinutes
   if usual.verdict is :extra { usual.minutes } else { none }
 }
 
-// Returns its decisions with one more for those minutes, if there are any.
-pub fn Case.accepted(self, person: Name, policy: Policy, reason: Name, now: Second) -> Decisions? {
+// Returns its decisions with one more for those minutes, or none if ACCEPT leaves the seat alone.
+pub fn Case.decisions_after_accept(
+  self,
+  person: Name,
+  policy: Policy,
+  reason: Name,
+  now: Second,
+) -> Decisions? {
   claim succeeds and match @minutes_to_accept(policy, now) {
     none => result is none
     some(minutes) => result is some(later)

@@ -236,6 +236,14 @@ pub fn State.decide(
   case.assess(@policy_of(supervisor), now).verdict
 }
 
+// ## ACCEPT
+
+// What ACCEPT is to do with one seat.
+data Plan {
+  seat: SeatCode,
+  decisions: Decisions?,  // Its decisions with ACCEPT's added, or none if it's left alone.
+}
+
 // Gives a room's seats the minutes that this supervisor's policy suggests. Returns those that got a
 // decision.
 pub fn State.accept(
@@ -273,69 +281,60 @@ pub fn State.accept(
         and before.seats.row(key) is not none {
       identical(
         @decisions.row(key),
-        before.accepted(supervisor, seat, reason, now) else before.decisions.row(key),
+        before.plan_for(supervisor, seat, reason, now).decisions else before.decisions.row(key),
       )
     }
   }
 
   claim if succeeds {
     in_room = before.seats_in(supervisor.venue(exam), room)
-    result
-      == seats_with(in_room, in_room.map(seat => before.accepted(supervisor, seat, reason, now)))
+    result == decided_seats(in_room.map(seat => before.plan_for(supervisor, seat, reason, now)))
+      and every seat in result { seat.venue == supervisor.venue(exam) }
   }
 
+  // Every seat is judged, in one `map`, before anything is written. proofs/privacy.stet can follow
+  // that, but not a loop that both reads and writes.
   seats = @seats_in(supervisor.venue(exam), room)
-  records = seats.map(seat => @accepted(supervisor, seat, reason, now))
-  @put_decisions(seats, records)
-  seats_with(seats, records)
+  plans = seats.map(seat => @plan_for(supervisor, seat, reason, now))
+  @carry_out(plans)
+  decided_seats(plans)
 }
 
-// Returns the seats that have new decisions.
-fn seats_with(seats: [SeatCode], records: [Decisions?]) -> List<SeatCode> {
-  require seats.size == records.size
-  claim every seat: SeatCode {
-    result.has(seat) == any at in 0..seats.size { seats[at] == seat and records[at] is not none }
-  }
-
-  var found = List<SeatCode>()
-  for at, seat in seats {
-    if records[at] is not none { found.push(seat) }
-  }
-
-  found
-}
-
-// Returns the seat's decisions with ACCEPT's added, or none if it leaves the seat alone.
-fn State.accepted(
-  self,
-  supervisor: Supervisor,
-  seat: SeatCode,
-  reason: Name,
-  now: Second,
-) -> Decisions? {
+fn State.plan_for(self, supervisor: Supervisor, seat: SeatCode, reason: Name, now: Second) -> Plan {
   claim fails
     == (@rooms.row((seat.venue.school, seat.venue.exam, seat.room)) is none
       or @seats.row(key_of(seat)) is none)
-  claim if succeeds and result is some(later) {
+  claim if succeeds { result.seat == seat }
+  claim if succeeds and result.decisions is some(later) {
     later.adds_to(@decisions.row(key_of(seat)) else Decisions())
   }
 
-  @case_of(seat).accepted(supervisor.person, @policy_of(supervisor), reason, now)
+  policy = @policy_of(supervisor)
+  decisions = @case_of(seat).decisions_after_accept(supervisor.person, policy, reason, now)
+  Plan { seat, decisions }
 }
 
-// Takes new decisions, or none, for each seat.
-fn State.put_decisions(edit self, seats: [SeatCode], records: [Decisions?]) {
-  require seats.size == records.size
-  proved require seats.all_distinct(seat => key_of(seat))
+fn State.carry_out(edit self, plans: [Plan]) {
+  proved require plans.all_distinct(plan => key_of(plan.seat))
   claim identical(self, State { ..old self, decisions: @decisions })
-  claim every at in 0..seats.size {
-    if records[at] is not none { identical(@decisions.row(key_of(seats[at])), records[at]) }
+  claim every plan in plans {
+    if plan.decisions is not none { identical(@decisions.row(key_of(plan.seat)), plan.decisions) }
   }
 
   claim every key: SeatRowKey {
     identical(@decisions.row(key), (old @decisions).row(key))
-      or any at in 0..seats.size { key_of(seats[at]) == key and records[at] is not none }
+      or any plan in plans { key_of(plan.seat) == key and plan.decisions is not none }
   }
 
-  for at, seat in seats { @decisions.put(key_of(seat), records[at] else continue) }
+  for plan in plans {
+    @decisions.put(key_of(plan.seat), plan.decisions else continue)
+  }
+}
+
+fn decided_seats(plans: [Plan]) -> List<SeatCode> {
+  claim every seat: SeatCode {
+    result.has(seat) == any plan in plans { plan.seat == seat and plan.decisions is not none }
+  }
+
+  plans.filter_map(plan => if plan.decisions is not none { plan.seat } else { none })
 }

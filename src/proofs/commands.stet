@@ -87,7 +87,7 @@ pub fn accept_records_only_what_was_suggested(
     and seat.room == room
     and case.minutes_to_accept(policy, now) is not none
 
-  expected = case.accepted(supervisor.person, policy, reason, now)
+  expected = case.decisions_after_accept(supervisor.person, policy, reason, now)
   _ = apply(edit state, supervisor, :accept(exam, room, reason), now)
   (earlier, later) = (case.decisions, state.decisions_of(seat))
   if not is_due { return later == earlier }

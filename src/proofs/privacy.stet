@@ -124,7 +124,7 @@ fn accept_ignores_other_schools(
   proved require a.agrees_at(b, supervisor.school)
   claim result
 
-  compare_accepted(a, b, supervisor, exam, room, reason, now)
+  compare_plans(a, b, supervisor, exam, room, reason, now)
   (first, second) = (
     outcome_of_command(edit a, supervisor, :accept(exam, room, reason), now),
     outcome_of_command(edit b, supervisor, :accept(exam, room, reason), now),
@@ -177,7 +177,7 @@ fn compare_room(a: State, b: State, venue: Venue, room: Name) {
   proof same_members_sorted(seats_in_a, seats_in_b, (x, y) => x < y)
 }
 
-fn compare_accepted(
+fn compare_plans(
   a: State,
   b: State,
   supervisor: Supervisor,
@@ -192,8 +192,8 @@ fn compare_accepted(
       (a.seats_in(supervisor.venue(exam), room), b.seats_in(supervisor.venue(exam), room))
     identical(in_a, in_b)
       and identical(
-        in_a.map(seat => a.accepted(supervisor, seat, reason, now)),
-        in_b.map(seat => b.accepted(supervisor, seat, reason, now)),
+        in_a.map(seat => a.plan_for(supervisor, seat, reason, now)),
+        in_b.map(seat => b.plan_for(supervisor, seat, reason, now)),
       )
   }
 
@@ -201,15 +201,11 @@ fn compare_accepted(
   seats_in_a = a.seats_in(supervisor.venue(exam), room) catch _ { return }
   seats_in_b = b.seats_in(supervisor.venue(exam), room) catch _ { return }
   prove identical(seats_in_a, seats_in_b)
-  records_in_a = seats_in_a.map(seat => a.accepted(supervisor, seat, reason, now)) catch _ {
-    return
-  }
+  plans_in_a = seats_in_a.map(seat => a.plan_for(supervisor, seat, reason, now)) catch _ { return }
 
-  records_in_b = seats_in_b.map(seat => b.accepted(supervisor, seat, reason, now)) catch _ {
-    return
-  }
+  plans_in_b = seats_in_b.map(seat => b.plan_for(supervisor, seat, reason, now)) catch _ { return }
 
-  prove every at in 0..seats_in_a.size { identical(records_in_a[at], records_in_b[at]) }
+  prove every at in 0..seats_in_a.size { identical(plans_in_a[at], plans_in_b[at]) }
 }
 
 fn compare_school(a: State, b: State, school: Name) {
