@@ -1,5 +1,6 @@
 import random
 import ./evidence { batch_of }
+import ./schedule { schedule_of }
 import ./tally { evidence_of, long_sitting, with_a_break }
 
 fn summary(evidence: Evidence, policy: Policy = Policy {}, now: Second = 1_000) -> Text {
@@ -104,14 +105,12 @@ const slot_seconds = 300
 
 fn Run.covers(self, slot: Int) -> Bool { @start <= slot < @start + @slots }
 
-fn span_of(first: Int, end: Int) -> spans.Span {
-  spans.Span { start: slot_seconds * first, end: slot_seconds * end }
-}
+fn start_of(slot: Int) -> Second { slot_seconds * slot }
 
 // Times are in slots of five minutes, and the sitting is from 4 to 20.
 fn check_against_model(runs: [Run], pause: Time, threshold: Time) {
-  breaks = if 4 <= pause <= 17 { [span_of(pause, pause + 3)][..] } else { [] }
-  schedule = Schedule.of(span_of(4, 20), breaks) else panic("it's valid")
+  breaks = if 4 <= pause <= 17 { [(start_of(pause), start_of(pause + 3))][..] } else { [] }
+  schedule = schedule_of(start_of(4), start_of(20), breaks)
   texts = runs.map(run => {
     (letter, end) = (if run.is_usable { "u" } else { "f" }, if run.is_final { " END" } else { "" })
     "a 1 {slot_seconds * run.start} {letter}{slot_seconds * run.slots}{end}"

@@ -1,19 +1,15 @@
 import bytes
 import codec
 import ./evidence { batch_of }
-import ./spans { end_of_time, Span }
+import ./schedule { schedule_of }
 import ./tally { evidence_of }
 
 const long_after = 500_000
 
-fn sitting(start: Second, end: Second) -> Schedule {
-  Schedule.of(Span { start, end }, []) else panic("it's valid")
-}
-
 // The room's sitting is from 1,000 to 4,600.
 fn case_of(datagrams: [Str]) -> Case {
   Case {
-    room_schedule: sitting(1_000, 4_600),
+    room_schedule: schedule_of(1_000, 4_600),
     evidence: evidence_of(datagrams),
     decisions: Decisions(),
   }
@@ -40,7 +36,7 @@ fn Case.receive(edit self, datagram: Str, now: Second = long_after) -> Text {
 test "a decision doesn't settle other seconds, even if there are as many" {
   var case = case_of(["a 1 1000 f60 u3540 f60"])
   expect case.rule(:minutes(0)) == "decided"
-  case.room_schedule = sitting(1_060, 4_660)
+  case.room_schedule = schedule_of(1_060, 4_660)
   expect case.summary() == "review changed"
 }
 
@@ -107,10 +103,10 @@ test "evidence from extra time cancels a hand-in, as any in the sitting does" {
 test "extra time follows the room's schedule, beyond 24 hours and up to the end of time" {
   var case = case_of([])
   _ = case.rule(:minutes(1_440))
-  case.room_schedule = sitting(0, 86_400)
+  case.room_schedule = schedule_of(0, 86_400)
   expect case.tally(long_after).unknown.seconds() == 2 * 86_400
 
-  case.room_schedule = sitting(end_of_time - 100, end_of_time - 90)
+  case.room_schedule = schedule_of(end_of_time - 100, end_of_time - 90)
   expect case.tally(end_of_time).unknown.seconds() == 70
 }
 
@@ -142,8 +138,7 @@ test "once any exam time is reported as frozen, an absence holds only for the se
 
 test "a break isn't exam time, but extra time is" {
   var case = case_of(["a 1 2000 u100", "a 2 4600 u10"])
-  case.room_schedule = Schedule.of(case.room_schedule.sitting, [Span { start: 2_000, end: 2_100 }])
-    else panic("it's valid")
+  case.room_schedule = schedule_of(1_000, 4_600, breaks: [(2_000, 2_100)])
   expect case.rule(:absent) == "absent"
   expect case.rule(:minutes(1)) == "review gaps changed"
   expect case.rule(:absent) fails Rejection.in_use
@@ -180,11 +175,11 @@ test "an absence goes by its room's sitting, without extra time, and can be reco
   var case = case_of([])
   _ = case.rule(:minutes(10))
   expect case.rule(:absent) == "absent"
-  case.room_schedule = sitting(4_600, 8_200)
+  case.room_schedule = schedule_of(4_600, 8_200)
   expect case.summary() == "review no_evidence changed"
 
   expect case.rule(:absent) == "absent"
-  case.room_schedule = sitting(1_000, 4_600)
+  case.room_schedule = schedule_of(1_000, 4_600)
   expect case.summary() == "review no_evidence changed"
 }
 
@@ -195,7 +190,7 @@ test "an absence that was saved without its sitting holds for any, but follows t
   encoded = codec.from_hex(saved) else panic("it's hex")
   var case = case_of([])
   case.decisions = bytes.try_decode<Decisions>(encoded) else panic("it doesn't open")
-  case.room_schedule = sitting(90_000, 93_600)
+  case.room_schedule = schedule_of(90_000, 93_600)
   expect case.summary() == "absent"
 
   (datagram, summary) = each(

@@ -1,21 +1,18 @@
 import server/scenarios { count_writes_containing, set_disk_fault }
-import ./scenes { Device, ask, enroll, exam_start, set_clock, sign_in, span, with_server }
+import ./scenes { Device, ask, enroll, exam_start, send_at_once, set_clock, span, with_one_seat }
 
 with scenarios
 
-// The scene begins 100 seconds into the exam.
-fn with_device(scene: fn(Device)) {
-  with_server(() => {
-    sign_in("ann")
-    expect ask("ann", "ROOM maths hall {span(0, 600)}") == "OK"
-    device = enroll("hall", "1")
+// The scene begins 100 seconds into a ten-minute exam.
+fn during_the_exam(scene: fn(Device)) {
+  with_one_seat(seconds: 600, device => {
     set_clock(100)
     scene(device)
   })
 }
 
 test "a receipt names the heartbeats, gives the time, and is signed" {
-  with_device(device => {
+  during_the_exam(device => {
     expect device.send(device.datagram(3, 80, "u10 u4f6"))
       == device.sign("ACK a 3 2 {exam_start + 100}")
     expect device.send(device.datagram(5, 200, "u10"))
@@ -24,7 +21,7 @@ test "a receipt names the heartbeats, gives the time, and is signed" {
 }
 
 test "a device whose clock was ahead before the exam needs no review if it corrects or resends that" {
-  with_device(device => {
+  during_the_exam(device => {
     expect ask("ann", "ROOM maths hall {span(200, 600)}") == "OK"
     expect device.send(device.datagram(1, 3_690, "u10")).starts_with("EARLY")
 
@@ -40,7 +37,7 @@ test "a device whose clock was ahead before the exam needs no review if it corre
 }
 
 test "a datagram that the seat's device didn't sign gets no reply, and changes nothing" {
-  with_device(device => {
+  during_the_exam(device => {
     neighbor = enroll("hall", "2")
     genuine = device.datagram(1, 0, "u10")
     rows = scenarios.stored_rows("seats")
@@ -65,7 +62,7 @@ test "a datagram that the seat's device didn't sign gets no reply, and changes n
 }
 
 test "a repeat is acknowledged again, but isn't written again" {
-  with_device(device => {
+  during_the_exam(device => {
     device.report(1, 0, "u10")
     writes = count_writes_containing("hall")
     device.report(1, 0, "u10")
@@ -76,7 +73,7 @@ test "a repeat is acknowledged again, but isn't written again" {
 }
 
 test "a heartbeat that can't be saved isn't acknowledged" {
-  with_device(device => {
+  during_the_exam(device => {
     set_disk_fault(:full)
     expect device.send(device.datagram(1, 0, "u10")) == ""
     set_disk_fault(:ok)
@@ -85,13 +82,9 @@ test "a heartbeat that can't be saved isn't acknowledged" {
 }
 
 test "a device that floods the server is slowed, and its neighbor isn't" {
-  with_device(device => {
+  during_the_exam(device => {
     neighbor = enroll("hall", "2")
-    replies = tasks.map_index(110, i => {
-      scenarios.udp_connect_to("path-{i}", 8091)
-      scenarios.write_bytes("path-{i}", device.datagram(1 + i, 0, "u10"), 100ms).bytes()
-    })
-
+    replies = send_at_once(List.filled_by(110, i => device.datagram(1 + i, 0, "u10")), 100ms)
     expect replies.count(reply => not reply.is_empty()) == 100
     neighbor.report(1, 0, "u10")
 
@@ -100,16 +93,11 @@ test "a device that floods the server is slowed, and its neighbor isn't" {
   })
 }
 
-// Sends each datagram at once, from an address of its own, and returns the replies.
-fn replay(datagrams: [Text]) -> List<Text> {
-  tasks.map_index(datagrams.size, i => {
-    scenarios.udp_connect_to("replayer-{i}", 8091)
-    scenarios.write_bytes("replayer-{i}", datagrams[i], 10ms).bytes().utf8_lossy()
-  })
-}
+// A replayer doesn't wait long for replies, so the seat's pace has no time to recover.
+fn replay(datagrams: [Text]) -> List<Text> { send_at_once(datagrams, 10ms) }
 
 test "someone who replays all that a device has sent can't hold up its next heartbeat, or a retry" {
-  with_device(device => {
+  during_the_exam(device => {
     captured = List.filled_by(60, i => device.datagram(1 + i, i, "f1"))
     for datagram in captured { expect device.send(datagram).starts_with("ACK") }
 
@@ -141,7 +129,7 @@ fn respelled(datagram: Str, choice: Int) -> Text {
 }
 
 test "nor can someone who replays a heartbeat while it's being saved, however it's spelled" {
-  with_device(device => {
+  during_the_exam(device => {
     // This leaves the seat just enough of its pace for two more.
     _ = replay(List.filled_by(98, i => device.datagram(3 + i, 20, "u1")))
     set_disk_fault(:slow(100ms))
@@ -152,7 +140,7 @@ test "nor can someone who replays a heartbeat while it's being saved, however it
 }
 
 test "nor can someone who replays heartbeats that were early" {
-  with_device(device => {
+  during_the_exam(device => {
     replies = replay(List.filled_by(110, i => device.datagram(1 + i, 3_600 + 10 * i, "u10")))
     expect replies.count(reply => reply.starts_with("EARLY")) == 100
     device.report(1, 0, "f10")
@@ -160,7 +148,7 @@ test "nor can someone who replays heartbeats that were early" {
 }
 
 test "nor can someone who replays those once their time has come, and every copy gets EARLY" {
-  with_device(device => {
+  during_the_exam(device => {
     refused = List.filled_by(50, i => device.datagram(1 + i, 200 + i, "u1"))
     expect replay(refused).all(reply => reply.starts_with("EARLY"))
 
@@ -175,7 +163,7 @@ test "nor can someone who replays those once their time has come, and every copy
 }
 
 test "nor can someone who replays one that there was no room for" {
-  with_device(device => {
+  during_the_exam(device => {
     for name in 0..16 { Device { ..device, name: "{name}" }.report(1, 0, "u10") }
     refused = device.datagram(1, 0, "u10")
     expect device.send(refused).starts_with("FULL")
@@ -186,7 +174,7 @@ test "nor can someone who replays one that there was no room for" {
 }
 
 test "a datagram that adds anything to what's on disk isn't taken for a repeat" {
-  with_device(device => {
+  during_the_exam(device => {
     device.report(1, 0, "u10 f10")
     rows = scenarios.stored_rows("seats")
     (number, beats) = each((1, "u11"), (1, "u9f1"), (1, "u10 f10 END"), (2, "u10 f10"))
@@ -202,7 +190,7 @@ type Step = send(minute: Minute, is_frozen: Bool, is_split: Bool) | wait(Minute)
 type Steps = List<Step> where it.size <= 10
 
 test "whatever follows an EARLY, a copy gets EARLY and changes nothing" (steps: Steps) {
-  with_device(device => {
+  during_the_exam(device => {
     var now = 100, refused = Set<Text>()
     for step in steps {
       match step {

@@ -1,6 +1,6 @@
 import random
 import ./evidence { batch_of, Evidence }
-import ./schedule { Schedule }
+import ./schedule { schedule_of }
 import ./spans { spans_of }
 
 // Each letter is ten seconds. They're "." for usable, "f" for frozen, "o" for offline, "?" for
@@ -21,9 +21,7 @@ fn seat_from(picture: Str) -> Tally {
     expect evidence.record(batch, now: if letter == 'o' { 1_000 } else { batch.end }) is :saved
   }
 
-  schedule =
-    Schedule.of(Span { start: 0, end: 600 + 10 * picture.size }, []) else panic("it's valid")
-  Tally.of(schedule, evidence, now: 1_000)
+  Tally.of(schedule_of(0, 600 + 10 * picture.size), evidence, now: 1_000)
 }
 
 fn room_from(name: Name, pictures: [Str]) -> Room {

@@ -1,24 +1,18 @@
 // Whole exams, as devices and supervisors see them.
 import tasks
-import server/scenarios { power_loss, start }
+import server/scenarios
 import ./scenes {
-  Device, ask, enroll, exam_start, restart, seat_report, set_clock, sign_in, sign_in_again, span,
-  with_one_seat, with_server,
+  Device, ask, enroll, exam_start, restart, seat_report, send_at_once, set_clock, sign_in, span,
+  with_hall, with_one_seat,
 }
 
 with scenarios
 
 // Ann's hall has a ten-minute exam, with a break for its sixth minute.
-fn with_hall(scene: fn()) {
-  with_server(() => {
-    sign_in("ann")
-    expect ask("ann", "ROOM maths hall {span(0, 600)} {span(300, 360)}") == "OK"
-    scene()
-  })
-}
+fn with_short_exam(scene: fn()) { with_hall("{span(0, 600)} {span(300, 360)}", scene) }
 
 test "in one outage, a frozen seat earns time, an offline one doesn't, and a silent one is reviewed" {
-  with_hall(() => {
+  with_short_exam(() => {
     expect ask("ann", "ROOM maths hall {span(0, 900)} {span(300, 360)}") == "OK"
     devices = ["1", "2", "3"].map(desk => enroll("hall", desk))
     set_clock(20)
@@ -49,7 +43,7 @@ test "in one outage, a frozen seat earns time, an offline one doesn't, and a sil
 }
 
 test "a school's outage shows while it's silent, and stays once the devices have filled it in" {
-  with_hall(() => {
+  with_short_exam(() => {
     expect ask("ann", "ROOM maths lab {span(0, 600)}") == "OK"
     devices = ["hall", "lab"].flat_map(room => ["1", "2"].map(desk => enroll(room, desk)))
     set_clock(20)
@@ -79,7 +73,7 @@ test "a school's outage shows while it's silent, and stays once the devices have
 }
 
 test "two supervisors read the same loss under their own policies, and another school can't" {
-  with_hall(() => {
+  with_short_exam(() => {
     set_clock(700)
     enroll("hall", "1").report(1, 0, "f70 u530")
     for person in ["bo", "cy"] { sign_in(person) }
@@ -93,7 +87,7 @@ test "two supervisors read the same loss under their own policies, and another s
 }
 
 test "a new schedule, or adding the seat again, keeps what was reported" {
-  with_hall(() => {
+  with_short_exam(() => {
     set_clock(800)
     enroll("hall", "1").report(1, 0, "u290 f20 u290 f30 u70")
     expect ask("ann", "REPORT maths").contains(" lost=10 ")
@@ -105,7 +99,7 @@ test "a new schedule, or adding the seat again, keeps what was reported" {
 }
 
 test "a seat that was removed in error can be added again, and its device then fills it in" {
-  with_hall(() => {
+  with_short_exam(() => {
     device = enroll("hall", "1")
     set_clock(700)
     sign_in("cy")
@@ -122,7 +116,7 @@ test "a seat that was removed in error can be added again, and its device then f
 }
 
 test "if a seat is removed as its first heartbeat arrives, only one of them succeeds" {
-  with_hall(() => {
+  with_short_exam(() => {
     device = enroll("hall", "1")
     set_clock(700)
     (receipt, reply) = simulate(
@@ -137,15 +131,12 @@ test "if a seat is removed as its first heartbeat arrives, only one of them succ
 }
 
 test "heartbeats for one seat that arrive together all count, and each counts once" {
-  with_hall(() => {
+  with_short_exam(() => {
     device = enroll("hall", "1")
     set_clock(700)
-    simulate(only: [], () => tasks.map_index(4, i => {
-      scenarios.udp_connect_to("path-{i}", 8091)
-      datagram = device.datagram(1 + i % 3, 10 * (i % 3), "f10")
-      expect scenarios.write_bytes("path-{i}", datagram, 2s).bytes().starts_with("ACK")
-    }))
-
+    datagrams = [0, 1, 2, 0].map(at => device.datagram(1 + at, 10 * at, "f10"))
+    replies = simulate(only: [], () => send_at_once(datagrams, 2s))
+    expect replies.all(reply => reply.starts_with("ACK"))
     expect ask("ann", "TIMELINE maths hall 1").contains("{span(0, 30)} lost")
   })
 }
@@ -153,17 +144,12 @@ test "heartbeats for one seat that arrive together all count, and each counts on
 // The copy changes nothing if it comes second, and still mustn't be acknowledged before the first
 // is on disk.
 test "whatever fails, a heartbeat is kept if it or its copy was acknowledged" {
-  with_hall(() => {
+  with_short_exam(() => {
     datagram = enroll("hall", "1").datagram(1, 0, "f60")
     set_clock(700)
-    replies = simulate(() => tasks.map(["first", "copy"], path => {
-      scenarios.udp_connect_to(path, 8091)
-      scenarios.write_bytes(path, datagram, 2s).bytes()
-    }))
+    replies = simulate(() => send_at_once([datagram, datagram], 2s))
 
-    power_loss()
-    start([])
-    sign_in_again("ann")
+    restart()
     report = ask("ann", "REPORT maths")
     was_acknowledged = replies.any(reply => reply.starts_with("ACK"))
     expect report.contains(" lost=60 ") or (report.contains("no_evidence") and not was_acknowledged)
@@ -301,10 +287,7 @@ test "a datagram that got EARLY can't cover a gap once its time has come" {
 test "whatever fails, a datagram stays refused if it or its copy got EARLY" {
   with_one_seat(device => {
     datagram = device.datagram(1, 100, "u10")
-    replies = simulate(() => tasks.map(["first", "copy"], path => {
-      scenarios.udp_connect_to(path, 8091)
-      scenarios.write_bytes(path, datagram, 2s).bytes()
-    }))
+    replies = simulate(() => send_at_once([datagram, datagram], 2s))
 
     restart()
     set_clock(4_000)
@@ -382,7 +365,7 @@ fn all_replies_to(person: Str) -> List<Text> {
 
 // The exam and the longest extra time that's drawn are over, so time alone changes no reply.
 fn with_two_halls(scene: fn()) {
-  with_hall(() => {
+  with_short_exam(() => {
     sign_in("cy")
     expect ask("cy", "ROOM maths hall {span(0, 600)}") == "OK"
     set_clock(700 + 600 * 60)
@@ -406,11 +389,7 @@ test "a seat's key and pace aren't shared with its namesake at another school" {
     (at_ryde, at_dubbo) = (enroll("hall", "1", "ann"), enroll("hall", "1", "cy"))
     expect at_dubbo.send(Device { ..at_dubbo, key: at_ryde.key }.datagram(1, 0, "f600")) == ""
 
-    tasks.map_index(110, i => {
-      scenarios.udp_connect_to("path-{i}", 8091)
-      _ = scenarios.write_bytes("path-{i}", at_ryde.datagram(1 + i, 0, "f600"), 10ms)
-    })
-
+    _ = send_at_once(List.filled_by(110, i => at_ryde.datagram(1 + i, 0, "f600")), 10ms)
     at_dubbo.report(1, 0, "u600")
     expect ask("ann", "REPORT maths").contains("hall 1 review minutes=9 ")
     expect ask("cy", "REPORT maths").contains("hall 1 unaffected ")

@@ -3,6 +3,7 @@ import random
 import ./decisions { Ruling }
 import ./heartbeats
 import ./names { Venue }
+import ./schedule { schedule_of }
 import ./state { empty_state }
 
 const ann = Supervisor { person: "ann", school: "ryde" }
@@ -27,8 +28,6 @@ type DrawnRoom { starts_late: Bool, ends_early: Bool = false, pause: Slot?, seat
 type DrawnRooms = List<DrawnRoom> where 1 <= it.size <= 5
 
 fn start_of(slot: Int) -> Second { slots_start + 5 * slot }
-
-fn span_of(first: Int, end: Int) -> Span { Span { start: start_of(first), end: start_of(end) } }
 
 fn DrawnRoom.first_slot(self) -> Int {
   if @starts_late { 2 } else { -lead_in / 5 }
@@ -61,15 +60,14 @@ fn state_of(rooms: [DrawnRoom]) -> State {
   var state = empty_state()
   venue = Venue { school: "ryde", exam: "maths" }
   for name, room in rooms {
-    breaks: List<Span> = if room.pause is some(slot)
+    breaks: List<(Second, Second)> = if room.pause is some(slot)
         and room.first_slot() <= slot < room.end_slot() {
-      [span_of(slot, slot + 1)]
+      [(start_of(slot), start_of(slot + 1))]
     } else {
       []
     }
 
-    schedule =
-      Schedule.of(span_of(room.first_slot(), room.end_slot()), breaks) else panic("it's valid")
+    schedule = schedule_of(start_of(room.first_slot()), start_of(room.end_slot()), breaks)
     state.set_room(venue, "{name}", schedule)
     for desk, seat in room.seats {
       code = SeatCode { venue, room: "{name}", desk: "{desk}" }

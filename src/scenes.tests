@@ -1,6 +1,7 @@
 // Helpers for the tests that run the real main on a simulated network, disk and clock.
 import codec
 import sha256
+import tasks
 import time
 import server/scenarios { checkpoint, udp_connect_to, write_bytes }
 import ./main
@@ -91,15 +92,30 @@ pub fn Device.report(self, number: Int, start: Int, beats: Str) {
   expect @send(@datagram(number, start, beats)).starts_with("ACK {@name} {number} ")
 }
 
-// ## One seat
+// Sends the datagrams together, each from an address of its own, and waits that long for each
+// reply. One is empty if there wasn't any.
+pub fn send_at_once(datagrams: [Text], wait: Duration) -> List<Text> {
+  tasks.map_index(datagrams.size, i => {
+    udp_connect_to("path-{i}", 8091)
+    write_bytes("path-{i}", datagrams[i], wait).bytes().utf8_lossy()
+  })
+}
 
-// Ann's hall has a one-hour exam and one seat.
-pub fn with_one_seat(scene: fn(Device)) {
+// ## Ann's hall
+
+// Ann is signed in, and her hall has a maths exam with no seats yet. `times` is its sitting and any
+// breaks, as ROOM takes them.
+pub fn with_hall(times: Str, scene: fn()) {
   with_server(() => {
     sign_in("ann")
-    expect ask("ann", "ROOM maths hall {span(0, 3_600)}") == "OK"
-    scene(enroll("hall", "1"))
+    expect ask("ann", "ROOM maths hall {times}") == "OK"
+    scene()
   })
+}
+
+// The exam lasts an hour, unless it's given a number of seconds.
+pub fn with_one_seat(seconds: Int = 3_600, scene: fn(Device)) {
+  with_hall(span(0, seconds), () => scene(enroll("hall", "1")))
 }
 
 // Returns that seat's line, from its verdict on.

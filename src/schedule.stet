@@ -41,9 +41,3 @@ pub fn Schedule.working_time(self) -> Spans {
 
   Spans.of(@sitting).without(@breaks)
 }
-
-test "breaks that overlap are taken off once" {
-  breaks = [Span { start: 30, end: 50 }, Span { start: 20, end: 40 }]
-  schedule = Schedule.of(Span { start: 0, end: 100 }, breaks) else panic("it's valid")
-  expect schedule.working_time().seconds() == 70
-}

@@ -1,13 +1,11 @@
 import ./evidence { batch_of, each_lesser_evidence, full_evidence }
-import ./spans { Span }
+import ./schedule { schedule_of }
 
 const ryde = Venue { school: "ryde", exam: "maths" }
 
 pub fn empty_state() -> State { State {} }
 
-fn an_hour() -> Schedule {
-  Schedule.of(Span { start: 0, end: 3_600 }, []) else panic("it's valid")
-}
+fn an_hour() -> Schedule { schedule_of(0, 3_600) }
 
 test "a school that has used up its rooms can still reschedule, and doesn't hold up another" {
   var state = State {}

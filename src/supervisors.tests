@@ -1,5 +1,5 @@
-import server/scenarios { checkpoint, power_loss, send_sigterm, set_disk_fault, start, write_bytes }
-import ./scenes { ask, sign_in, sign_in_again, with_server }
+import server/scenarios { checkpoint, send_sigterm, set_disk_fault, write_bytes }
+import ./scenes { ask, restart, sign_in, sign_in_again, with_server }
 
 with scenarios
 
@@ -32,9 +32,7 @@ test "each supervisor has a policy of their own, which outlasts a power failure"
       expect ask("ann", "POLICY {numbers}") == "ERR bad"
     }
 
-    power_loss()
-    start([])
-    sign_in_again("ann")
+    restart()
     sign_in("bo")
     expect ask("ann", "POLICY") == "OK 60 5 30"
     expect ask("bo", "POLICY") == "OK 0 1 1440"
@@ -86,9 +84,7 @@ test "each seat has its own key, which stays the same" {
     expect ask("ann", "SEAT maths lab 1") == "ERR missing"
     expect ask("cy", "SEAT maths hall 1") == "ERR missing"
 
-    power_loss()
-    start([])
-    sign_in_again("ann")
+    restart()
     expect ask("ann", "SEAT maths hall 1") == first
     expect scenarios.count_writes_containing(first.last_bytes(64)) == 0
   })

@@ -1,17 +1,11 @@
 import ./evidence { batch_of }
+import ./schedule { schedule_of }
 import ./spans { spans_of }
 
-// The sitting is from 100 to 200, with a break from 140 to 160.
-pub fn with_a_break() -> Schedule {
-  Schedule.of(Span { start: 100, end: 200 }, [Span { start: 140, end: 160 }])
-    else panic("it's valid")
-}
+pub fn with_a_break() -> Schedule { schedule_of(100, 200, breaks: [(140, 160)]) }
 
-// This has room for a real hand-in. It's from 3,000 to 6,000, with a break from 4,200 to 4,800.
-pub fn long_sitting() -> Schedule {
-  Schedule.of(Span { start: 3_000, end: 6_000 }, [Span { start: 4_200, end: 4_800 }])
-    else panic("it's valid")
-}
+// This has room for a real hand-in.
+pub fn long_sitting() -> Schedule { schedule_of(3_000, 6_000, breaks: [(4_200, 4_800)]) }
 
 // Each datagram arrives as soon as its last second is over.
 pub fn evidence_of(datagrams: [Str]) -> Evidence {
