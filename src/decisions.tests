@@ -1,32 +1,11 @@
-// Decisions, as supervisors see them.
-import tasks
+// DECIDE and DECISIONS, as supervisors see them.
 import server/scenarios
 import ./scenes {
-  Device, ask, enroll, restart, seat_report, set_clock, sign_in, sign_in_again, span, with_one_seat,
+  Device, after_the_exam, ask, decide, enroll, fill_hall, record, restart, seat_report, set_clock,
+  sign_in, sign_in_again, span, with_one_seat,
 }
 
 with scenarios
-
-// The one-hour exam is long over, and both of Ryde's supervisors are signed in.
-fn after_the_exam(scene: fn(Device)) {
-  with_one_seat(device => {
-    set_clock(7_200)
-    sign_in("bo")
-    scene(device)
-  })
-}
-
-fn decide(ruling: Str, person: Str = "ann", desk: Str = "1", lost: Int? = none) -> Text {
-  ending: Text = if lost is some(seconds) { " lost={seconds}" } else { "" }
-  ask(person, "DECIDE maths hall {desk} {ruling} outage{ending}")
-}
-
-// Returns the lines of DECISIONS, without their times.
-fn record(person: Str = "ann") -> List<Text> {
-  ask(person, "DECISIONS maths")
-    .lines()[1..]
-    .map(line => line.words().filter(word => not word.has(':')).join(" "))
-}
 
 test "a decision takes a seat out of review for its whole school, and outlasts a power failure" {
   after_the_exam(device => {
@@ -130,35 +109,6 @@ test "a seat with any decision on record can't be removed" {
   after_the_exam(_ => {
     expect decide(each("0", "none")).starts_with("OK ")
     expect ask("ann", "UNSEAT maths hall 1") == "ERR in_use"
-  })
-}
-
-test "absent candidates count in no disruption, until their exam time is reported" {
-  after_the_exam(first => {
-    (second, third, fourth) = (enroll("hall", "2"), enroll("hall", "3"), enroll("hall", "4"))
-    for device in [first, second] { device.report(1, 0, "u1800 END") }
-    third.report(1, -600, "u10")
-    expect ask("ann", "DISRUPTIONS maths")
-      == "OK 1\n{span(0, 3_600)} room hall seats=4 frozen=0 silent=2 offline=2"
-
-    expect decide("absent") == "ERR in_use"
-    line = "absent minutes=0 lost=0 offline=0 unknown=3600 missing_reports=0 decision=absent by=ann"
-    for desk in ["3", "4"] {
-      expect decide("absent", desk: desk) == "OK absent"
-      expect ask("ann", "REPORT maths").lines().has("hall {desk} {line}")
-    }
-
-    expect ask("ann", "REVIEW maths") == "OK 0"
-    expect ask("ann", "DISRUPTIONS maths")
-      == "OK 1\n{span(0, 1_800)} room hall seats=2 frozen=0 silent=0 offline=2"
-    expect ask("ann", "UNSEAT maths hall 4") == "ERR in_use"
-
-    fourth.report(1, 0, "u100")
-    expect ask("ann", "REVIEW maths")
-      == "OK 1\nhall 4 review minutes=0 lost=0 offline=100 unknown=3500 missing_reports=0"
-        + " decision=absent by=ann why=gaps,changed"
-    expect ask("ann", "DISRUPTIONS maths")
-      == "OK 1\n{span(0, 1_800)} room hall seats=3 frozen=0 silent=1 offline=2"
   })
 }
 
@@ -267,115 +217,6 @@ test "a loss that's under the policy's threshold still has to be named" {
   })
 }
 
-// ## Absences
-
-test "a laptop that was off all day earns nothing by itself, and its candidate can be marked absent" {
-  after_the_exam(device => {
-    set_clock(200_000)
-    device.report(1, -86_400, "u60 END")
-    device.report(2, -86_340, "f100000")
-    numbers = "minutes=60 lost=3600 offline=0 unknown=0 missing_reports=0"
-    expect seat_report() == "review {numbers} why=never_usable"
-    expect accept() == "OK 0"
-
-    expect decide("absent") == "ERR unseen"
-    expect decide("absent", lost: 3_600) == "OK absent"
-    if each(false, true) { restart() }
-    expect seat_report() == "absent {numbers} decision=absent by=ann"
-
-    Device { ..device, name: "b" }.report(1, 3_599, "u1")
-    expect seat_report()
-      == "review minutes=60 lost=3599 offline=1 unknown=0 missing_reports=0 decision=absent by=ann"
-        + " why=conflict,changed"
-    expect decide("absent") == "ERR in_use"
-  })
-}
-
-test "a freeze that an absence didn't see reopens it, until it's recorded again" {
-  after_the_exam(device => {
-    expect decide("absent") == "OK absent"
-    device.report(1, 0, "f1800")
-    expect seat_report()
-      == "review minutes=30 lost=1800 offline=0 unknown=1800 missing_reports=0 decision=absent by=ann"
-        + " why=gaps,never_usable,changed"
-    expect decide("absent", lost: 1_800) == "OK absent"
-  })
-}
-
-test "a laptop that's shut after some usable exam time earns minutes, as if it froze" {
-  after_the_exam(device => {
-    set_clock(200_000)
-    device.report(1, 0, "u1200 f7200")
-    expect seat_report() == "extra minutes=40 lost=2400 offline=1200 unknown=0 missing_reports=0"
-  })
-}
-
-test "a candidate whose whole exam gets EARLY doesn't stay absent" {
-  after_the_exam(device => {
-    ahead = 7_200 + 11 * 3_600
-    first = device.datagram(1, ahead, "u10")
-    expect device.send(first).starts_with("EARLY")
-    expect decide("absent") == "OK absent"
-
-    scenarios.move_clock(2s)
-    expect device.send(first).starts_with("EARLY")
-    numbers = "minutes=0 lost=0 offline=0 unknown=3600 missing_reports=0 decision=absent by=ann"
-    expect seat_report() == "absent {numbers}"
-
-    expect device.send(device.datagram(2, ahead + 10, "u600 f900 u2090 END")).starts_with("EARLY")
-    if each(false, true) { restart() }
-    expect seat_report() == "review {numbers} why=no_evidence,clock,changed"
-    expect decide("absent") == "OK absent"
-  })
-}
-
-test "an absence doesn't cover a sitting that shares no second with the one it was for" {
-  after_the_exam(_ => {
-    set_clock(200_000)
-    expect decide("absent") == "OK absent"
-    numbers = "minutes=0 lost=0 offline=0 unknown=3600 missing_reports=0 decision=absent by=ann"
-    for start in [3_599, -3_599] {
-      expect ask("ann", "ROOM maths hall {span(start, start + 3_600)}") == "OK"
-      expect seat_report() == "absent {numbers}"
-    }
-
-    resit = each(3_600, 86_400, -3_600)
-    expect ask("ann", "ROOM maths hall {span(resit, resit + 3_600)}") == "OK"
-    if each(false, true) { restart() }
-    expect seat_report() == "review {numbers} why=no_evidence,changed"
-
-    expect ask("ann", "ROOM maths hall {span(0, 3_600)}") == "OK"
-    expect seat_report() == "absent {numbers}"
-  })
-}
-
-test "a frozen seat stops counting in a disruption once it's marked absent" {
-  after_the_exam(_ => {
-    set_clock(200_000)
-    fill_hall([("1", "f3600"), ("2", "f3600")])
-    expect ask("ann", "DISRUPTIONS maths")
-      == "OK 1\n{span(0, 3_600)} room hall seats=2 frozen=2 silent=0 offline=0"
-    expect ask("ann", "DECIDE maths hall 2 absent away lost=3600") == "OK absent"
-    expect ask("ann", "DISRUPTIONS maths") == "OK 0"
-  })
-}
-
-test "a later FULL doesn't end an absence that saw an overflow" {
-  after_the_exam(device => {
-    set_clock(200_000)
-    for name in 1..=16 { Device { ..device, name: "{name}" }.report(1, -600, "u10") }
-    expect device.send(device.datagram(1, 0, "u10")).starts_with("FULL")
-    expect decide("absent") == "OK absent"
-
-    scenarios.move_clock(2s)
-    expect device.send(device.datagram(2, 10, "u3590")).starts_with("FULL")
-    numbers = "minutes=0 lost=0 offline=0 unknown=3600 missing_reports=0"
-    expect seat_report() == "absent {numbers} decision=absent by=ann"
-    expect decide("none") == "OK review"
-    expect seat_report() == "review {numbers} why=no_evidence,overflow"
-  })
-}
-
 // ## The record
 
 test "a refusal records nothing, and a seat has room for 20 decisions" {
@@ -418,256 +259,5 @@ test "the record has seats in a report's order, and each seat's oldest decision 
       "hall 2 ann 5 outage lost=0 unknown=3600",
       "hall 2 ann 1 outage lost=0 unknown=3900",
     ]
-  })
-}
-
-// ## Accepting a room's suggested minutes
-
-fn accept(person: Str = "ann") -> Text { ask(person, "ACCEPT maths hall outage") }
-
-// Enrolls each desk in the hall, and has it send those heartbeats.
-fn fill_hall(desks: [(Str, Str)]) {
-  for (desk, beats) in desks { enroll("hall", desk).report(1, 0, beats) }
-}
-
-test "a room's suggested minutes become decisions, once, and outlast a power failure" {
-  after_the_exam(_ => {
-    expect ask("ann", "UNSEAT maths hall 1") == "OK"
-    fill_hall([("2", "u600 f120 u3000"), ("3", "u3600"), ("10", "u600 f250 u3050")])
-    expect accept() == """
-      OK 2
-      hall 10 decided minutes=5 lost=250 offline=3650 unknown=0 missing_reports=0 decision=5 by=ann
-      hall 2 decided minutes=2 lost=120 offline=3600 unknown=0 missing_reports=0 decision=2 by=ann
-      """
-    if each(false, true) { restart() }
-
-    expect ask("ann", "REPORT maths").contains("\nhall 3 unaffected ")
-    kept: List<Text> = [
-      "hall 10 ann 5 outage lost=250 unknown=0",
-      "hall 2 ann 2 outage lost=120 unknown=0",
-    ]
-    expect record() == kept
-    expect accept() == "OK 0"
-    expect record() == kept
-  })
-}
-
-test "each supervisor accepts what their own policy suggests" {
-  after_the_exam(_ => {
-    fill_hall([("1", "u600 f59 u3241"), ("2", "u600 f60 u3240")])
-    expect ask("bo", "POLICY 60 5 1440") == "OK"
-    second = "lost=60 offline=3840 unknown=0 missing_reports=0 decision=5 by=bo"
-    expect accept("bo") == "OK 1\nhall 2 decided minutes=5 {second}"
-
-    first = "hall 1 decided minutes=1 lost=59 offline=3601 unknown=0 missing_reports=0"
-      + " decision=1 by=ann"
-    expect accept() == "OK 1\n{first}"
-    expect ask("ann", "REPORT maths") == "OK 2\n{first}\nhall 2 decided minutes=1 {second}"
-  })
-}
-
-test "accepting again doesn't settle the silence in a seat's extra time" {
-  after_the_exam(device => {
-    device.report(1, 0, "u600 f120 u2880")
-    line = "review minutes=2 lost=120 offline=3480 unknown=120 missing_reports=0 decision=2 by=ann"
-      + " why=gaps,changed"
-    expect accept() == "OK 1\nhall 1 {line}"
-    expect accept() == "OK 0"
-    expect seat_report() == line
-  })
-}
-
-test "a freeze that outlasts the sitting shows a piece at a time, as extra time is given" {
-  after_the_exam(device => {
-    set_clock(200_000)
-    device.report(1, 0, "u3300 f1800 u300 END")
-    expect accept()
-      == "OK 1\nhall 1 review minutes=10 lost=600 offline=3300 unknown=0 missing_reports=0"
-        + " decision=5 by=ann why=changed"
-    expect decide("30") == "OK review"
-    expect decide("30") == "OK decided"
-    expect seat_report()
-      == "decided minutes=30 lost=1800 offline=3600 unknown=0 missing_reports=0 decision=30 by=ann"
-  })
-}
-
-test "accepting leaves alone a decided seat, a full one and another room" {
-  after_the_exam(_ => {
-    expect ask("ann", "ROOM maths gym {span(0, 3_600)}") == "OK"
-    for (room, desk) in [("gym", "1"), ("hall", "1"), ("hall", "2"), ("hall", "3")] {
-      enroll(room, desk).report(1, 0, "u600 f120 u3000")
-    }
-
-    expect decide("0", "bo", lost: 120) == "OK decided"
-    for ruling in ["1", "none"] {
-      expect decide(ruling, "bo", "2", lost: 120).starts_with("OK ")
-    }
-
-    for _ in 0..20 { expect decide("none", "bo", "3") == "OK extra" }
-
-    before = ask("ann", "REPORT maths").lines().map(line => "{line}")
-    line = "hall 2 decided minutes=2 lost=120 offline=3600 unknown=0 missing_reports=0"
-      + " decision=2 by=ann"
-    expect accept() == "OK 1\n{line}"
-    expect ask("ann", "REPORT maths") == "{before[..3].join("\n")}\n{line}\n{before[4]}"
-  })
-}
-
-test "accepting takes no seat out of review for a gap, a cap or a loss after a hand-in" {
-  after_the_exam(device => {
-    device.report(1, 0, "u600 f120")
-    device.report(4, 900, "u3000")
-    fill_hall([("2", "u600 f301 u3000"), ("3", "u600 END"), ("3", "u600 f120 u3000")])
-    expect ask("ann", "POLICY 0 1 5") == "OK"
-    in_review = ask("ann", "REVIEW maths")
-    expect in_review.starts_with("OK 3\n")
-    expect accept() == "OK 0"
-    expect ask("ann", "REVIEW maths") == in_review
-
-    device.report(3, 720, "f180")
-    expect accept().starts_with("OK 1\nhall 1 decided minutes=5 lost=300 ")
-    expect decide("5", desk: "2", lost: 301) == "OK decided"
-  })
-}
-
-test "accepting takes no seat out of review for a conflict, a clock or an overflow" {
-  after_the_exam(first => {
-    first.report(1, 0, "u600 f1800 u1500")
-    Device { ..first, name: "spare" }.report(1, 660, "u1740")
-    (second, third, fourth) = (enroll("hall", "2"), enroll("hall", "3"), enroll("hall", "4"))
-    for device in [second, third, fourth] { device.report(1, 0, "u600 f120 u3000") }
-    expect second.send(second.datagram(4, 9_000, "u10")).starts_with("EARLY")
-    for name in 1..=16 {
-      reply = third.send(Device { ..third, name: "{name}" }.datagram(1, 0, "u10"))
-      expect reply.starts_with(if name < 16 { "ACK" } else { "FULL" })
-    }
-
-    expect accept() == """
-      OK 1
-      hall 4 decided minutes=2 lost=120 offline=3600 unknown=0 missing_reports=0 decision=2 by=ann
-      """
-    expect ask("ann", "REVIEW maths") == """
-      OK 3
-      hall 1 review minutes=1 lost=60 offline=3540 unknown=0 missing_reports=0 why=conflict
-      hall 2 review minutes=2 lost=120 offline=3480 unknown=0 missing_reports=0 why=clock
-      hall 3 review minutes=2 lost=120 offline=3480 unknown=0 missing_reports=0 why=overflow
-      """
-  })
-}
-
-test "an ACCEPT that's refused records nothing" {
-  after_the_exam(device => {
-    device.report(1, 0, "u600 f120 u3000")
-    for (request, reply) in [
-      ("maths hall", "ERR args"),
-      ("maths hall Outage again", "ERR args"),
-      ("maths hall Outage", "ERR bad"),
-      ("art hall Outage", "ERR bad"),
-      ("art hall outage", "ERR missing"),
-      ("maths hal outage", "ERR missing"),
-    ] {
-      expect ask("ann", "ACCEPT {request}") == reply
-    }
-
-    sign_in("cy")
-    expect accept("cy") == "ERR missing"
-    expect ask("ann", "ROOM maths hal {span(0, 3_600)}") == "OK"
-    expect ask("ann", "ACCEPT maths hal outage") == "OK 0"
-    expect ask("ann", "DECISIONS maths") == "OK 0"
-  })
-}
-
-// ## Races and failures
-
-test "whatever fails, a decision that got OK is kept" {
-  after_the_exam(_ => {
-    reply = simulate(() => decide("absent", "bo"))
-    restart()
-    kept = record()
-    expect kept == ["hall 1 bo absent outage lost=0 unknown=3600"]
-      or (kept.is_empty() and not reply.starts_with("OK"))
-  })
-}
-
-test "two supervisors who decide at once are both on record, and the later one's is in force" {
-  after_the_exam(_ => {
-    replies = simulate(only: [], () => tasks.all(() => decide("5"), () => decide("5", "bo")))
-    expect [replies.0, replies.1].sorted() == ["OK decided", "OK review"]
-
-    (first, second) = if replies.0 == "OK review" { ("ann", "bo") } else { ("bo", "ann") }
-    expect seat_report().ends_with(" decision=5 by={second}")
-    expect record() == [
-      "hall 1 {first} 5 outage lost=0 unknown=3600",
-      "hall 1 {second} 5 outage lost=0 unknown=3900",
-    ]
-  })
-}
-
-test "a freeze that arrives with a decision is settled only if it's named and on record" {
-  after_the_exam(device => {
-    (ruling, verdict) = each(("0", "decided"), ("absent", "absent"))
-    lost = each(none, some(0), some(60))
-    _ = simulate(
-      only: [],
-      () => tasks.all(() => device.report(1, 0, "f60"), () => decide(ruling, lost: lost)),
-    )
-    was_seen = lost == 60 and record() == ["hall 1 ann {ruling} outage lost=60 unknown=3540"]
-    expect seat_report().starts_with(if was_seen { verdict } else { "review" })
-  })
-}
-
-test "if a seat is removed as it's decided, only one of them succeeds" {
-  after_the_exam(_ => {
-    (decided, removed) =
-      simulate(only: [], () => tasks.all(() => decide("0"), () => ask("bo", "UNSEAT maths hall 1")))
-    expect "{decided}, {removed}" is "OK decided, ERR in_use" | "ERR missing, OK"
-  })
-}
-
-test "whatever fails, an ACCEPT's decisions are all kept, or none is and it didn't get OK" {
-  after_the_exam(_ => {
-    desks = ["1", "2", "3"]
-    for desk in desks { enroll("hall", desk).report(1, 0, "u600 f120 u3000") }
-    reply = simulate(() => accept("bo"))
-    restart()
-    kept = record()
-    expect kept == desks.map(desk => "hall {desk} bo 2 outage lost=120 unknown=0")
-      or (kept.is_empty() and not reply.starts_with("OK"))
-  })
-}
-
-test "of two supervisors who accept at once, just one decides the room" {
-  after_the_exam(_ => {
-    fill_hall([("1", "u600 f120 u3300"), ("2", "u600 f120 u3300")])
-    expect ask("bo", "POLICY 0 5 1440") == "OK"
-    (to_ann, to_bo) = simulate(only: [], () => tasks.all(() => accept(), () => accept("bo")))
-    (decision, reply) = if to_bo == "OK 0" { ("ann 2", to_ann) } else { ("bo 5", to_bo) }
-    expect [to_ann, to_bo].has("OK 0") and reply.starts_with("OK 2\n")
-    expect record() == ["1", "2"].map(desk => "hall {desk} {decision} outage lost=120 unknown=0")
-  })
-}
-
-test "a decision that arrives with an ACCEPT is the one in force" {
-  after_the_exam(device => {
-    device.report(1, 0, "u600 f120 u3600")
-    _ = simulate(only: [], () => tasks.all(() => accept(), () => decide("9", "bo")))
-    expect seat_report().ends_with(" decision=9 by=bo")
-  })
-}
-
-test "a conflict that arrives with an ACCEPT keeps its seat undecided, or else reopens it" {
-  after_the_exam(device => {
-    device.report(1, 0, "u600 f240 u3000")
-    spare = Device { ..device, name: "b" }
-    (reply, _) =
-      simulate(only: [], () => tasks.all(() => accept(), () => spare.report(1, 600, "u120")))
-    if reply == "OK 0" {
-      expect record().is_empty()
-    } else {
-      expect reply.starts_with("OK 1\nhall 1 decided minutes=4 ")
-      expect record() == ["hall 1 ann 4 outage lost=240 unknown=0"]
-    }
-
-    expect seat_report().starts_with("review minutes=2 ")
   })
 }

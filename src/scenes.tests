@@ -122,3 +122,33 @@ pub fn with_one_seat(seconds: Int = 3_600, scene: fn(Device)) {
 pub fn seat_report() -> Text {
   ask("ann", "REPORT maths").strip_prefix("OK 1\nhall 1 ") else panic("there's just that seat")
 }
+
+// ## Decisions
+
+// The one-hour exam is long over, and both of Ryde's supervisors are signed in.
+pub fn after_the_exam(scene: fn(Device)) {
+  with_one_seat(device => {
+    set_clock(7_200)
+    sign_in("bo")
+    scene(device)
+  })
+}
+
+pub fn decide(ruling: Str, person: Str = "ann", desk: Str = "1", lost: Int? = none) -> Text {
+  ending: Text = if lost is some(seconds) { " lost={seconds}" } else { "" }
+  ask(person, "DECIDE maths hall {desk} {ruling} outage{ending}")
+}
+
+// Returns the lines of DECISIONS, without their times.
+pub fn record(person: Str = "ann") -> List<Text> {
+  ask(person, "DECISIONS maths")
+    .lines()[1..]
+    .map(line => line.words().filter(word => not word.has(':')).join(" "))
+}
+
+pub fn accept(person: Str = "ann") -> Text { ask(person, "ACCEPT maths hall outage") }
+
+// Enrolls each desk in the hall, and has it send those heartbeats.
+pub fn fill_hall(desks: [(Str, Str)]) {
+  for (desk, beats) in desks { enroll("hall", desk).report(1, 0, beats) }
+}
