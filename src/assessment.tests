@@ -157,7 +157,10 @@ test "the verdict agrees with a look at each second" (runs: [Run], pause: Time, 
 }
 
 // Generated runs mostly overlap, which hides all else. These follow each other, as a device's do.
-test "so does that of a device that hands in early, or often" (seed: Int, pause: Time) {
+test "the verdict on a device that hands in early, or often, agrees with the model" (
+  seed: Int,
+  pause: Time,
+) {
   var rng = random.new(seed)
   for _ in 0..20 {
     var runs = List<Run>(), start = 2 + rng.below(3)

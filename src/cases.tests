@@ -229,7 +229,7 @@ test "only an undecided seat with room for a decision is given minutes" {
   expect case.offer() is none
 }
 
-test "an absence that no longer holds is left alone too" {
+test "ACCEPT leaves alone an absence that no longer holds" {
   var case = case_of([])
   expect case.rule(:absent) == "absent"
   expect case.receive("a 1 1000 u600 f120 u2880") == "review changed"
@@ -251,7 +251,7 @@ test "a seat that's over the cap, or lost time after a hand-in, is left for a pe
   expect case_of(["a 1 1000 u600 END", "a 2 1600 f120 u2880"]).offer() is none
 }
 
-test "so is a seat that's in review for any other reason" {
+test "a seat with a conflict, a bad clock and an overflow is left for a person" {
   var case = case_of(["a 1 1000 u600 f120 u2880", "a 4 2000 f1"])
   for device in 0..16 { _ = case.receive("{device} 1 1000 u1") }
   expect case.receive("a 1 900000 u10") == "review conflict clock overflow"

@@ -238,7 +238,7 @@ test "a refusal records nothing, and a seat has room for 20 decisions" {
   })
 }
 
-test "deciding none uses up that room too, and a full seat is told so before anything else" {
+test "deciding none counts toward a seat's 20, and a full seat is told so before anything else" {
   after_the_exam(device => {
     device.report(1, 0, "u3600")
     for _ in 0..20 { expect decide("none") == "OK unaffected" }

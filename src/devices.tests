@@ -128,7 +128,7 @@ fn respelled(datagram: Str, choice: Int) -> Text {
   text
 }
 
-test "nor can someone who replays a heartbeat while it's being saved, however it's spelled" {
+test "replaying a heartbeat while it's being saved, in any spelling, can't hold up its device" {
   during_the_exam(device => {
     // This leaves the seat just enough of its pace for two more.
     _ = replay(List.filled_by(98, i => device.datagram(3 + i, 20, "u1")))
@@ -139,7 +139,7 @@ test "nor can someone who replays a heartbeat while it's being saved, however it
   })
 }
 
-test "nor can someone who replays heartbeats that were early" {
+test "replaying heartbeats that were early can't hold up their device" {
   during_the_exam(device => {
     replies = replay(List.filled_by(110, i => device.datagram(1 + i, 3_600 + 10 * i, "u10")))
     expect replies.count(reply => reply.starts_with("EARLY")) == 100
@@ -147,7 +147,7 @@ test "nor can someone who replays heartbeats that were early" {
   })
 }
 
-test "nor can someone who replays those once their time has come, and every copy gets EARLY" {
+test "replaying early heartbeats once their time has come gets EARLY, and can't hold up their device" {
   during_the_exam(device => {
     refused = List.filled_by(50, i => device.datagram(1 + i, 200 + i, "u1"))
     expect replay(refused).all(reply => reply.starts_with("EARLY"))
@@ -162,7 +162,7 @@ test "nor can someone who replays those once their time has come, and every copy
   })
 }
 
-test "nor can someone who replays one that there was no room for" {
+test "replaying a heartbeat that got FULL can't hold up its seat's other heartbeats" {
   during_the_exam(device => {
     for name in 0..16 { Device { ..device, name: "{name}" }.report(1, 0, "u10") }
     refused = device.datagram(1, 0, "u10")

@@ -106,7 +106,7 @@ test "a seat has room for only so many spans" {
   expect evidence.record(batch_of("a 2 {max_spans - 1} f1"), now: 9_000) is :full
 }
 
-test "hand-ins take up that room too" {
+test "hand-ins count toward a seat's quota of spans" {
   var evidence = Evidence()
   for end in 1..max_spans {
     expect evidence.record(batch_of("a 1 0 u{end} END"), now: 9_000) is :saved

@@ -206,7 +206,7 @@ test "a hand-in excuses silence once ten minutes were reported, as usable or fro
   })
 }
 
-test "a break doesn't count toward those ten minutes" {
+test "a break doesn't count toward the ten minutes that a hand-in needs" {
   with_one_seat(device => {
     expect ask("ann", "ROOM maths hall {span(0, 3_600)} {span(300, 420)}") == "OK"
     set_clock(4_000)

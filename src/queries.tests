@@ -217,7 +217,7 @@ fn draw_room(edit rng: random.Rng) -> DrawnRoom {
   DrawnRoom { starts_late: rng.below(3) == 0, pause: draw_slot(edit rng), seats }
 }
 
-test "so do those of exams that are close to the line" {
+test "the disruptions of exams that are close to the line agree with the model" {
   var rng = random.new(1), in_school = 0
   for _ in 0..500 {
     rooms = List.filled_by(5, _ => draw_room(edit rng))
@@ -227,7 +227,7 @@ test "so do those of exams that are close to the line" {
   expect 100 < in_school < 400
 }
 
-test "so do those of exams with absences and extra time" {
+test "the disruptions of exams with absences and extra time agree with the model" {
   var rng = random.new(1), in_school = 0
   for _ in 0..300 {
     var rooms = List.filled_by(5, _ => draw_room(edit rng))
