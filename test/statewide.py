@@ -1,10 +1,17 @@
 #!/usr/bin/env python3
 """Runs the built server on real sockets, through an outage at many schools and at the quotas.
 
-SCHOOLS sets the size of the state, at 200 seats a school.
+`stet test --scripts` sets PROGRAM and PORT. These set the sizes:
+
+SCHOOLS     How many schools sit the statewide exam, with 200 seats each. It's at least 2, and 25 by default.
+STUTTERING  How many seats, in the largest exam and in the largest room, freeze so often that they have
+            nearly all the spans that they may. It's from 1 to 3,000, and 100 by default.
+REFUSED     How many seats get EARLY for all the datagrams that they can remember. It's from 1 to 3,000,
+            and 500 by default.
 """
 import contextlib
 import hmac
+import math
 import os
 import socket
 import subprocess
@@ -13,9 +20,29 @@ from concurrent.futures import ThreadPoolExecutor
 
 ADDRESS = ("127.0.0.1", int(os.environ["PORT"]))
 SCHOOLS = [f"school-{n}" for n in range(int(os.environ.get("SCHOOLS", 25)))]
-START = int(time.time()) - 4 * 3600  # The exams last three hours, and are over.
+STUTTERING = int(os.environ.get("STUTTERING", 100))
+REFUSED = int(os.environ.get("REFUSED", 500))
+
+# The exams last three hours, with a ten-minute break, and are over. Other times are seconds from START.
+START = int(time.time()) - 4 * 3600
 LENGTH = 3 * 3600
-STUTTERING = int(os.environ.get("STUTTERING", 100))  # How many seats of an exam are filled with spans.
+BREAK_START, BREAK_END = 3600, 4200
+WORKING_SECONDS = LENGTH - (BREAK_END - BREAK_START)
+
+# A stuttering seat sends six datagrams from the end of the break, each with about 1,000 bytes of short
+# freezes. A freeze and the usable time before it are two spans, and a seat may have 3,000.
+PARTS = 6
+
+# In the largest exam, it repeats "u2f2", and reports nothing else.
+EXAM_FREEZES_PER_PART = 249
+EXAM_FREEZES = PARTS * EXAM_FREEZES_PER_PART
+EXAM_LOST = 2 * EXAM_FREEZES
+EXAM_UNKNOWN = WORKING_SECONDS - 4 * EXAM_FREEZES
+
+# In the largest room, it repeats "u1f1", besides the two minutes that every seat there loses.
+ROOM_FREEZES_PER_PART = 248
+ROOM_FREEZES = PARTS * ROOM_FREEZES_PER_PART
+ROOM_LOST = 120 + ROOM_FREEZES
 
 
 def token_of(school):
@@ -68,7 +95,7 @@ class Supervisor:
         """Returns each seat's code and key."""
         seats = []
         for room in range(rooms):
-            self.ask(f"ROOM {exam} {room} {span(0, LENGTH)} {span(3600, 4200)}")
+            self.ask(f"ROOM {exam} {room} {span(0, LENGTH)} {span(BREAK_START, BREAK_END)}")
             seats += [self.ask(f"SEAT {exam} {room} {desk}") for desk in range(desks)]
         return seats
 
@@ -128,21 +155,22 @@ def check_statewide_exam():
         assert report.count("review minutes=0 lost=0 offline=9600 unknown=600 missing_reports=1") == 66
 
 
-def sit_largest_exam(stuttering_seats):
+def sit_largest_exam():
     """A school has all the seats that it may, and some have nearly all the spans that they may."""
     supervisor = Supervisor(SCHOOLS[0])
     seats = supervisor.enroll("largest", 100, 30)
-    with timed(f"filling {stuttering_seats} seats with spans"):
-        for part in range(6):
-            deliver((seat, 1 + part, 4200 + 996 * part, "u2f2" * 249) for seat in seats[:stuttering_seats])
+    with timed(f"filling {STUTTERING} seats with spans"):
+        for part in range(PARTS):
+            start = BREAK_END + 4 * EXAM_FREEZES_PER_PART * part
+            deliver((seat, 1 + part, start, "u2f2" * EXAM_FREEZES_PER_PART) for seat in seats[:STUTTERING])
     with timed("the largest report"):
         report = supervisor.listing("REPORT largest")
     assert len(report) == 3000
-    assert sum(" lost=2988 " in line for line in report) == stuttering_seats
+    assert sum(f" lost={EXAM_LOST} " in line for line in report) == STUTTERING
     with timed("its disruptions"):
         assert len(supervisor.listing("DISRUPTIONS largest")) == 2 * 101
     assert len(supervisor.listing("REVIEW largest")) == 3000
-    assert len(supervisor.listing("TIMELINE largest 0 0")) == 2 * 6 * 249 + 2
+    assert len(supervisor.listing("TIMELINE largest 0 0")) == 2 * EXAM_FREEZES + 2
 
 
 def decide_largest_exam():
@@ -150,7 +178,7 @@ def decide_largest_exam():
     def decide_room(room):
         supervisor = Supervisor(SCHOOLS[0])
         for desk in range(30):
-            lost = 2988 if 30 * room + desk < STUTTERING else 0
+            lost = EXAM_LOST if 30 * room + desk < STUTTERING else 0
             request = f"DECIDE largest {room} {desk} 45 {'r' * 32} lost={lost}"
             verdicts = [supervisor.ask(request) for _ in range(20)]
             assert verdicts == [["review"]] + 19 * [["decided"]]
@@ -164,43 +192,48 @@ def check_decisions():
     with timed("the largest record"):
         record = supervisor.listing("DECISIONS largest")
     assert len(record) == 60000
-    assert record[0].endswith(f" ann 45 {'r' * 32} lost=2988 unknown=4224")
-    assert record[1].endswith(f" lost=2988 unknown={4224 + 45 * 60}")
+    assert record[0].endswith(f" ann 45 {'r' * 32} lost={EXAM_LOST} unknown={EXAM_UNKNOWN}")
+    assert record[1].endswith(f" lost={EXAM_LOST} unknown={EXAM_UNKNOWN + 45 * 60}")
     with timed("its review, once it's decided"):
         assert supervisor.listing("REVIEW largest") == []
     with timed("its disruptions, with extra time"):
-        assert supervisor.listing("DISRUPTIONS largest")[-1].startswith(span(4200, LENGTH + 45 * 60))
+        assert supervisor.listing("DISRUPTIONS largest")[-1].startswith(span(BREAK_END, LENGTH + 45 * 60))
 
 
-def accept_largest_room(seat_count):
+def accept_largest_room():
     """A room has all the seats that it may, each with a loss. Some have nearly all the spans that they
     may, as freezes, which is the most that ACCEPT can have to keep."""
     supervisor = Supervisor(SCHOOLS[1])
     seats = supervisor.enroll("accepted", 1, 3000)
-    deliver((seat, 1, 0, "u600 f120 u10200") for seat in seats[seat_count:])
-    with timed(f"filling {seat_count} seats with freezes"):
-        parts = [(4200 + 496 * part, "u1f1" * 248) for part in range(6)]
-        for number, part in enumerate([(0, "u600f120u3480"), *parts, (7176, "u6000")], 1):
-            deliver((seat, number, *part) for seat in seats[:seat_count])
+    deliver((seat, 1, 0, "u600 f120 u10200") for seat in seats[STUTTERING:])
+    with timed(f"filling {STUTTERING} seats with freezes"):
+        parts = [
+            (0, "u600f120u3480"),
+            *((BREAK_END + 2 * ROOM_FREEZES_PER_PART * at, "u1f1" * ROOM_FREEZES_PER_PART) for at in range(PARTS)),
+            (BREAK_END + 2 * ROOM_FREEZES, "u6000"),
+        ]
+        for number, part in enumerate(parts, 1):
+            deliver((seat, number, *part) for seat in seats[:STUTTERING])
     with timed("accepting the largest room"):
         accepted = supervisor.listing(f"ACCEPT accepted 0 {'r' * 32}")
     assert accepted == supervisor.listing("REPORT accepted")
 
 
-def check_accepted(seat_count):
+def check_accepted():
     supervisor = Supervisor(SCHOOLS[1])
     report = supervisor.listing("REPORT accepted")
-    assert sum(" decided minutes=2 lost=120 " in line for line in report) == 3000 - seat_count
-    assert sum(" decided minutes=27 lost=1608 " in line for line in report) == seat_count
+    assert sum(" decided minutes=2 lost=120 " in line for line in report) == 3000 - STUTTERING
+    minutes = math.ceil(ROOM_LOST / 60)
+    assert sum(f" decided minutes={minutes} lost={ROOM_LOST} " in line for line in report) == STUTTERING
     assert supervisor.listing("ACCEPT accepted 0 again") == []
     assert len(supervisor.listing("DECISIONS accepted")) == 3000
 
 
-def refuse_all_that_seats_remember(seat_count):
+def refuse_all_that_seats_remember():
     """Before an exam, each seat gets EARLY for 50 datagrams, twice. Then one gets it for a 51st."""
     supervisor = Supervisor(SCHOOLS[0])
     supervisor.ask(f"ROOM tomorrow 0 {span(86400, 86400 + LENGTH)}")
-    seats = [supervisor.ask(f"SEAT tomorrow 0 {desk}") for desk in range(seat_count)]
+    seats = [supervisor.ask(f"SEAT tomorrow 0 {desk}") for desk in range(REFUSED)]
     refused = [(seat, 1 + at, 86400 + 10 * at, "u10") for at in range(50) for seat in seats]
     for what in ("early datagrams", "copies of them"):
         with timed(f"{len(refused)} {what}"):
@@ -234,16 +267,16 @@ with running_server():
     with timed("40 heartbeats beside a replayer"):
         report_beside_a_replayer()
     sit_statewide_exam()
-    sit_largest_exam(STUTTERING)
+    sit_largest_exam()
     decide_largest_exam()
-    accept_largest_room(STUTTERING)
-    refuse_all_that_seats_remember(int(os.environ.get("REFUSED", 500)))
+    accept_largest_room()
+    refuse_all_that_seats_remember()
 
 # The first server was killed, so this one has only what was on disk.
 with timed("restarting, and reading each school's report"), running_server() as server:
     check_statewide_exam()
     check_refusals()
     check_decisions()
-    check_accepted(STUTTERING)
+    check_accepted()
     server.terminate()
     assert server.wait(10) == 0
