@@ -3,7 +3,7 @@
 part proofs/cases
 
 import ./assessment { assess, Assessment }
-import ./decisions { Decision, Decisions, ExtraMinutes, Basis, Ruling }
+import ./decisions { Basis, Decision, Decisions, ExtraMinutes, Ruling }
 import ./evidence { Evidence }
 import ./names { Name }
 import ./policy { Policy }

@@ -5,7 +5,7 @@ import ../heartbeats { Batch }
 import ../tally { is_reported }
 
 // Makes a decision, and then reads it at any time, with any schedule, evidence and policy.
-pub fn anything_new_reopens_a_decision(
+pub fn new_seconds_or_reasons_reopen_a_decision(
   edit case: Case,
   person: Name,
   ruling: Ruling,
