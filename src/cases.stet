@@ -41,7 +41,7 @@ fn Case.has_exam_time_in(self, seconds: Spans) -> Bool {
 
 // Returns what the evidence alone says of the seat's own sitting, whatever was decided.
 fn Case.usual_assessment(self, policy: Policy, now: Second) -> Assessment {
-  claim result == assess(@schedule(), @evidence, policy, now)
+  claim identical(result, assess(@schedule(), @evidence, policy, now))
 
   assess(@schedule(), @evidence, policy, now)
 }

@@ -47,14 +47,19 @@ pub fn new_seconds_or_reasons_reopen_a_decision(
 
   case.decide(person, ruling, reason, named_loss, decided_at)
 
-  // The basis has the seconds and the reasons that showed, whatever the reader's policy.
+  // The basis has the seconds that showed, whatever the reader's policy.
   prove case.decisions.basis is some(basis)
     and identical(basis.lost, earlier.lost)
     and identical(basis.unknown, earlier.unknown)
     and identical(basis.disputed, earlier.disputed)
-    and basis.has_bad_clock == known.has(:clock)
-    and basis.has_overflowed == known.has(:overflow)
-    and basis.has_lost_after_hand_in == known.has(:after_hand_in)
+
+  // It has the reasons too. This is a step of its own, since their claim can't rely on `earlier`.
+  prove case.decisions.basis is some(basis)
+      and basis.has_bad_clock == known.has(:clock)
+      and basis.has_overflowed == known.has(:overflow)
+      and basis.has_lost_after_hand_in == known.has(:after_hand_in) by {
+    reasons_ignore_the_policy((old case).schedule(), (old case).evidence, policy, decided_at)
+  }
 
   case = Case { ..case, room_schedule, evidence }
 
@@ -64,6 +69,20 @@ pub fn new_seconds_or_reasons_reopen_a_decision(
   }
 
   case.assess(policy, now)
+}
+
+// A basis is worked out under the default policy, which gives the same three reasons as any other.
+proof fn reasons_ignore_the_policy(
+  schedule: Schedule,
+  evidence: Evidence,
+  policy: Policy,
+  now: Second,
+) {
+  spec mine = assess(schedule, evidence, policy, now).concerns
+  spec by_default = assess(schedule, evidence, Policy {}, now).concerns
+  claim mine.has(:clock) == by_default.has(:clock)
+  claim mine.has(:overflow) == by_default.has(:overflow)
+  claim mine.has(:after_hand_in) == by_default.has(:after_hand_in)
 }
 
 // A decision that leaves the seat's extra time as it was holds at once, for every reader. For an
